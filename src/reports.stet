@@ -1,0 +1,52 @@
+// Plow reports, and what two of them in a row say about the road between.
+import ./units { Lane, Milepost, Second, per_hour, per_mile }
+
+pub type Blade = up | down
+
+pub data Report { plow: Text, time: Second, lane: Lane, milepost: Milepost, blade: Blade }
+
+pub type Mph = Int where 1 <= it <= 1000
+
+// Two reports are too far apart if they're beyond any of these.
+pub data GapLimits { seconds: Int, distance: Milepost, mph: Mph }
+
+pub type Link =
+  | no_travel  // They don't show one plow moving forward in one lane.
+  | too_far_apart
+  | blade_up
+  | plowed
+
+// The rule in the spec's words, for claims. It shares no code with `link`.
+pub spec fn shows_plowing(first: Report, second: Report, limits: GapLimits) -> Bool {
+  distance = (second.milepost - first.milepost).abs()
+  seconds = second.time - first.time
+  first.plow == second.plow
+    and first.lane == second.lane
+    and first.blade == :down
+    and second.blade == :down
+    and distance > 0
+    and (first.lane.direction == :rising) == (first.milepost < second.milepost)
+    and 0 < seconds <= limits.seconds
+    and distance <= limits.distance
+    and distance * 3600 <= limits.mph * 1000 * seconds
+}
+
+pub fn link(first: Report, second: Report, limits: GapLimits) -> Link {
+  claim (result == :plowed) == shows_plowing(first, second, limits)
+
+  distance = first.distance_to(second.milepost)
+  seconds = second.time - first.time
+  if first.plow != second.plow or first.lane != second.lane or distance <= 0 { return :no_travel }
+
+  is_too_fast = distance * per_hour > limits.mph * per_mile * seconds
+  if seconds > limits.seconds or distance > limits.distance or is_too_fast { return :too_far_apart }
+  if first.blade == :up or second.blade == :up { :blade_up } else { :plowed }
+}
+
+// How far ahead of the plow a milepost is. It's negative for one behind it.
+pub fn Report.distance_to(self, milepost: Milepost) -> Int {
+  match @lane.direction {
+    :rising => milepost - @milepost
+    :falling => @milepost - milepost
+  }
+}
