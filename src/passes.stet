@@ -1,0 +1,112 @@
+// Joins reports into passes, and finds when a pass cleared a piece of road.
+import ./reports { GapLimits, Report, link, shows_plowing }
+import ./units { Lane, Milepost, Second, Span }
+
+// An unbroken run of plowing. Only this module can make one, so every pass obeys its limits.
+pub type Pass { pub readonly reports: List<Report>, pub readonly limits: GapLimits }
+  claim @reports.size >= 2
+  claim every report in @reports { report.lane == @reports[0].lane }
+  claim every i in 1..@reports.size { shows_plowing(@reports[i - 1], @reports[i], @limits) }
+
+// Puts each plow's reports together, in order of time. Those that tie keep their order.
+pub fn in_travel_order(reports: [Report]) -> List<Report> {
+  claim is_permutation(result, reports)
+
+  reports.sorted_by(report => (report.plow[..], report.time))
+}
+
+// Whether `run` is in `log` with nothing left out of it, such as a report of a raised blade.
+pub spec fn is_run_of(run: [Report], log: [Report]) -> Bool {
+  any first in 0..=log.size - run.size { log[first..first + run.size] == run }
+}
+
+pub spec fn has_both(passes: [Pass], first: Report, second: Report) -> Bool {
+  any pass in passes { pass.reports.has(first) and pass.reports.has(second) }
+}
+
+// `log` comes from `in_travel_order`.
+pub fn find_passes(log: [Report], limits: GapLimits) -> List<Pass> {
+  claim every pass in result { pass.limits == limits and is_run_of(pass.reports, log) }
+
+  // No plowing is left out.
+  claim every i in 1..log.size {
+    if shows_plowing(log[i - 1], log[i], limits) { has_both(result, log[i - 1], log[i]) }
+  }
+
+  var passes = List<Pass>(), first = 0
+  for last in 0..log.size {
+    invariant 0 <= first <= last
+    invariant every i in first..min(last + 1, log.size) { log[i].lane == log[first].lane }
+    invariant every i in 1..min(first + 1, log.size) {
+      if shows_plowing(log[i - 1], log[i], limits) { has_both(passes, log[i - 1], log[i]) }
+    }
+
+    invariant every i in first + 1..min(last + 1, log.size) {
+      shows_plowing(log[i - 1], log[i], limits)
+    }
+
+    invariant every pass in passes { pass.limits == limits and is_run_of(pass.reports, log) }
+
+    if last + 1 < log.size and link(log[last], log[last + 1], limits) == :plowed { continue }
+    if first < last {
+      passes.push(Pass { reports: copy log[first..last + 1], limits })
+    }
+
+    first = last + 1
+  }
+
+  passes
+}
+
+pub fn Pass.start(self) -> read Report { @reports[0] }
+pub fn Pass.finish(self) -> read Report { @reports[@reports.size - 1] }
+
+// Whether the plow drove all of `span`, in this lane.
+pub spec fn Pass.traveled(self, lane: Lane, span: Span) -> Bool {
+  from = @reports[0].milepost
+  to = @reports[@reports.size - 1].milepost
+  @reports[0].lane == lane and match lane.direction {
+    :rising => from <= span.low and span.high <= to
+    :falling => to <= span.low and span.high <= from
+  }
+}
+
+// Returns when the plow left `span`, or none unless it plowed all of it.
+pub fn Pass.clears(self, lane: Lane, span: Span) -> Second? {
+  claim (result is not none) == @traveled(lane, span)
+  claim if result is some(time) { @was_near(far_end(span, lane), time) }
+
+  (entry, exit) = match lane.direction {
+    :rising => (span.low, span.high)
+    :falling => (span.high, span.low)
+  }
+
+  if @start().lane != lane { return none }
+  if @start().distance_to(entry) < 0 or @finish().distance_to(exit) > 0 { return none }
+  next = @reports.partition_point(report => report.distance_to(exit) > 0)
+  arrival(@reports[next - 1], @reports[next], exit)
+}
+
+pub spec fn far_end(span: Span, lane: Lane) -> Int {
+  if lane.direction == :rising { span.high } else { span.low }
+}
+
+// Whether `time` is between the reports on either side of `milepost`.
+pub spec fn Pass.was_near(self, milepost: Int, time: Int) -> Bool {
+  any i in 1..@reports.size {
+    @reports[i - 1].time < time <= @reports[i].time
+      and min(@reports[i - 1].milepost, @reports[i].milepost) <= milepost
+      and milepost <= max(@reports[i - 1].milepost, @reports[i].milepost)
+  }
+}
+
+// When a plow at a steady speed reached `milepost`. It's rounded up, so it's never early.
+fn arrival(before: Report, after: Report, milepost: Milepost) -> Second {
+  require before.time < after.time
+  require 0 < before.distance_to(milepost) <= before.distance_to(after.milepost)
+  claim before.time < result <= after.time
+
+  seconds = after.time - before.time
+  before.time
+    + (seconds * before.distance_to(milepost)).ceil_div(before.distance_to(after.milepost))
+}
