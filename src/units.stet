@@ -12,10 +12,13 @@ pub type Second = Int where -400_000_000_000 <= it <= 400_000_000_000
 // The road between two mileposts.
 pub data Span { low: Milepost, high: Milepost } where low < high
 
-pub fn Span.contains(self, inner: Span) -> Bool { @low <= inner.low and inner.high <= @high }
-
 // Whether travel is toward higher mileposts or lower ones.
 pub type Direction = rising | falling
 
 // One direction of one route. `route` is a position in the storm's list of routes.
 pub data Lane { route: Size, direction: Direction }
+
+// The seconds from `start` up to, but not including, `end`.
+pub data Period { start: Second, end: Second } where start < end
+
+pub fn Period.has(self, time: Int) -> Bool { @start <= time < @end }

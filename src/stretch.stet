@@ -1,0 +1,144 @@
+// One short piece of one lane: when it was cleared, and how deep the snow on it was.
+import ./passes { Pass, far_end }
+import ./snowfall { Snowfall, never_shrinks }
+import ./units { Lane, Period, Second, Span }
+
+pub data Clearing { time: Second, plow: Text }
+
+pub type Stretch {
+  pub readonly lane: Lane,
+  pub readonly span: Span,
+  pub readonly clearings: List<Clearing>,
+}
+  claim every i in 0..@clearings.size {
+    every j in i..@clearings.size { @clearings[i].time <= @clearings[j].time }
+  }
+
+// Whether `pass` drove all of `span` in this lane, and was leaving it around `time`.
+pub spec fn accounts_for(pass: Pass, lane: Lane, span: Span, time: Int) -> Bool {
+  pass.traveled(lane, span) and pass.was_near(far_end(span, lane), time)
+}
+
+pub fn Stretch.new(lane: Lane, span: Span, passes: [Pass]) -> Stretch {
+  claim result.lane == lane and result.span == span
+  claim result.clearings.size == passes.count(pass => pass.traveled(lane, span))
+  claim every clearing in result.clearings {
+    any pass in passes { accounts_for(pass, lane, span, clearing.time) }
+  }
+
+  var clearings = List<Clearing>()
+  for pass in passes {
+    if pass.clears(lane, span) is some(time) {
+      clearings.push(Clearing { time, plow: pass.start().plow })
+    }
+  }
+
+  clearings.sort_by(clearing => clearing.time)
+  Stretch { lane, span, clearings }
+}
+
+// The latest clearing up to `time`. Every road is bare at 0, when the storm begins.
+pub spec fn last_bare(clearings: [Clearing], time: Int) -> Int {
+  claim 0 <= result <= max(time, 0)
+  claim result == 0 or any clearing in clearings { clearing.time == result }
+  claim every clearing in clearings { not (result < clearing.time <= time) }
+
+  last = clearings.last() else return 0
+  others = last_bare(clearings[..clearings.size - 1], time)
+  if last.time <= time { max(others, last.time) } else { others }
+}
+
+pub spec fn Stretch.snow_since_clearing(self, snowfall: Snowfall, time: Int) -> Int {
+  snowfall.fallen(time) - snowfall.fallen(last_bare(@clearings, time))
+}
+
+// The latest clearing from the start of the storm up to `time`.
+pub fn Stretch.last_clearing(self, time: Second) -> read Clearing? {
+  claim (result?.time else 0) == last_bare(@clearings, time)
+
+  done = @clearings.partition_point(clearing => clearing.time <= time)
+  if done == 0 or @clearings[done - 1].time < 0 { return none }
+  @clearings[done - 1]
+}
+
+// The depth in millimeters.
+pub fn Stretch.depth_at(self, snowfall: Snowfall, time: Second) -> Int {
+  require time >= 0
+  claim result == @snow_since_clearing(snowfall, time)
+
+  // A road never holds more snow than has fallen, and none goes away without a plow.
+  claim 0 <= result <= snowfall.fallen(time)
+  claim if @clearings.all(clearing => clearing.time > time) { result == snowfall.fallen(time) }
+
+  since = @last_clearing(time)?.time else 0
+  proof never_shrinks(snowfall, 0, since)
+  proof never_shrinks(snowfall, since, time)
+  snowfall.total_by(time) - snowfall.total_by(since)
+}
+
+// Cuts the storm at each clearing, into the periods that the stretch spent waiting for a plow.
+pub fn Stretch.waits(self, storm_end: Second) -> List<Period> {
+  claim every time in 0..storm_end {
+    any wait in result { wait.has(time) }
+  }
+
+  claim every wait in result { @is_wait(wait) and wait.end <= storm_end }
+
+  var waits = List<Period>(), start: Second = 0
+  for at, clearing in @clearings {
+    invariant start == 0
+      or (0 < start < storm_end and any done in @clearings { done.time == start })
+    invariant every done in @clearings[..at] { done.time <= start or done.time >= storm_end }
+    invariant every time in 0..start {
+      any wait in waits { wait.has(time) }
+    }
+
+    invariant every wait in waits { @is_wait(wait) and wait.end <= storm_end }
+
+    if start < clearing.time < storm_end {
+      waits.push(Period { start, end: clearing.time })
+      start = clearing.time
+    }
+  }
+
+  if start < storm_end { waits.push(Period { start, end: storm_end }) }
+  waits
+}
+
+// Whether the stretch was bare when `period` began, and wasn't cleared again during it.
+pub spec fn Stretch.is_wait(self, period: Period) -> Bool {
+  period.start >= 0
+    and every time in period.start..period.end { last_bare(@clearings, time) == period.start }
+}
+
+// The periods with more than `mm` on the road, in order. Each lies within one wait.
+pub fn Stretch.deeper_than(self, snowfall: Snowfall, mm: Int) -> List<Period> {
+  claim every time in 0..snowfall.end() {
+    (any period in result { period.has(time) }) == (@snow_since_clearing(snowfall, time) > mm)
+  }
+
+  claim every period in result { 0 <= period.start and period.end <= snowfall.end() }
+
+  waits = @waits(snowfall.end())
+  var periods = List<Period>()
+  for at, wait in waits {
+    invariant every period in periods {
+      0 <= period.start
+        and period.end <= snowfall.end()
+        and every time in period.start..period.end { @snow_since_clearing(snowfall, time) > mm }
+    }
+
+    invariant every done in waits[..at] {
+      every time in done.start..done.end {
+        if @snow_since_clearing(snowfall, time) > mm {
+          any period in periods { period.has(time) }
+        }
+      }
+    }
+
+    start = snowfall.first_over(mm, wait.start, wait.end)
+    if start < wait.end { periods.push(Period { start, end: wait.end }) }
+  }
+
+  periods
+}
