@@ -1,6 +1,8 @@
 // Helpers that the tests share. Their times are in minutes, and their mileposts in thousandths.
 import ./reports { Blade, GapLimits, Report }
-import ./units { Lane, Milepost }
+import ./snowfall { HourlyMm, Snowfall }
+import ./storm { District, Priority, Route, Section, Storm }
+import ./units { Lane, Milepost, Span }
 
 pub const northbound = Lane { route: 0, direction: :rising }
 pub const southbound = Lane { route: 0, direction: :falling }
@@ -14,4 +16,23 @@ pub fn report(
   plow: Str = "7",
 ) -> Report {
   Report { plow, time: minute * 60, lane, milepost, blade }
+}
+
+pub fn section(
+  low: Milepost,
+  high: Milepost,
+  priority: Priority = 1,
+  allowed_mm: Int = 25,
+) -> Section {
+  Section { span: Span { low, high }, district: 0, priority, allowed_mm }
+}
+
+// A storm over one district, which has one route.
+pub fn storm_of(hourly: [HourlyMm], sections: [Section], reports: [Report]) -> Storm {
+  Storm {
+    hours: hourly.size,
+    districts: [District { name: "Valley", snowfall: Snowfall(hourly) }],
+    routes: [Route { name: "CR 1", heading: :north, sections }],
+    reports,
+  }
 }

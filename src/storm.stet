@@ -1,0 +1,52 @@
+// All that the input says about one storm.
+import ./reports { Report }
+import ./snowfall { Snowfall }
+import ./stretch { Stretch }
+import ./units { Lane, Second, Span, per_hour }
+
+pub type Compass = north | east | south | west
+
+pub table opposite(compass: Compass) -> Compass {
+  :north => :south
+  :east  => :west
+  :south => :north
+  :west  => :east
+}
+
+// 1 is the most important.
+pub type Priority = Int where it >= 1
+
+// `district` is a position in the storm's list of districts.
+pub data Section { span: Span, district: Size, priority: Priority, allowed_mm: Int }
+
+// `heading` is the direction in which mileposts rise. Sections may have gaps between them.
+pub data Route { name: Text, heading: Compass, sections: List<Section> }
+  where sections.size > 0,
+    every i in 1..sections.size { sections[i - 1].span.high <= sections[i].span.low }
+
+pub data District { name: Text, snowfall: Snowfall }
+
+pub data Storm {
+  hours: Size,
+  districts: List<District>,
+  routes: List<Route>,
+  reports: List<Report>,
+} where districts.all(district => district.snowfall.hourly.size == hours)
+
+pub fn Storm.end(self) -> Second { @hours * per_hour }
+
+// Such as "northbound".
+pub fn Storm.direction_name(self, lane: Lane) -> Text {
+  heading = @routes[lane.route].heading
+  compass = if lane.direction == :rising { heading } else { opposite(heading) }
+  "{compass.name}bound"
+}
+
+pub fn Storm.section_of(self, stretch: Stretch) -> Section {
+  sections = @routes[stretch.lane.route].sections
+  sections[sections.partition_point(section => section.span.high <= stretch.span.low)]
+}
+
+pub fn Storm.snowfall_on(self, stretch: Stretch) -> read Snowfall {
+  @districts[@section_of(stretch).district].snowfall
+}
