@@ -22,3 +22,22 @@ pub data Lane { route: Size, direction: Direction }
 pub data Period { start: Second, end: Second } where start < end
 
 pub fn Period.has(self, time: Int) -> Bool { @start <= time < @end }
+pub fn Period.seconds(self) -> Int { @end - @start }
+pub fn Period.overlaps(self, other: Period) -> Bool { @start < other.end and other.start < @end }
+
+// A rectangle of road and time.
+pub data Block { span: Span, period: Period }
+
+// In thousandths of a mile, times seconds.
+pub fn Block.area(self) -> Int { (@span.high - @span.low) * @period.seconds() }
+
+// The smallest block that holds both.
+pub fn Block.hull(self, other: Block) -> Block {
+  Block {
+    span: Span { low: min(@span.low, other.span.low), high: max(@span.high, other.span.high) },
+    period: Period {
+      start: min(@period.start, other.period.start),
+      end: max(@period.end, other.period.end),
+    },
+  }
+}

@@ -1,0 +1,90 @@
+// Finds the patches of road and time that were deeper than allowed, and ranks them.
+import graph { UnionFind }
+import ./history { LaneHistory }
+import ./storm { Priority, Section, Storm }
+import ./units { Block, Lane }
+
+// One stretch, from when it got too deep until it was cleared or the storm ended. `stretch` is a
+// position in its lane's history.
+pub data Overrun { stretch: Size, section: Section, block: Block, peak_mm: Int }
+
+// In thousandths of a mile, times seconds.
+pub type Area = Int where it > 0
+
+// Overruns that touch each other, on road of one priority. `worst` is the furthest over its limit.
+pub data Patch {
+  lane: Lane,
+  priority: Priority,
+  area: Area,
+  bounds: Block,
+  worst: Overrun,
+  overruns: List<Overrun>,
+}
+
+pub fn Patch.score(self) -> Int { @area / @priority }
+
+// Returns the worst patch first.
+pub fn ranked_patches(storm: Storm, lanes: [LaneHistory]) -> List<Patch> {
+  rank(lanes.flat_map(history => patches_in(storm, history)))
+}
+
+// Patches that tie on everything keep their order, which is by route, direction and milepost.
+fn rank(take patches: List<Patch>) -> List<Patch> {
+  claim is_permutation(result, old patches)
+  claim every i in 1..result.size { result[i - 1].score() >= result[i].score() }
+  claim every above in 0..result.size {
+    every below in above..result.size { not is_plainly_worse(result[below], result[above]) }
+  }
+
+  patches.sort_by(patch => (-patch.score(), patch.priority, -patch.area))
+  patches
+}
+
+// What any fair ranking has to respect, however it weighs size against priority.
+spec fn is_plainly_worse(patch: Patch, other: Patch) -> Bool {
+  patch.area >= other.area
+    and patch.priority <= other.priority
+    and (patch.area > other.area or patch.priority < other.priority)
+}
+
+fn patches_in(storm: Storm, history: LaneHistory) -> List<Patch> {
+  var overruns = List<Overrun>(), sets = UnionFind.new(), first_of_previous = 0
+  for index, stretch in history.stretches {
+    section = storm.section_of(stretch)
+    snowfall = storm.snowfall_on(stretch)
+    first = overruns.size
+    for period in stretch.deeper_than(snowfall, section.allowed_mm) {
+      block = Block { span: stretch.span, period }
+      peak_mm = stretch.depth_at(snowfall, period.end - 1)
+      overrun = Overrun { stretch: index, section, block, peak_mm }
+      for neighbor in first_of_previous..first {
+        if are_one_patch(overruns[neighbor], overrun) { _ = sets.union(neighbor, overruns.size) }
+      }
+
+      overruns.push(overrun)
+    }
+
+    first_of_previous = first
+  }
+
+  var groups = Map<Size, List<Overrun>>()
+  for index, overrun in overruns { groups.get_or_insert(sets.find(index), []).push(overrun) }
+  groups.map((_, group) => patch_of(history.lane, group))
+}
+
+fn are_one_patch(lower: Overrun, higher: Overrun) -> Bool {
+  lower.block.span.high == higher.block.span.low
+    and lower.block.period.overlaps(higher.block.period)
+    and lower.section.priority == higher.section.priority
+}
+
+fn patch_of(lane: Lane, overruns: [Overrun]) -> Patch {
+  // Of those that are equally deep, the worst is the one that was too deep for longest.
+  worst = overruns.max_by(
+    overrun => (overrun.peak_mm - overrun.section.allowed_mm, overrun.block.period.seconds())
+  ) else panic("a patch has an overrun")
+  var bounds = worst.block
+  for overrun in overruns { bounds = bounds.hull(overrun.block) }
+  area = overruns.sum(overrun => overrun.block.area())
+  Patch { lane, priority: worst.section.priority, area, bounds, worst, overruns }
+}

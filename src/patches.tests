@@ -1,0 +1,46 @@
+import ./fixtures { report, section, storm_of, usual_limits }
+import ./history { reconstruct }
+import ./reports { Report }
+
+// With 60 mm an hour, a millimeter lands 31 seconds into each minute.
+fn northbound_patches(sections: [Section], log: [Report]) -> List<Patch> {
+  storm = storm_of([60, 60], sections, log)
+  ranked_patches(storm, reconstruct(storm, usual_limits)[..1])
+}
+
+fn mileposts(patches: [Patch]) -> List<(Int, Int)> {
+  patches.map(patch => (patch.bounds.span.low, patch.bounds.span.high))
+}
+
+test "a road that's never plowed is one patch, until the storm ends" {
+  [patch] = northbound_patches([section(0, 1000)], []) else panic("expected one patch")
+  expect (patch.bounds.period.start, patch.bounds.period.end) == (25 * 60 + 31, 7200)
+  expect patch.area == 1000 * (7200 - 1531)
+  expect patch.worst.peak_mm == 120
+}
+
+test "a patch is found even if it comes and goes within an hour" {
+  patches = northbound_patches([section(0, 100)], [report(39, 0), report(40, 100)])
+  expect patches.map(patch => (patch.bounds.period.start, patch.bounds.period.end))
+    == [(65 * 60 + 31, 7200), (25 * 60 + 31, 40 * 60)]
+}
+
+test "two arms that meet later are one patch" {
+  patches = northbound_patches([section(0, 300)], [report(19, 100), report(20, 200)])
+  expect mileposts(patches) == [(0, 300)]
+}
+
+test "a patch crosses a change of allowed depth, but not of priority, or a gap in the route" {
+  sections = [
+    section(0, 100),
+    section(100, 400, allowed_mm: 50),
+    section(400, 600, 2),
+    section(700, 800, 2),
+  ]
+  expect mileposts(northbound_patches(sections, [])) == [(0, 400), (400, 600), (700, 800)]
+}
+
+test "a patch on a priority 2 road has to be more than twice the size to rank higher" {
+  sections = [section(0, 2000, 2), section(3000, 4000, 1), section(5000, 7001, 2)]
+  expect mileposts(northbound_patches(sections, [])) == [(5000, 7001), (3000, 4000), (0, 2000)]
+}
