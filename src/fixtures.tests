@@ -1,6 +1,7 @@
 // Helpers that the tests share. Their times are in minutes, and their mileposts in thousandths.
 import ./reports { Blade, GapLimits, Report }
 import ./snowfall { HourlyMm, Snowfall }
+import ./stamp { Stamp }
 import ./storm { District, Priority, Route, Section, Storm }
 import ./units { Lane, Milepost, Span }
 
@@ -27,9 +28,12 @@ pub fn section(
   Section { span: Span { low, high }, district: 0, priority, allowed_mm }
 }
 
+pub fn stamp_of(text: Str) -> Stamp { Stamp.parse(text) else panic("a test's time is valid") }
+
 // A storm over one district, which has one route.
 pub fn storm_of(hourly: [HourlyMm], sections: [Section], reports: [Report]) -> Storm {
   Storm {
+    start: stamp_of("2027-01-08 00:00"),
     hours: hourly.size,
     districts: [District { name: "Valley", snowfall: Snowfall(hourly) }],
     routes: [Route { name: "CR 1", heading: :north, sections }],

@@ -1,6 +1,7 @@
 // All that the input says about one storm.
 import ./reports { Report }
 import ./snowfall { Snowfall }
+import ./stamp { Stamp }
 import ./stretch { Stretch }
 import ./units { Lane, Second, Span, per_hour }
 
@@ -27,6 +28,7 @@ pub data Route { name: Text, heading: Compass, sections: List<Section> }
 pub data District { name: Text, snowfall: Snowfall }
 
 pub data Storm {
+  start: Stamp,
   hours: Size,
   districts: List<District>,
   routes: List<Route>,

@@ -6,6 +6,9 @@ pub const per_hour = 3600
 // A place on a route, or a distance, in thousandths of a mile.
 pub type Milepost = Int where 0 <= it <= 10_000 * per_mile
 
+// A milepost as people write it.
+pub type Miles = Decimal(3)
+
 // Seconds since the storm's first hour began. The range holds any two four-digit years.
 pub type Second = Int where -400_000_000_000 <= it <= 400_000_000_000
 

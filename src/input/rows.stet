@@ -1,0 +1,59 @@
+// Reads the rows and cells of a CSV file, and words what's wrong with them.
+import csv
+import ../stamp { Stamp }
+import ../units { Milepost, Miles, Second }
+
+pub data Invalid { line: Int?, reason: Text }
+
+pub fn Invalid.message(self) -> Text {
+  if @line is some(line) { "line {line}: {@reason}" } else { @reason }
+}
+
+pub type Row { reader: read csv.Reader }
+
+// The header has to name these columns, in any order and case. It may name others.
+pub fn each_row(text: Str, columns: [Str], visit: fn(Row) fails Invalid) fails Invalid {
+  {
+    var reader = csv.named_reader(text, ',')
+    reader.rename_columns(name => name.trim().lower_ascii())
+    for column in columns {
+      if not reader.names.any(name => name == column) {
+        fail Invalid { line: none, reason: "there's no column named {column}" }
+      }
+    }
+
+    while reader.next() {
+      // Spreadsheets export rows of empty cells.
+      if not reader.row.all(cell => cell.is_blank()) { visit(Row { reader }) }
+    }
+  } catch csv.ParseError(e) {
+    fail Invalid { line: e.line, reason: "{e.kind.message()}" }
+  }
+}
+
+pub fn Row.invalid(self, reason: Str) -> Invalid { Invalid { line: @reader.line, reason } }
+
+// Reads a cell with `parse`. If that returns none, the failure says what was `expected`.
+pub fn Row.parse<T: Owned>(self, column: Str, expected: Str, parse: fn(Str) -> T?) -> T {
+  cell = (@reader.get(column) else panic("each_row checked the columns")).trim()
+  parse(cell) else fail @invalid("{column} must be {expected}, not \"{cell}\"")
+}
+
+pub fn Row.name(self, column: Str) -> Text {
+  @parse<Text>(column, "a name", cell => if cell.is_empty() { none } else { cell })
+}
+
+pub fn Row.milepost(self, column: Str) -> Milepost {
+  @parse(column, "from 0 to 10000, with at most three decimals", cell => {
+    Milepost.of((try Miles.read(cell)).units)
+  })
+}
+
+pub fn Row.stamp(self, column: Str) -> Stamp {
+  @parse(column, "a date and time such as 2027-01-08 03:00", cell => Stamp.parse(cell))
+}
+
+pub fn Row.seconds_since(self, column: Str, start: Stamp) -> Second {
+  @stamp(column).seconds_since(start)
+    else fail @invalid("either every snowfall and plow time has a UTC offset, or none may")
+}
