@@ -15,6 +15,8 @@ pub type Second = Int where -400_000_000_000 <= it <= 400_000_000_000
 // The road between two mileposts.
 pub data Span { low: Milepost, high: Milepost } where low < high
 
+pub fn Span.overlaps(self, other: Span) -> Bool { @low < other.high and other.low < @high }
+
 // Whether travel is toward higher mileposts or lower ones.
 pub type Direction = rising | falling
 

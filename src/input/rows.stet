@@ -1,6 +1,7 @@
 // Reads the rows and cells of a CSV file, and words what's wrong with them.
 import csv
 import ../stamp { Stamp }
+import ../storm { Compass }
 import ../units { Milepost, Miles, Second }
 
 pub data Invalid { line: Int?, reason: Text }
@@ -56,4 +57,15 @@ pub fn Row.stamp(self, column: Str) -> Stamp {
 pub fn Row.seconds_since(self, column: Str, start: Stamp) -> Second {
   @stamp(column).seconds_since(start)
     else fail @invalid("either every snowfall and plow time has a UTC offset, or none may")
+}
+
+// Reads north, northbound, N or NB, in any case.
+pub fn Row.compass(self, column: Str) -> Compass {
+  @parse<Compass>(column, "north, south, east or west", cell => match cell.lower_ascii() {
+    "north" | "northbound" | "n" | "nb" => :north
+    "south" | "southbound" | "s" | "sb" => :south
+    "east" | "eastbound" | "e" | "eb" => :east
+    "west" | "westbound" | "w" | "wb" => :west
+    else => none
+  })
 }
