@@ -9,6 +9,10 @@ pub type Milepost = Int where 0 <= it <= 10_000 * per_mile
 // A milepost as people write it.
 pub type Miles = Decimal(3)
 
+pub fn miles_text(milepost: Milepost) -> Text {
+  Miles.units(milepost).text().without_trailing_zeros()
+}
+
 // Seconds since the storm's first hour began. The range holds any two four-digit years.
 pub type Second = Int where -400_000_000_000 <= it <= 400_000_000_000
 
