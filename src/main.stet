@@ -7,12 +7,13 @@ import ./input/plows_file { read_plows }
 import ./input/roads_file { read_roads }
 import ./input/rows { Invalid }
 import ./input/snowfall_file { read_snowfall }
+import ./patches { ranked_patches }
 import ./reports { GapLimits, Mph }
 import ./storm { Storm }
 import ./tables
 import ./units { Miles }
 
-type View = depths | clearings
+type View = patches | depths | clearings
 type GapMinutes = Int where 1 <= it <= 1_000_000
 type GapMiles = Miles where 0 < it <= 10_000
 
@@ -80,6 +81,7 @@ fn run(options: Options) {
 
   lanes = reconstruct(storm, limits)
   output = match options.show {
+    :patches => tables.ranking(storm, lanes, ranked_patches(storm, lanes))
     :depths => tables.depths(storm, lanes)
     :clearings => tables.clearings(storm, lanes)
   }

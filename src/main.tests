@@ -56,6 +56,18 @@ test "each clearing is listed with the snow that fell afterward" with scenarios 
   })
 }
 
+test "the patches are listed worst first, with reasons" with scenarios {
+  stdout = "rank,route,direction,from_mile,to_mile,start,end,"
+    + "depth_mm,allowed_mm,mile_hours,priority,score,why\n"
+    + "1,A,southbound,0,0.1,2027-01-08 01:11:01,2027-01-08 02:00:00,"
+    + "50,25,0.08,1,0.08,No pass at mile 0-0.1 during the storm.\n"
+    + "2,A,northbound,0,0.1,2027-01-08 01:31:01,2027-01-08 02:00:00,"
+    + "40,25,0.05,1,0.05,No pass at mile 0-0.1 after Fri 00:30.\n"
+  with_tool(() => {
+    expect run_with("--show patches") == CommandResult { stdout }
+  })
+}
+
 test "each limit can keep two reports apart" with scenarios {
   limit = each("--max-gap-minutes 5", "--max-gap-miles 0.199", "--max-mph 1")
   with_tool(() => {

@@ -37,6 +37,9 @@ pub data Storm {
 
 pub fn Storm.end(self) -> Second { @hours * per_hour }
 
+// Such as "Fri 03:20".
+pub fn Storm.clock(self, time: Second) -> Text { @start.format_after(time, "%a %H:%M") }
+
 // Such as "northbound".
 pub fn Storm.direction_name(self, lane: Lane) -> Text {
   heading = @routes[lane.route].heading

@@ -1,8 +1,10 @@
 // The numbers behind the chart, as CSV.
 import csv
+import ./causes { explain }
 import ./history { LaneHistory }
+import ./patches { Patch }
 import ./storm { Storm }
-import ./units { Lane, Span, miles_text, per_hour }
+import ./units { Lane, Span, mile_hours_text, miles_text, per_hour }
 
 const place_columns: List<Text> = ["route", "direction", "from_mile", "to_mile"]
 
@@ -52,6 +54,29 @@ pub fn clearings(storm: Storm, lanes: [LaneHistory]) -> Text {
         )
       }
     }
+  }
+
+  writer.take_text()
+}
+
+// A row for each patch, worst first.
+pub fn ranking(storm: Storm, lanes: [LaneHistory], ranked: [Patch]) -> Text {
+  columns: List<Text> = [
+    "start", "end", "depth_mm", "allowed_mm", "mile_hours", "priority", "score", "why",
+  ]
+  var writer = new_table(["rank"] + place_columns + columns)
+  for index, patch in ranked {
+    details: List<Text> = [
+      storm.start.text_after(patch.bounds.period.start),
+      storm.start.text_after(patch.bounds.period.end),
+      "{patch.worst.peak_mm}",
+      "{patch.worst.section.allowed_mm}",
+      mile_hours_text(patch.area),
+      "{patch.priority}",
+      mile_hours_text(patch.score()),
+      explain(storm, lanes, patch).join(" "),
+    ]
+    writer.write_row(["{index + 1}"] + place_cells(storm, patch.lane, patch.bounds.span) + details)
   }
 
   writer.take_text()

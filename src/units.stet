@@ -19,6 +19,7 @@ pub type Second = Int where -400_000_000_000 <= it <= 400_000_000_000
 // The road between two mileposts.
 pub data Span { low: Milepost, high: Milepost } where low < high
 
+pub fn Span.length(self) -> Int { @high - @low }
 pub fn Span.overlaps(self, other: Span) -> Bool { @low < other.high and other.low < @high }
 
 // Whether travel is toward higher mileposts or lower ones.
@@ -26,6 +27,10 @@ pub type Direction = rising | falling
 
 // One direction of one route. `route` is a position in the storm's list of routes.
 pub data Lane { route: Size, direction: Direction }
+
+pub fn Lane.reversed(self) -> Lane {
+  Lane { ..self, direction: if @direction == :rising { :falling } else { :rising } }
+}
 
 // The seconds from `start` up to, but not including, `end`.
 pub data Period { start: Second, end: Second } where start < end
@@ -38,7 +43,7 @@ pub fn Period.overlaps(self, other: Period) -> Bool { @start < other.end and oth
 pub data Block { span: Span, period: Period }
 
 // In thousandths of a mile, times seconds.
-pub fn Block.area(self) -> Int { (@span.high - @span.low) * @period.seconds() }
+pub fn Block.area(self) -> Int { @span.length() * @period.seconds() }
 
 // The smallest block that holds both.
 pub fn Block.hull(self, other: Block) -> Block {
@@ -49,4 +54,11 @@ pub fn Block.hull(self, other: Block) -> Block {
       end: max(@period.end, other.period.end),
     },
   }
+}
+
+// An area as people read it, to the nearest hundredth.
+pub fn mile_hours_text(area: Int) -> Text {
+  hundredth = per_mile * per_hour / 100
+  rounded = (area + hundredth / 2) / hundredth
+  "{rounded / 100}.{(rounded % 100).zero_pad(2)}"
 }

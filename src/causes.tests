@@ -1,0 +1,49 @@
+import ./fixtures { report, section, southbound, storm_of, usual_limits }
+import ./history { reconstruct }
+import ./patches { ranked_patches }
+import ./reports { Report }
+
+// Explains each northbound patch, worst first.
+fn explanations(log: [Report]) -> List<Text> {
+  storm = storm_of([60, 60], [section(0, 100)], log)
+  lanes = reconstruct(storm, usual_limits)
+  ranked_patches(storm, lanes[..1]).map(patch => explain(storm, lanes, patch).join(" "))
+}
+
+const unplowed = "No pass at mile 0-0.1 during the storm."
+
+test "a wait is told by the passes around it" {
+  expect explanations([]) == [unplowed]
+  expect explanations([report(49, 0), report(50, 100), report(89, 0), report(90, 100)]) == [
+    "No pass at mile 0-0.1 until Fri 00:50.",
+    "No pass at mile 0-0.1 from Fri 00:50 to Fri 01:30.",
+    "No pass at mile 0-0.1 after Fri 01:30.",
+  ]
+}
+
+test "a run with the blade up is named as a whole" {
+  expect explanations([report(5, 0, :up), report(6, 50, :up), report(7, 100, :up)])
+    == ["{unplowed} Plow 7 had its blade up between mile 0 (Fri 00:05) and mile 0.1 (Fri 00:07)."]
+}
+
+test "a silence is named" {
+  expect explanations([report(5, 0), report(30, 900)]) == [
+    "{unplowed} Plow 7's reports are too far apart "
+      + "between mile 0 (Fri 00:05) and mile 0.9 (Fri 00:30).",
+  ]
+}
+
+test "a raised blade isn't blamed if it was elsewhere, or before the snow" {
+  expect explanations([report(5, 100, :up), report(6, 200, :up)]) == [unplowed]
+  expect explanations([report(-9, 0, :up), report(-8, 100, :up)]) == [unplowed]
+  expect explanations([report(5, 100, :up, southbound), report(6, 0, :up, southbound)])
+    == [unplowed]
+}
+
+test "plowing only the other direction is named" {
+  log = [10, 50].flat_map(minute => [
+    report(minute, 100, lane: southbound),
+    report(minute + 1, 0, lane: southbound),
+  ])
+  expect explanations(log) == ["{unplowed} The other direction was plowed 2 times meanwhile."]
+}
