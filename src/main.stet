@@ -2,6 +2,7 @@
 import cli
 import io
 import system
+import ./chart/page { draw_chart }
 import ./history { reconstruct }
 import ./input/plows_file { read_plows }
 import ./input/roads_file { read_roads }
@@ -13,7 +14,7 @@ import ./storm { Storm }
 import ./tables
 import ./units { Miles }
 
-type View = patches | depths | clearings
+type View = chart | patches | depths | clearings
 type GapMinutes = Int where 1 <= it <= 1_000_000
 type GapMiles = Miles where 0 < it <= 10_000
 
@@ -23,7 +24,7 @@ data Options {
   snowfall: cli.File,  // CSV of hour, district, snow_mm
   plows: cli.File,  // CSV of time, plow, route, milepost, direction, blade
   out: cli.File?,  // save to this file instead of printing
-  show: View = :depths,  // what to make
+  show: View = :chart,  // what to make
   max_gap_minutes: GapMinutes = 10,  // never join reports more minutes apart than this
   max_gap_miles: GapMiles = 5,  // never join reports more miles apart than this
   max_mph: Mph = 80,  // never join reports that imply a higher speed than this
@@ -81,6 +82,7 @@ fn run(options: Options) {
 
   lanes = reconstruct(storm, limits)
   output = match options.show {
+    :chart => draw_chart(storm, limits, lanes, ranked_patches(storm, lanes))
     :patches => tables.ranking(storm, lanes, ranked_patches(storm, lanes))
     :depths => tables.depths(storm, lanes)
     :clearings => tables.clearings(storm, lanes)

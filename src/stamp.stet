@@ -17,6 +17,8 @@ pub fn Stamp.parse(text: Str) -> Stamp? {
 
 pub fn Stamp.is_on_the_hour(self) -> Bool { @wall % per_hour == 0 }
 
+pub fn Stamp.hour_of_day(self) -> Int { @wall.floor_div(per_hour).floor_mod(24) }
+
 pub fn Stamp.plus(self, seconds: Second) -> Stamp { Stamp { ..self, wall: @wall + seconds } }
 
 // Returns none if only one of the two has an offset, since they may be on different clocks.

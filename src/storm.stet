@@ -25,6 +25,10 @@ pub data Route { name: Text, heading: Compass, sections: List<Section> }
   where sections.size > 0,
     every i in 1..sections.size { sections[i - 1].span.high <= sections[i].span.low }
 
+pub fn Route.span(self) -> Span {
+  Span { low: @sections[0].span.low, high: @sections[@sections.size - 1].span.high }
+}
+
 pub data District { name: Text, snowfall: Snowfall }
 
 pub data Storm {

@@ -1,0 +1,116 @@
+// Lays the chart out from top to bottom, as an SVG file.
+import markup
+import unicode
+import ../history { LaneHistory, history_of }
+import ../patches { Patch }
+import ../reports { GapLimits }
+import ../storm { Storm }
+import ../units { Direction, Lane, miles_text }
+import ./axes { mile_axis, section_labels, time_axis }
+import ./frame { Frame, margin, page_width, panel_lefts }
+import ./panel { Shade, panel }
+
+const style: Html = embed "style.html"
+
+// A strip across the page, drawn as if its top were at 0.
+pub data Band { height: Int, content: Html }
+
+pub fn draw_chart(storm: Storm, limits: GapLimits, lanes: [LaneHistory], ranked: [Patch]) -> Text {
+  var bands: List<Band> = [title(storm, ranked), legend()]
+  for route in 0..storm.routes.size { bands.push(route_band(storm, route, lanes, ranked)) }
+  bands.push(footnote(limits))
+
+  var groups = List<Html>(), height = 0
+  for band in bands {
+    groups.push("<g transform='translate(0 {height})'>\n{band.content}</g>\n")
+    height += band.height
+  }
+
+  svg: Html = """
+    <svg xmlns='http://www.w3.org/2000/svg' width='{page_width}' height='{height}'
+      viewBox='0 0 {page_width} {height}'>
+    <title>Snow left on the roads</title>
+    {style}<rect width='100%' height='100%' fill='#fbfaf7'/>
+    {groups}</svg>
+
+    """
+  svg.xml()
+}
+
+fn title(storm: Storm, ranked: [Patch]) -> Band {
+  pattern = "%a %-d %b %Y, %H:%M"
+  var hours =
+    "{storm.start.format_after(0, pattern)} to {storm.start.format_after(storm.end(), pattern)}"
+  if storm.start.offset_text() != "" { hours.add(" (UTC{storm.start.offset_text()})") }
+  verdict = if ranked.is_empty() {
+    "no road was deeper than allowed"
+  } else {
+    "{ranked.size.with_noun("patch", "patches")} deeper than allowed"
+  }
+
+  summary = "{hours} · {storm.reports.size.with_noun("plow report")} · {verdict}"
+  content: Html = """
+    <text class='title' x='{margin}' y='54'>Snow left on the roads</text>
+    <text class='quiet' x='{margin}' y='78'>{summary}</text>
+    """
+  Band { height: 92, content }
+}
+
+fn legend() -> Band {
+  var swatches = List<Html>()
+  for index, shade in Shade.all {
+    x = 170 + index * 45
+    swatches.push("""
+      <rect x='{x}' y='22' width='45' height='14' fill='{shade.color}' stroke='#9aa7b5'/>
+      <text class='tick middle' x='{x}' y='51'>{shade.from_mm}</text>
+      """)
+  }
+
+  content: Html = """
+    <text x='80' y='34'>Depth in mm</text>{swatches}
+    <g transform='scale(.1)'>
+    <path class='pass' d='M6500 290h260'/>
+    <path class='raised' d='M7800 290h260'/>
+    <circle class='gap' cx='8950' cy='290' r='40'/><circle class='gap' cx='9150' cy='290' r='40'/>
+    <path class='patch' d='M10800 220h260v140h-260z'/>
+    </g>
+    <text x='684' y='34'>Blade down</text>
+    <text x='814' y='34'>Blade up</text>
+    <text x='927' y='34'>Reports too far apart</text>
+    <text x='1114' y='34'>Deeper than allowed</text>
+    """
+  Band { height: 56, content }
+}
+
+// A route's two directions, side by side.
+fn route_band(storm: Storm, index: Size, lanes: [LaneHistory], ranked: [Patch]) -> Band {
+  route = storm.routes[index]
+  frame = Frame { road: route.span(), storm_end: storm.end() }
+  top = 58
+  var parts: List<Html> = [
+    "<text class='heading' x='{margin}' y='26'>{unicode.truncate(route.name, 110)}</text>",
+  ]
+  for column, direction in Direction.all {
+    lane = Lane { route: index, direction }
+    left = panel_lefts[column]
+    parts.push("<text x='{left}' y='{top - 10}'>{storm.direction_name(lane)}</text>")
+    parts.push(panel(storm, history_of(lanes, lane), ranked, frame, left, top))
+  }
+
+  bottom = top + frame.height()
+  parts.extend([
+    mile_axis(frame, top),
+    time_axis(storm, bottom),
+    section_labels(storm, route, frame, top),
+  ])
+  Band { height: bottom + 40, content: "{parts}" }
+}
+
+fn footnote(limits: GapLimits) -> Band {
+  content: Html = """
+    <text class='tick' x='{margin}' y='26'>Depth is the snowfall since the last pass, with each hour's
+    snow spread evenly over the hour. Reports are joined only if the blade was down at both, within
+    {limits.seconds / 60} min, {miles_text(limits.distance)} mi and {limits.mph} mph.</text>
+    """
+  Band { height: 52, content }
+}

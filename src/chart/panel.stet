@@ -1,0 +1,102 @@
+// Draws one direction of one route: its depths, its plows' tracks and its patches.
+import markup
+import ../history { LaneHistory }
+import ../patches { Patch }
+import ../reports { Report }
+import ../storm { Storm }
+import ../units { Block }
+import ./axes { grid_times }
+import ./frame { Frame, panel_width }
+import ./outline { Corner, outline }
+
+// The scale is the same for every storm, so that two charts can be compared.
+pub table Shade | from_mm: Int | color: Str {
+  bare          | 0            | "#ffffff"
+  dusting       | 1            | "#eaf2fa"
+  thin          | 10           | "#d0e2f3"
+  light         | 25           | "#aacbe8"
+  moderate      | 50           | "#7cadd9"
+  heavy         | 75           | "#538bc6"
+  deep          | 100          | "#3768ad"
+  buried        | 150          | "#2a478a"
+  blocked       | 200          | "#212b62"
+  extreme       | 300          | "#14153a"
+}
+
+pub fn panel(
+  storm: Storm,
+  history: LaneHistory,
+  ranked: [Patch],
+  frame: Frame,
+  left: Int,
+  top: Int,
+) -> Html {
+  height = frame.height()
+  grid = grid_times(storm).map(time => "M{frame.x(time)} 0v{height * 10}").join("")
+
+  // The inner svg clips the tracks that run past the storm's hours or the route's ends.
+  """
+    <svg x='{left}' y='{top}' width='{panel_width}' height='{height}'><g transform='scale(.1)'>
+    <rect class='uncharted' width='{panel_width * 10}' height='{height * 10}'/>
+    {shading(storm, history, frame)}<path class='grid' d='{grid}'/>
+    {tracks(history, frame)}
+    {patch_outlines(history, ranked, frame)}</g></svg>
+    <rect class='border' x='{left}' y='{top}' width='{panel_width}' height='{height}'/>
+
+    """
+}
+
+fn region(blocks: [Block], frame: Frame) -> Text {
+  outline(blocks).map(corners => "{frame.path(corners)}z").join("")
+}
+
+// Each shade covers all that's at least that deep, over the lighter ones, so there are no seams.
+fn shading(storm: Storm, history: LaneHistory, frame: Frame) -> List<Html> {
+  var layers = List<Html>()
+  for shade in Shade.all {
+    var blocks = List<Block>()
+    for stretch in history.stretches {
+      for period in stretch.deeper_than(storm.snowfall_on(stretch), shade.from_mm - 1) {
+        blocks.push(Block { span: stretch.span, period })
+      }
+    }
+
+    if blocks.is_empty() { break }
+    layers.push("<path fill='{shade.color}' d='{region(blocks, frame)}'/>\n")
+  }
+
+  layers
+}
+
+fn position(report: Report) -> Corner { Corner { time: report.time, milepost: report.milepost } }
+
+// Reports that are too far apart get a dot each. A line between them would look like a pass.
+fn tracks(history: LaneHistory, frame: Frame) -> Html {
+  plowed = history.passes.map(pass => frame.path(pass.reports.map(position))).join("")
+  var raised = "", dots = List<Html>()
+  for miss in history.misses {
+    ends = [position(miss.first), position(miss.last)]
+    if miss.link == :blade_up {
+      raised.add(frame.path(ends))
+    } else {
+      for end in ends {
+        dots.push(
+          "<circle class='gap' cx='{frame.x(end.time)}' cy='{frame.y(end.milepost)}' r='40'/>"
+        )
+      }
+    }
+  }
+
+  "<path class='pass' d='{plowed}'/><path class='raised' d='{raised}'/>{dots}"
+}
+
+fn patch_outlines(history: LaneHistory, ranked: [Patch], frame: Frame) -> List<Html> {
+  var outlines = List<Html>()
+  for patch in ranked {
+    if patch.lane != history.lane { continue }
+    blocks = patch.overruns.map(overrun => overrun.block)
+    outlines.push("<path class='patch' d='{region(blocks, frame)}'/>\n")
+  }
+
+  outlines
+}

@@ -1,0 +1,31 @@
+import ../fixtures { report, section, storm_of, usual_limits }
+import ../history { reconstruct }
+import ../patches { ranked_patches }
+
+// The storm lasts an hour, so x is 1.5 times the seconds. y is 1200 at mile 0, and 0 at mile 0.1.
+fn northbound_panel(log: [Report]) -> Text {
+  storm = storm_of([60], [section(0, 100)], log)
+  lanes = reconstruct(storm, usual_limits)
+  frame = Frame { road: storm.routes[0].span(), storm_end: storm.end() }
+  panel(storm, lanes[0], ranked_patches(storm, lanes), frame, 0, 0).xml()
+}
+
+test "a shade begins when its depth is reached, and an outline when the limit is passed" {
+  svg = northbound_panel([report(39, 0), report(40, 100)])
+  expect svg.contains("<path fill='{Shade.light.color}' d='M2206 1200h1394v-1200h-1394z'/>")
+  expect not svg.contains(Shade.moderate.color)
+  expect svg.contains("<path class='patch' d='M2296 1200h1304v-1200h-1304z'")
+  expect svg.count("class='patch'") == 1
+  expect svg.contains("<path class='pass' d='M3510 1200l90 -1200'/>")
+}
+
+test "no line joins reports that are too far apart" {
+  svg = northbound_panel([report(10, 0), report(40, 100)])
+  expect svg.contains("<path class='pass' d=''/><path class='raised' d=''/>")
+  expect svg.count("class='gap'") == 2
+}
+
+test "travel with the blade up isn't drawn as a pass" {
+  expect northbound_panel([report(39, 0, :up), report(40, 100, :up)])
+    .contains("<path class='pass' d=''/><path class='raised' d='M3510 1200l90 -1200'/>")
+}

@@ -1,0 +1,20 @@
+<style>
+text { font: 13px Helvetica, Arial, "Liberation Sans", sans-serif; fill: #1d2733 }
+path { fill-rule: evenodd }
+.title { font-size: 28px; font-weight: bold }
+.heading { font-size: 17px; font-weight: bold }
+.tick { font-size: 11px; fill: #566372 }
+.quiet { fill: #566372 }
+.bold { font-weight: bold }
+.middle { text-anchor: middle }
+.end { text-anchor: end }
+.bracket { fill: #9aa7b5 }
+.border { fill: none; stroke: #9aa7b5 }
+.uncharted { fill: #e2dfd8 }
+/* These are drawn at a tenth of their size. */
+.grid { fill: none; stroke: #1d2733; stroke-opacity: .1; stroke-width: 8 }
+.pass { fill: none; stroke: #1d2733; stroke-width: 13 }
+.raised { fill: none; stroke: #f5a300; stroke-width: 22; stroke-dasharray: 45 30 }
+.gap { fill: #ffd24d; stroke: #1d2733; stroke-width: 12 }
+.patch { fill: none; stroke: #e02d1b; stroke-width: 22; stroke-linejoin: round; stroke-linecap: round }
+</style>
