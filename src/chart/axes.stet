@@ -77,11 +77,11 @@ pub fn section_labels(storm: Storm, route: Route, frame: Frame, top: Int) -> Htm
 
     (x, y) = (notes_left + 10, upper + height / 2)
     if height >= 30 {
-      labels.push("<text x='{x}' y='{y - 3}'>{unicode.truncate(district, 26)}</text>")
+      labels.push("<text x='{x}' y='{y - 3}'>{unicode.truncate(district, 24)}</text>")
       labels.push("<text class='tick' x='{x}' y='{y + 12}'>{rule}</text>")
     } else if height >= 11 {
       brief =
-        "{unicode.truncate(district, 14)}, priority {section.priority}, {section.allowed_mm} mm"
+        "{unicode.truncate(district, 12)}, priority {section.priority}, {section.allowed_mm} mm"
       labels.push("<text class='tick' x='{x}' y='{y + 4}'>{brief}</text>")
     }
   }

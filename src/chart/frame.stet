@@ -1,4 +1,5 @@
 // Where things go on the page. Time runs to the right, and mileposts rise upward.
+import markup
 import ../units { Milepost, Second, Span }
 import ./outline { Corner }
 
@@ -7,10 +8,13 @@ pub const margin = 40
 pub const panel_width = 540
 
 // The left edge of the panel for each direction.
-pub const panel_lefts = [80, 640]
+pub const panel_lefts = [80, 662]
 
 // The left edge of the labels beside the panels.
-pub const notes_left = 1192
+pub const notes_left = 1212
+
+// A strip across the page, drawn as if its top were at 0.
+pub data Band { height: Int, content: Html }
 
 // The road and time that one panel shows.
 pub data Frame { road: Span, storm_end: Second }

@@ -7,16 +7,14 @@ import ../reports { GapLimits }
 import ../storm { Storm }
 import ../units { Direction, Lane, miles_text }
 import ./axes { mile_axis, section_labels, time_axis }
-import ./frame { Frame, margin, page_width, panel_lefts }
+import ./frame { Band, Frame, margin, page_width, panel_lefts }
 import ./panel { Shade, panel }
+import ./snow_bars { snowfall_band }
 
 const style: Html = embed "style.html"
 
-// A strip across the page, drawn as if its top were at 0.
-pub data Band { height: Int, content: Html }
-
 pub fn draw_chart(storm: Storm, limits: GapLimits, lanes: [LaneHistory], ranked: [Patch]) -> Text {
-  var bands: List<Band> = [title(storm, ranked), legend()]
+  var bands: List<Band> = [title(storm, ranked), snowfall_band(storm), legend()]
   for route in 0..storm.routes.size { bands.push(route_band(storm, route, lanes, ranked)) }
   bands.push(footnote(limits))
 

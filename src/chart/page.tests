@@ -18,3 +18,10 @@ test "a name can't add markup to the chart" {
 test "a storm with no patches says so" {
   expect chart_of(storm_of([0], [section(0, 1)], [])).contains("no road was deeper than allowed")
 }
+
+test "each hour with snow gets a bar above each direction" {
+  svg = chart_of(storm_of([20, 0, 10], [section(0, 100)], []))
+  expect svg.count("class='snow'") == 4
+  expect svg.contains("<rect class='snow' x='369.00' y='-14' width='162.00' height='14'/>")
+  expect svg.contains("30 mm in all")
+}

@@ -8,6 +8,7 @@ path { fill-rule: evenodd }
 .bold { font-weight: bold }
 .middle { text-anchor: middle }
 .end { text-anchor: end }
+.snow { fill: #8fa3ba }
 .bracket { fill: #9aa7b5 }
 .border { fill: none; stroke: #9aa7b5 }
 .uncharted { fill: #e2dfd8 }
