@@ -9,15 +9,32 @@ import ../units { Direction, Lane, miles_text }
 import ./axes { mile_axis, section_labels, time_axis }
 import ./frame { Band, Frame, margin, page_width, panel_lefts }
 import ./panel { Shade, panel }
+import ./ranking { ranking_band }
 import ./snow_bars { snowfall_band }
 
 const style: Html = embed "style.html"
 
-pub fn draw_chart(storm: Storm, limits: GapLimits, lanes: [LaneHistory], ranked: [Patch]) -> Text {
-  var bands: List<Band> = [title(storm, ranked), snowfall_band(storm), legend()]
-  for route in 0..storm.routes.size { bands.push(route_band(storm, route, lanes, ranked)) }
-  bands.push(footnote(limits))
+// Any more are listed last, so that they don't push the routes out of sight.
+const patches_on_top = 5
 
+pub fn draw_chart(storm: Storm, limits: GapLimits, lanes: [LaneHistory], ranked: [Patch]) -> Text {
+  var bands: List<Band> = [title(storm, ranked)]
+  if not ranked.is_empty() {
+    bands.push(ranking_band(storm, lanes, ranked.first_items(patches_on_top), 1, ranked[0].score()))
+  }
+
+  bands.extend([snowfall_band(storm), legend()])
+  for route in 0..storm.routes.size { bands.push(route_band(storm, route, lanes, ranked)) }
+  if ranked.size > patches_on_top {
+    others = ranked[patches_on_top..]
+    bands.push(ranking_band(storm, lanes, others, patches_on_top + 1, ranked[0].score()))
+  }
+
+  bands.push(footnote(limits))
+  stack(bands)
+}
+
+fn stack(bands: [Band]) -> Text {
   var groups = List<Html>(), height = 0
   for band in bands {
     groups.push("<g transform='translate(0 {height})'>\n{band.content}</g>\n")

@@ -8,6 +8,7 @@ import ../units { Block }
 import ./axes { grid_times }
 import ./frame { Frame, panel_width }
 import ./outline { Corner, outline }
+import ./ranking { badge, badge_width }
 
 // The scale is the same for every storm, so that two charts can be compared.
 pub table Shade | from_mm: Int | color: Str {
@@ -39,8 +40,8 @@ pub fn panel(
     <svg x='{left}' y='{top}' width='{panel_width}' height='{height}'><g transform='scale(.1)'>
     <rect class='uncharted' width='{panel_width * 10}' height='{height * 10}'/>
     {shading(storm, history, frame)}<path class='grid' d='{grid}'/>
-    {tracks(history, frame)}
-    {patch_outlines(history, ranked, frame)}</g></svg>
+    {patch_outlines(history, ranked, frame)}{tracks(history, frame)}</g>
+    {badges(history, ranked, frame)}</svg>
     <rect class='border' x='{left}' y='{top}' width='{panel_width}' height='{height}'/>
 
     """
@@ -92,11 +93,48 @@ fn tracks(history: LaneHistory, frame: Frame) -> Html {
 
 fn patch_outlines(history: LaneHistory, ranked: [Patch], frame: Frame) -> List<Html> {
   var outlines = List<Html>()
-  for patch in ranked {
+  for index, patch in ranked {
     if patch.lane != history.lane { continue }
     blocks = patch.overruns.map(overrun => overrun.block)
-    outlines.push("<path class='patch' d='{region(blocks, frame)}'/>\n")
+    path = region(blocks, frame)
+    outlines.push("<path class='patch' d='{path}'><title>Patch {index + 1}</title></path>\n")
   }
 
   outlines
+}
+
+// Numbers the patches, worst first. A badge that would cover an earlier one is left out.
+fn badges(history: LaneHistory, ranked: [Patch], frame: Frame) -> List<Html> {
+  var marks = List<Html>(), taken = List<(Int, Int)>()
+  for index, patch in ranked {
+    if patch.lane != history.lane { continue }
+    width = badge_width(index + 1)
+    (x, y) = badge_center(patch, frame, width)
+    if taken.any(other => (other.0 - x).abs() < width and (other.1 - y).abs() < 20) { continue }
+    taken.push((x, y))
+    marks.push(badge(index + 1, x, y))
+  }
+
+  marks
+}
+
+// In whole pixels. It's in the middle of the patch, or just before one that the badge would hide.
+fn badge_center(patch: Patch, frame: Frame, width: Int) -> (Int, Int) {
+  block = middle_block(patch)
+  (start, end) = (frame.x(block.period.start) / 10, frame.x(block.period.end) / 10)
+  reach = width / 2 + 3
+  x = if end - start >= 2 * reach { (start + end) / 2 } else { start - reach }
+  y = (frame.y(block.span.low) + frame.y(block.span.high)) / 20
+  (x.clamp(reach, panel_width - reach), y.clamp(12, frame.height() - 12))
+}
+
+// The block that has half of the patch's area on each side.
+fn middle_block(patch: Patch) -> Block {
+  var area = 0
+  for overrun in patch.overruns {
+    area += overrun.block.area()
+    if 2 * area >= patch.area { return overrun.block }
+  }
+
+  panic("a patch's area is that of its overruns")
 }

@@ -8,14 +8,19 @@ path { fill-rule: evenodd }
 .bold { font-weight: bold }
 .middle { text-anchor: middle }
 .end { text-anchor: end }
+.rule { stroke: #dfe2e6 }
+.badge { fill: #c92414; stroke: #fff }
+.rank { font-size: 12px; font-weight: bold; fill: #fff }
+.score { fill: #e02d1b }
 .snow { fill: #8fa3ba }
 .bracket { fill: #9aa7b5 }
 .border { fill: none; stroke: #9aa7b5 }
 .uncharted { fill: #e2dfd8 }
 /* These are drawn at a tenth of their size. */
 .grid { fill: none; stroke: #1d2733; stroke-opacity: .1; stroke-width: 8 }
-.pass { fill: none; stroke: #1d2733; stroke-width: 13 }
-.raised { fill: none; stroke: #f5a300; stroke-width: 22; stroke-dasharray: 45 30 }
+.pass { fill: none; stroke: #1d2733; stroke-width: 11 }
+.raised { fill: none; stroke: #ffb400; stroke-width: 26; stroke-dasharray: 45 30 }
 .gap { fill: #ffd24d; stroke: #1d2733; stroke-width: 12 }
-.patch { fill: none; stroke: #e02d1b; stroke-width: 22; stroke-linejoin: round; stroke-linecap: round }
+.patch { fill: none; stroke: #e02d1b; stroke-width: 30; pointer-events: all;
+  stroke-linejoin: round; stroke-linecap: round }
 </style>
