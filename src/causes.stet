@@ -72,7 +72,7 @@ fn describe_wait(storm: Storm, span: Span, wait: Period) -> Text {
     (false, false) => "during the storm"
   }
 
-  "No pass at mile {miles_text(span.low)}-{miles_text(span.high)} {when}."
+  "No known pass at mile {miles_text(span.low)}-{miles_text(span.high)} {when}."
 }
 
 fn describe_miss(storm: Storm, miss: Miss) -> Text {

@@ -10,14 +10,14 @@ fn explanations(log: [Report]) -> List<Text> {
   ranked_patches(storm, lanes[..1]).map(patch => explain(storm, lanes, patch).join(" "))
 }
 
-const unplowed = "No pass at mile 0-0.1 during the storm."
+const unplowed = "No known pass at mile 0-0.1 during the storm."
 
 test "a wait is told by the passes around it" {
   expect explanations([]) == [unplowed]
   expect explanations([report(49, 0), report(50, 100), report(89, 0), report(90, 100)]) == [
-    "No pass at mile 0-0.1 until Fri 00:50.",
-    "No pass at mile 0-0.1 from Fri 00:50 to Fri 01:30.",
-    "No pass at mile 0-0.1 after Fri 01:30.",
+    "No known pass at mile 0-0.1 until Fri 00:50.",
+    "No known pass at mile 0-0.1 from Fri 00:50 to Fri 01:30.",
+    "No known pass at mile 0-0.1 after Fri 01:30.",
   ]
 }
 
@@ -46,4 +46,9 @@ test "plowing only the other direction is named" {
     report(minute + 1, 0, lane: southbound),
   ])
   expect explanations(log) == ["{unplowed} The other direction was plowed 2 times meanwhile."]
+}
+
+test "a storm of more than six days is told by dates" {
+  expect storm_of(List.filled(144, 0), [section(0, 100)], []).clock(60) == "Fri 00:01"
+  expect storm_of(List.filled(145, 0), [section(0, 100)], []).clock(60) == "8 Jan 00:01"
 }

@@ -41,8 +41,10 @@ pub data Storm {
 
 pub fn Storm.end(self) -> Second { @hours * per_hour }
 
-// Such as "Fri 03:20".
-pub fn Storm.clock(self, time: Second) -> Text { @start.format_after(time, "%a %H:%M") }
+// Such as "Fri 03:20", or "8 Jan 03:20" in a storm so long that a weekday could repeat.
+pub fn Storm.clock(self, time: Second) -> Text {
+  @start.format_after(time, if @hours <= 6 * 24 { "%a %H:%M" } else { "%-d %b %H:%M" })
+}
 
 // Such as "northbound".
 pub fn Storm.direction_name(self, lane: Lane) -> Text {

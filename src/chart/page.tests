@@ -30,8 +30,8 @@ test "the five worst patches are listed above the routes, and the rest below" {
   sections = List.filled_by(4, i => section(i * 1000, (i + 1) * 1000, priority: 4 - i))
   svg = chart_of(storm_of([60], sections, []))
   (above, some(below)) = svg.cut_text("Snowfall each hour") else panic("there's a snowfall heading")
-  expect above.count("No pass at") == 5 and below.count("No pass at") == 3
-  expect above.cut_text("No pass at").0.contains("CR 1 northbound, mile 3-4")
+  expect above.count("No known pass at") == 5 and below.count("No known pass at") == 3
+  expect above.cut_text("No known pass at").0.contains("CR 1 northbound, mile 3-4")
   expect below.contains("CR 1 southbound, mile 0-1")
 
   // Each rank is in the table and on a panel.
