@@ -1,5 +1,6 @@
 // These tests run the real main on a simulated machine.
 import server/scenarios { CommandResult, read_file, run_command, write_file }
+import ./fixtures { usual_limits }
 
 const roads = """
   route,heading,from_mile,to_mile,district,priority,allowed_mm
@@ -99,4 +100,47 @@ test "each kind of failure has its own exit code" with scenarios {
     expect run_with("--max-gap-minutes 0").exit_code == 2
     expect run_with("-o no/x") == refused(3, "couldn't write no/x: no such file or folder")
   })
+}
+
+// A cell that's valid somewhere, or at the edge of what's valid.
+table OddCell | text: Str {
+  blank       | ""
+  zero        | "0"
+  tiny        | "0.001"
+  heaviest    | "1000"
+  far         | "300"
+  largest     | "9223372036854775807"
+  first_year  | "0000-01-01 00:00"
+  last_year   | "9999-12-31 23:00"
+  zoned       | "2027-01-08 00:00+23:59"
+  south       | "south"
+  up          | "up"
+  quote       | "\""
+}
+
+test "with any one cell replaced, the input is charted or refused" {
+  for odd in OddCell.all {
+    for file, text in [roads, snow, plows] {
+      for line_index, line in text.lines() {
+        for column in 0..=line.count(",") {
+          var cells: List<Text> = line.split(',').map(cell => "{cell}")
+          cells[column] = odd.text
+          var lines: List<Text> = text.lines().map(each => "{each}")
+          lines[line_index] = cells.join(",")
+          var files: List<Text> = [roads, snow, plows]
+          files[file] = lines.join("\n")
+          svg = chart_of(files) catch Invalid(_) { continue }
+          expect svg.ends_with("</svg>\n")
+        }
+      }
+    }
+  }
+}
+
+fn chart_of(files: [Text]) -> Text {
+  var storm = read_snowfall(files[1])
+  storm.routes = read_roads(files[0], storm.districts)
+  storm.reports = read_plows(files[2], storm.start, storm.routes)
+  lanes = reconstruct(storm, usual_limits)
+  draw_chart(storm, usual_limits, lanes, ranked_patches(storm, lanes))
 }
