@@ -1,6 +1,6 @@
 // Says why a patch stayed buried, using only what the reports show.
 import ./history { LaneHistory, Miss, history_of }
-import ./patches { Overrun, Patch }
+import ./patches { Overrun, Patch, middle_by_area }
 import ./reports { Link }
 import ./storm { Storm }
 import ./units { Period, Span, miles_text }
@@ -8,8 +8,11 @@ import ./units { Period, Span, miles_text }
 // Returns one or more sentences.
 pub fn explain(storm: Storm, lanes: [LaneHistory], patch: Patch) -> List<Text> {
   history = history_of(lanes, patch.lane)
-  span = patch.worst.block.span
-  wait = wait_behind(patch.worst, history)
+
+  // The deepest stretch is often a sliver where the plows turn, which says little about the rest.
+  typical = middle_by_area(patch.overruns.sorted_by(overrun => overrun.block.period.seconds()))
+  span = typical.block.span
+  wait = wait_behind(typical, history)
   var sentences: List<Text> = [describe_wait(storm, span, wait)]
 
   misses = history.misses.filter(miss => would_have_helped(miss, patch, history))

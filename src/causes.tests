@@ -21,6 +21,11 @@ test "a wait is told by the passes around it" {
   ]
 }
 
+test "a sliver that's never plowed doesn't speak for its patch" {
+  expect explanations([report(79, 1), report(80, 100)])
+    == ["No known pass at mile 0.001-0.1 until Fri 01:20."]
+}
+
 test "a run with the blade up is named as a whole" {
   expect explanations([report(5, 0, :up), report(6, 50, :up), report(7, 100, :up)])
     == ["{unplowed} Plow 7 had its blade up between mile 0 (Fri 00:05) and mile 0.1 (Fri 00:07)."]

@@ -23,6 +23,18 @@ pub data Patch {
 
 pub fn Patch.score(self) -> Int { @area / @priority }
 
+// The overrun that has half of the area on each side of it in the list.
+pub fn middle_by_area(overruns: [Overrun]) -> Overrun {
+  whole = overruns.sum(overrun => overrun.block.area())
+  var area = 0
+  for overrun in overruns {
+    area += overrun.block.area()
+    if 2 * area >= whole { return overrun }
+  }
+
+  panic("a patch has an overrun")
+}
+
 // Returns the worst patch first.
 pub fn ranked_patches(storm: Storm, lanes: [LaneHistory]) -> List<Patch> {
   rank(lanes.flat_map(history => patches_in(storm, history)))

@@ -1,7 +1,7 @@
 // Draws one direction of one route: its depths, its plows' tracks and its patches.
 import markup
 import ../history { LaneHistory }
-import ../patches { Patch }
+import ../patches { Patch, middle_by_area }
 import ../reports { Report }
 import ../storm { Storm }
 import ../units { Block }
@@ -120,21 +120,10 @@ fn badges(history: LaneHistory, ranked: [Patch], frame: Frame) -> List<Html> {
 
 // In whole pixels. It's in the middle of the patch, or just before one that the badge would hide.
 fn badge_center(patch: Patch, frame: Frame, width: Int) -> (Int, Int) {
-  block = middle_block(patch)
+  block = middle_by_area(patch.overruns).block
   (start, end) = (frame.x(block.period.start) / 10, frame.x(block.period.end) / 10)
   reach = width / 2 + 3
   x = if end - start >= 2 * reach { (start + end) / 2 } else { start - reach }
   y = (frame.y(block.span.low) + frame.y(block.span.high)) / 20
   (x.clamp(reach, panel_width - reach), y.clamp(12, frame.height() - 12))
-}
-
-// The block that has half of the patch's area on each side.
-fn middle_block(patch: Patch) -> Block {
-  var area = 0
-  for overrun in patch.overruns {
-    area += overrun.block.area()
-    if 2 * area >= patch.area { return overrun.block }
-  }
-
-  panic("a patch's area is that of its overruns")
 }
