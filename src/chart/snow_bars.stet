@@ -22,6 +22,8 @@ pub fn snowfall_band(storm: Storm) -> Band {
   for district in storm.districts {
     base += row_height
     hourly = district.snowfall.hourly
+    peak = hourly.max() else panic("a storm has an hour")
+    totals = "{hourly.sum()} mm in all, peak {peak}"
     row = bars(hourly, heaviest)
     for left in panel_lefts {
       parts.push("<g transform='translate({left} {base})'>{row}</g>\n")
@@ -29,7 +31,7 @@ pub fn snowfall_band(storm: Storm) -> Band {
 
     parts.push("""
       <text x='{notes_left + 10}' y='{base - 16}'>{unicode.truncate(district.name, 24)}</text>
-      <text class='tick' x='{notes_left + 10}' y='{base - 1}'>{hourly.sum()} mm in all</text>
+      <text class='tick' x='{notes_left + 10}' y='{base - 1}'>{totals}</text>
       """)
   }
 

@@ -18,9 +18,9 @@ path { fill-rule: evenodd }
 .uncharted { fill: #e2dfd8 }
 /* These are drawn at a tenth of their size. */
 .grid { fill: none; stroke: #1d2733; stroke-opacity: .1; stroke-width: 8 }
-.pass { fill: none; stroke: #1d2733; stroke-width: 11 }
+.pass { fill: none; stroke: #1d2733; stroke-width: 9 }
 .raised { fill: none; stroke: #ffb400; stroke-width: 26; stroke-dasharray: 45 30 }
 .gap { fill: #ffd24d; stroke: #1d2733; stroke-width: 12 }
-.patch { fill: none; stroke: #e02d1b; stroke-width: 30; pointer-events: all;
+.patch { fill: none; stroke: #e02d1b; stroke-width: 20; pointer-events: all;
   stroke-linejoin: round; stroke-linecap: round }
 </style>
