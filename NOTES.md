@@ -20,3 +20,25 @@ The spec is silent on these. Each says what the program does today.
 3. A stretch's depth is exactly the snowfall since its last clearing, in whole millimeters.
 4. A road is outlined wherever and whenever it was deeper than allowed, and nowhere else.
 5. A patch never ranks below one that's smaller and on a road that matters no more.
+
+## Other rules
+- Every road is bare when the first hour begins. A pass leaves 0 mm, and snow doesn't melt or drift.
+- Every route has two directions, of one lane each.
+- Stretches end at each tenth of a mile, at the ends of sections, and wherever a pass began or ended.
+- A stretch is cleared when the plow leaves it, at a steady speed between reports, rounded up to
+  the second.
+- Standing still, backing up, turning around or changing routes ends a pass.
+- One plow's reports with the same time are taken in the file's order.
+- A depth equal to the allowed depth isn't over it.
+- A patch is connected road and time, in one direction. It's split where the priority changes.
+- Patches with equal scores rank by priority, then size, and then in the chart's order.
+- A patch's depth is where it was furthest over its limit. Its explanation gives the wait at a
+  typical stretch, and the longest raised blade and gap in the reports that fed it.
+- A patch's number is left off its panel if it would cover a worse patch's. It's still outlined
+  and listed.
+- Names are matched exactly. An unknown route or district is refused, and so are overlapping
+  sections and a repeated hour.
+- A report may be beyond its route's ends or outside the storm's hours, and only the charted part
+  of its pass counts. Reports outside the hours are counted in a note on standard error.
+- Times with UTC offsets are all shown at the offset of the first row of snowfall.
+- `--out` may not be one of the inputs.
