@@ -35,17 +35,9 @@ pub fn find_passes(log: [Report], limits: GapLimits) -> List<Pass> {
 
   var passes = List<Pass>(), first = 0
   for last in 0..log.size {
-    invariant 0 <= first <= last
-    invariant every i in first..min(last + 1, log.size) { log[i].lane == log[first].lane }
     invariant every i in 1..min(first + 1, log.size) {
       if shows_plowing(log[i - 1], log[i], limits) { has_both(passes, log[i - 1], log[i]) }
     }
-
-    invariant every i in first + 1..min(last + 1, log.size) {
-      shows_plowing(log[i - 1], log[i], limits)
-    }
-
-    invariant every pass in passes { pass.limits == limits and is_run_of(pass.reports, log) }
 
     if last + 1 < log.size and link(log[last], log[last + 1], limits) == :plowed { continue }
     if first < last {

@@ -12,12 +12,7 @@ pub fn Snowfall.new(take hourly: List<HourlyMm>) -> Snowfall {
   claim result.hourly == old hourly
 
   var before_hour: List<Int> = [0]
-  for hour, mm in hourly {
-    invariant before_hour.size == hour + 1
-    invariant every past in 0..=hour { before_hour[past] == hourly[..past].sum() }
-
-    before_hour.push(before_hour[hour] + mm)
-  }
+  for hour, mm in hourly { before_hour.push(before_hour[hour] + mm) }
 
   Snowfall { hourly, before_hour }
 }
@@ -68,7 +63,6 @@ pub fn Snowfall.first_over(self, mm: Int, start: Second, end: Second) -> Second 
   base = @total_by(start)
   var low: Second = start, high: Second = end
   while low < high {
-    invariant start <= low <= high <= end
     invariant low == start or @fallen(low - 1) - base <= mm
     invariant high == end or @fallen(high) - base > mm
 

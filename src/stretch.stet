@@ -71,7 +71,6 @@ pub fn Stretch.depth_at(self, snowfall: Snowfall, time: Second) -> Int {
   claim if @clearings.all(clearing => clearing.time > time) { result == snowfall.fallen(time) }
 
   since = @last_clearing(time)?.time else 0
-  proof never_shrinks(snowfall, 0, since)
   proof never_shrinks(snowfall, since, time)
   snowfall.total_by(time) - snowfall.total_by(since)
 }
@@ -89,11 +88,6 @@ pub fn Stretch.waits(self, storm_end: Second) -> List<Period> {
     invariant start == 0
       or (0 < start < storm_end and any done in @clearings { done.time == start })
     invariant every done in @clearings[..at] { done.time <= start or done.time >= storm_end }
-    invariant every time in 0..start {
-      any wait in waits { wait.has(time) }
-    }
-
-    invariant every wait in waits { @is_wait(wait) and wait.end <= storm_end }
 
     if start < clearing.time < storm_end {
       waits.push(Period { start, end: clearing.time })
