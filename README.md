@@ -61,7 +61,8 @@ clocks changed during the storm, give every time a UTC offset, as in `2027-01-07
 - Putting each plow's reports in order, giving each stretch its passes and allowed depth, the exact
   second of a clearing, and joining and measuring patches. A second-by-second model checks these on
   generated storms.
-- Reading the files, giving each stretch its district's snow, the explanations, the CSV tables and
-  the drawing. test/large.sh runs a county of 800 miles and 105,000 reports.
+- Reading the files, giving each stretch its district's snow, the score's formula, the
+  explanations, the CSV tables and the drawing.
+- test/large.sh runs a county of 800 miles and 105,000 reports.
 
 Overflow and indexes that aren't proved safe are checked at run time.
