@@ -8,9 +8,19 @@ pub type Pass { pub readonly reports: List<Report>, pub readonly limits: GapLimi
   claim every report in @reports { report.lane == @reports[0].lane }
   claim every i in 1..@reports.size { shows_plowing(@reports[i - 1], @reports[i], @limits) }
 
-// Puts each plow's reports together, in order of time. Those that tie keep their order.
+// Whether each plow's reports are together, and in order of time.
+pub spec fn is_in_travel_order(log: [Report]) -> Bool {
+  every i in 0..log.size {
+    every j in i..log.size {
+      log[i].plow <= log[j].plow and if log[i].plow == log[j].plow { log[i].time <= log[j].time }
+    }
+  }
+}
+
 pub fn in_travel_order(reports: [Report]) -> List<Report> {
   claim is_permutation(result, reports)
+  claim is_in_travel_order(result)
+  claim keeps_ties(result, reports, (a, b) => (a.plow[..], a.time) < (b.plow[..], b.time))
 
   reports.sorted_by(report => (report.plow[..], report.time))
 }
@@ -24,9 +34,19 @@ pub spec fn has_both(passes: [Pass], first: Report, second: Report) -> Bool {
   any pass in passes { pass.reports.has(first) and pass.reports.has(second) }
 }
 
-// `log` comes from `in_travel_order`.
+// Whether the plow sent no other report between any two that `pass` joins.
+pub spec fn Pass.skips_none_of(self, reports: [Report]) -> Bool {
+  every i in 1..@reports.size {
+    every other in reports {
+      not (other.plow == @reports[i].plow and @reports[i - 1].time < other.time < @reports[i].time)
+    }
+  }
+}
+
 pub fn find_passes(log: [Report], limits: GapLimits) -> List<Pass> {
+  proved require is_in_travel_order(log)
   claim every pass in result { pass.limits == limits and is_run_of(pass.reports, log) }
+  claim every pass in result { pass.skips_none_of(log) }
 
   // No plowing is left out.
   claim every i in 1..log.size {

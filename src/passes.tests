@@ -32,6 +32,12 @@ test "two plows' reports may be mixed, in any order" {
   ]) == [(0, 1000), (500, 1500)]
 }
 
+test "one plow's reports with the same time are taken in the file's order" {
+  (start, finish) = (report(0, 0), report(2, 1000))
+  expect ends_of([finish, report(1, 500), report(1, 500, :up), start]) == [(0, 500)]
+  expect ends_of([finish, report(1, 500, :up), report(1, 500), start]) == [(500, 1000)]
+}
+
 test "a pass clears a span as it leaves it, and only if it drove all of it in that lane" {
   pass = passes_of([report(0, 1000), report(2, 2000), report(8, 3000)])[0]
   expect pass.clears(northbound, Span { low: 1000, high: 1500 }) == 60

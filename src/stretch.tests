@@ -1,9 +1,14 @@
 import ./fixtures { northbound, report, southbound, usual_limits }
 import ./passes { find_passes }
+import ./reports { Report }
 
 // The first tenth of a mile, which a northbound plow leaves at each of these minutes.
 fn plowed_at(minutes: [Int], lane: Lane = northbound) -> Stretch {
-  log = minutes.flat_map(minute => [report(minute - 1, 0), report(minute, 100)])
+  var log = List<Report>()
+  for index, minute in minutes {
+    log.extend([report(minute - 1, 0, plow: "{index}"), report(minute, 100, plow: "{index}")])
+  }
+
   Stretch(lane, Span { low: 0, high: 100 }, find_passes(log, usual_limits))
 }
 
