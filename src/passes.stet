@@ -6,6 +6,7 @@ import ./units { Lane, Milepost, Second, Span }
 pub type Pass { pub readonly reports: List<Report>, pub readonly limits: GapLimits }
   claim @reports.size >= 2
   claim every report in @reports { report.lane == @reports[0].lane }
+  claim every report in @reports { report.plow == @reports[0].plow }
   claim every i in 1..@reports.size { shows_plowing(@reports[i - 1], @reports[i], @limits) }
 
 // Whether each plow's reports are together, and in order of time.
@@ -87,6 +88,9 @@ pub spec fn Pass.traveled(self, lane: Lane, span: Span) -> Bool {
 pub fn Pass.clears(self, lane: Lane, span: Span) -> Second? {
   claim (result is not none) == @traveled(lane, span)
   claim if result is some(time) { @was_near(far_end(span, lane), time) }
+  claim every time: Second {
+    (result == time) == (@traveled(lane, span) and @reaches(far_end(span, lane), time))
+  }
 
   (entry, exit) = match lane.direction {
     :rising => (span.low, span.high)
@@ -96,7 +100,43 @@ pub fn Pass.clears(self, lane: Lane, span: Span) -> Second? {
   if @start().lane != lane { return none }
   if @start().distance_to(entry) < 0 or @finish().distance_to(exit) > 0 { return none }
   next = @reports.partition_point(report => report.distance_to(exit) > 0)
-  arrival(@reports[next - 1], @reports[next], exit)
+  time = arrival(@reports[next - 1], @reports[next], exit)
+  prove every other: Second {
+    if @reaches(exit, other) { other == time }
+  } by {
+    reaches_once(self, exit, time, other)
+  }
+
+  time
+}
+
+proof fn never_turns_back(pass: Pass, i: Int, j: Int) {
+  require 0 <= i <= j < pass.reports.size
+  claim pass.reports[i].distance_to(pass.reports[j].milepost) >= 0
+}
+
+proof fn arrives_once(before: Report, after: Report, milepost: Int, one: Int, other: Int) {
+  require arrives(before, after, milepost, one), arrives(before, after, milepost, other)
+  claim one == other
+}
+
+proof fn reaches_once(pass: Pass, milepost: Int, one: Int, other: Int) {
+  require pass.reaches(milepost, one), pass.reaches(milepost, other)
+  claim one == other
+
+  spec log = pass.reports
+  prove every i in 1..log.size {
+    every j in 1..log.size {
+      if arrives(log[i - 1], log[i], milepost, one)
+          and arrives(log[j - 1], log[j], milepost, other) {
+        one == other
+      }
+    }
+  } by {
+    if i < j { never_turns_back(pass, i, j - 1) }
+    if j < i { never_turns_back(pass, j, i - 1) }
+    if i == j { arrives_once(log[i - 1], log[i], milepost, one, other) }
+  }
 }
 
 pub spec fn far_end(span: Span, lane: Lane) -> Int {
@@ -112,11 +152,26 @@ pub spec fn Pass.was_near(self, milepost: Int, time: Int) -> Bool {
   }
 }
 
+// Whether a plow that drove steadily between two reports got to `milepost` by `time`, and wasn't
+// there a second earlier.
+pub spec fn arrives(before: Report, after: Report, milepost: Int, time: Int) -> Bool {
+  leg = (after.milepost - before.milepost).abs()
+  part = (milepost - before.milepost).abs()
+  seconds = after.time - before.time
+  (before.milepost < milepost <= after.milepost or after.milepost <= milepost < before.milepost)
+    and (time - 1 - before.time) * leg < part * seconds <= (time - before.time) * leg
+}
+
+pub spec fn Pass.reaches(self, milepost: Int, time: Int) -> Bool {
+  any i in 1..@reports.size { arrives(@reports[i - 1], @reports[i], milepost, time) }
+}
+
 // When a plow at a steady speed reached `milepost`. It's rounded up, so it's never early.
 fn arrival(before: Report, after: Report, milepost: Milepost) -> Second {
   require before.time < after.time
   require 0 < before.distance_to(milepost) <= before.distance_to(after.milepost)
   claim before.time < result <= after.time
+  claim arrives(before, after, milepost, result)
 
   seconds = after.time - before.time
   before.time

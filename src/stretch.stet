@@ -19,15 +19,35 @@ pub spec fn accounts_for(pass: Pass, lane: Lane, span: Span, time: Int) -> Bool 
   pass.traveled(lane, span) and pass.was_near(far_end(span, lane), time)
 }
 
+// Whether `clearing` names the plow of `pass`, and the second at which it had driven all of `span`.
+pub spec fn is_made_by(clearing: Clearing, pass: Pass, lane: Lane, span: Span) -> Bool {
+  pass.traveled(lane, span)
+    and pass.reaches(far_end(span, lane), clearing.time)
+    and clearing.plow == pass.reports[0].plow
+}
+
+// Whether each of `passes` that drove this stretch is listed exactly once, and nothing else is.
+pub spec fn Stretch.is_cleared_by(self, passes: [Pass]) -> Bool {
+  every clearing: Clearing {
+    @clearings.count_of(clearing) == passes.count(pass => is_made_by(clearing, pass, @lane, @span))
+  }
+}
+
 pub fn Stretch.new(lane: Lane, span: Span, passes: [Pass]) -> Stretch {
   claim result.lane == lane and result.span == span
+  claim result.is_cleared_by(passes)
   claim result.clearings.size == passes.count(pass => pass.traveled(lane, span))
   claim every clearing in result.clearings {
     any pass in passes { accounts_for(pass, lane, span, clearing.time) }
   }
 
   var clearings = List<Clearing>()
-  for pass in passes {
+  for at, pass in passes {
+    invariant every clearing: Clearing {
+      clearings.count_of(clearing)
+        == passes[..at].count(done => is_made_by(clearing, done, lane, span))
+    }
+
     if pass.clears(lane, span) is some(time) {
       clearings.push(Clearing { time, plow: pass.start().plow })
     }
