@@ -1,9 +1,9 @@
 // Reconstructs when every stretch of every lane was cleared.
-import ./passes { Pass, find_passes, in_travel_order }
+import ./passes { Pass, find_passes, in_travel_order, has_all_plowing, never_overlap }
 import ./reports { GapLimits, Link, Report, link }
-import ./storm { Storm }
+import ./storm { Route, Section, Storm }
 import ./stretch { Stretch }
-import ./units { Direction, Lane, Milepost, Span, per_mile }
+import ./units { Lane, Milepost, Span, per_mile }
 
 // A plow takes about 12 seconds over this, so one time of clearing is right for all of it.
 const longest_stretch = per_mile / 10
@@ -23,25 +23,134 @@ pub data LaneHistory {
   stretches: List<Stretch>,
 }
 
+// Whether the lane has all the passes that the reports show in it, once each, and no others.
+pub spec fn LaneHistory.has_own_passes(self, reports: [Report], limits: GapLimits) -> Bool {
+  opaque
+  @passes.all(pass => pass.start().lane == @lane and pass.is_shown_by(reports, limits))
+    and has_all_plowing(@passes, @lane, reports, limits)
+    and never_overlap(@passes)
+}
+
+// Whether each stretch was cleared by just the passes that drove it, and none drove only a part.
+pub spec fn LaneHistory.follows_passes(self) -> Bool {
+  opaque
+  every stretch in @stretches {
+    stretch.lane == @lane and stretch.is_cleared_by(@passes) and every pass in @passes {
+      not (stretch.span.low < pass.start().milepost < stretch.span.high)
+        and not (stretch.span.low < pass.finish().milepost < stretch.span.high)
+    }
+  }
+}
+
+// Whether `spans` cover each section once, in order, and none runs past a section's end.
+pub spec fn tile(spans: [Span], sections: [Section]) -> Bool {
+  opaque
+  spans.all(span => sections.any(section => section.span.holds(span)))
+    and sections.all(section => cover(spans, section.span))
+    and every i in 1..spans.size { spans[i - 1].high <= spans[i].low }
+}
+
+pub spec fn cover(spans: [Span], road: Span) -> Bool {
+  every milepost in road.low..road.high { spans.any(span => span.low <= milepost < span.high) }
+}
+
+pub spec fn LaneHistory.spans(self) -> [Span] { @stretches.map(stretch => stretch.span) }
+
 // Returns each route's two lanes in turn.
 pub fn reconstruct(storm: Storm, limits: GapLimits) -> List<LaneHistory> {
+  claim result.size == 2 * storm.routes.size
+  claim every i in 0..result.size {
+    result[i].lane.route == i / 2 and (result[i].lane.direction == :rising) == (i % 2 == 0)
+  }
+
+  claim every history in result { history.has_own_passes(storm.reports, limits) }
+  claim every history in result { history.follows_passes() }
+  claim every history in result {
+    tile(history.spans(), storm.routes[history.lane.route].sections)
+  }
+
   log = in_travel_order(storm.reports)
   all_passes = find_passes(log, limits)
   all_misses = find_misses(log, limits)
+  prove every pass in all_passes { pass.is_shown_by(storm.reports, limits) }
+  prove every lane: Lane { has_all_plowing(all_passes, lane, storm.reports, limits) }
+
   var lanes = List<LaneHistory>()
   for index, route in storm.routes {
-    for direction in Direction.all {
-      lane = Lane { route: index, direction }
-      passes = all_passes.filter(pass => pass.start().lane == lane)
-      misses = all_misses.filter(miss => miss.first.lane == lane)
-      ends = passes.flat_map(pass => [pass.start().milepost, pass.finish().milepost]).sorted()
-      spans = route.sections.flat_map(section => cut(section.span, ends))
-      stretches = spans.map(span => Stretch(lane, span, passes))
-      lanes.push(LaneHistory { lane, passes, misses, stretches })
+    invariant lanes.size == 2 * index
+    invariant every history in lanes { history.has_own_passes(storm.reports, limits) }
+    invariant every history in lanes { history.follows_passes() }
+    invariant every history in lanes {
+      history.lane.route < index
+        and tile(history.spans(), storm.routes[history.lane.route].sections)
     }
+
+    rising = lane_history(route, Lane { route: index, direction: :rising }, all_passes, all_misses)
+    falling = lane_history(route, rising.lane.reversed(), all_passes, all_misses)
+    proof keeps_own_passes(rising, all_passes, storm.reports, limits)
+    proof keeps_own_passes(falling, all_passes, storm.reports, limits)
+    lanes.push(rising)
+    lanes.push(falling)
   }
 
   lanes
+}
+
+proof fn keeps_own_passes(
+  history: LaneHistory,
+  all_passes: [Pass],
+  reports: [Report],
+  limits: GapLimits,
+) {
+  require history.passes == all_passes.filter(pass => pass.start().lane == history.lane)
+  require every pass in all_passes { pass.is_shown_by(reports, limits) }
+  require has_all_plowing(all_passes, history.lane, reports, limits), never_overlap(all_passes)
+  claim history.has_own_passes(reports, limits)
+
+  prove has_all_plowing(history.passes, history.lane, reports, limits)
+  prove never_overlap(history.passes)
+}
+
+fn lane_history(route: Route, lane: Lane, all_passes: [Pass], all_misses: [Miss]) -> LaneHistory {
+  claim result.lane == lane
+  claim result.passes == all_passes.filter(pass => pass.start().lane == lane)
+  claim result.follows_passes()
+  claim tile(result.spans(), route.sections)
+
+  passes = all_passes.filter(pass => pass.start().lane == lane)
+  misses = all_misses.filter(miss => miss.first.lane == lane)
+  ends = passes.flat_map(pass => [pass.start().milepost, pass.finish().milepost]).sorted()
+  prove every pass in passes {
+    ends.has(pass.start().milepost) and ends.has(pass.finish().milepost)
+  }
+
+  spans = cut_route(route, ends)
+  stretches = spans.map(span => Stretch(lane, span, passes))
+  prove stretches.map(stretch => stretch.span) == spans
+  LaneHistory { lane, passes, misses, stretches }
+}
+
+fn cut_route(route: Route, pass_ends: [Milepost]) -> List<Span> {
+  require pass_ends.is_sorted()
+  claim tile(result, route.sections)
+  claim every span in result {
+    every end in pass_ends { not (span.low < end < span.high) }
+  }
+
+  var spans = List<Span>()
+  for at, section in route.sections {
+    invariant spans.all(span => route.sections.any(each => each.span.holds(span)))
+    invariant route.sections[..at].all(done => cover(spans, done.span))
+    invariant every i in 1..spans.size { spans[i - 1].high <= spans[i].low }
+    invariant (spans.size > 0) == (at > 0)
+    invariant if at > 0 {
+      spans[spans.size - 1].high == route.sections[at - 1].span.high
+    }
+
+    spans.append(cut(section.span, pass_ends))
+  }
+
+  spans
 }
 
 pub fn history_of(lanes: [LaneHistory], lane: Lane) -> read LaneHistory {
@@ -66,6 +175,7 @@ fn cut(road: Span, pass_ends: [Milepost]) -> List<Span> {
   require pass_ends.is_sorted()
   claim result.size > 0 and result[0].low == road.low and result[result.size - 1].high == road.high
   claim every i in 1..result.size { result[i - 1].high == result[i].low }
+  claim cover(result, road) and every span in result { road.holds(span) }
   claim every span in result {
     every end in pass_ends { not (span.low < end < span.high) }
   }

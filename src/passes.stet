@@ -44,10 +44,54 @@ pub spec fn Pass.skips_none_of(self, reports: [Report]) -> Bool {
   }
 }
 
+// Whether the plow sent nothing else from the time of `first` to that of `second`.
+pub spec fn are_in_a_row(first: Report, second: Report, reports: [Report]) -> Bool {
+  every other in reports {
+    if other.plow == first.plow and first.time <= other.time <= second.time {
+      other == first or other == second
+    }
+  }
+}
+
+// Whether `pass` is made of these reports, within these limits. They may be in any order.
+pub spec fn Pass.is_shown_by(self, reports: [Report], limits: GapLimits) -> Bool {
+  @limits == limits and @reports.all(report => reports.has(report)) and @skips_none_of(reports)
+}
+
+// Whether `passes` join every two reports in a row that show plowing in this lane.
+pub spec fn has_all_plowing(
+  passes: [Pass],
+  lane: Lane,
+  reports: [Report],
+  limits: GapLimits,
+) -> Bool {
+  every first in reports {
+    every second in reports {
+      if first.lane == lane
+          and shows_plowing(first, second, limits)
+          and are_in_a_row(first, second, reports) {
+        has_both(passes, first, second)
+      }
+    }
+  }
+}
+
+// Whether no plow is on two of these passes at once, as it would be if one were listed twice.
+pub spec fn never_overlap(passes: [Pass]) -> Bool {
+  every j in 0..passes.size {
+    every i in 0..j {
+      if passes[i].start().plow == passes[j].start().plow {
+        passes[i].finish().time <= passes[j].start().time
+      }
+    }
+  }
+}
+
 pub fn find_passes(log: [Report], limits: GapLimits) -> List<Pass> {
   proved require is_in_travel_order(log)
   claim every pass in result { pass.limits == limits and is_run_of(pass.reports, log) }
   claim every pass in result { pass.skips_none_of(log) }
+  claim never_overlap(result)
 
   // No plowing is left out.
   claim every i in 1..log.size {
@@ -58,6 +102,13 @@ pub fn find_passes(log: [Report], limits: GapLimits) -> List<Pass> {
   for last in 0..log.size {
     invariant every i in 1..min(first + 1, log.size) {
       if shows_plowing(log[i - 1], log[i], limits) { has_both(passes, log[i - 1], log[i]) }
+    }
+
+    invariant never_overlap(passes)
+    invariant every pass in passes {
+      every k in first..log.size {
+        if log[k].plow == pass.start().plow { pass.finish().time <= log[k].time }
+      }
     }
 
     if last + 1 < log.size and link(log[last], log[last + 1], limits) == :plowed { continue }

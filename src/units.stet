@@ -21,6 +21,7 @@ pub data Span { low: Milepost, high: Milepost } where low < high
 
 pub fn Span.length(self) -> Int { @high - @low }
 pub fn Span.overlaps(self, other: Span) -> Bool { @low < other.high and other.low < @high }
+pub spec fn Span.holds(self, other: Span) -> Bool { @low <= other.low and other.high <= @high }
 
 // Whether travel is toward higher mileposts or lower ones.
 pub type Direction = rising | falling
