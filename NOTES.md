@@ -29,6 +29,8 @@ The spec is silent on these. Each says what the program does today.
   the second.
 - Standing still, backing up, turning around or changing routes ends a pass.
 - One plow's reports with the same time are taken in the file's order.
+- `snow_after_mm` counts a millimeter that lands in the very second of the next clearing, so that
+  no snow is lost between rows. It's then 1 mm more than the stretch's depth ever was.
 - A depth equal to the allowed depth isn't over it.
 - A patch is connected road and time, in one direction. It's split where the priority changes.
 - Patches with equal scores rank by priority, then size, and then in the chart's order.

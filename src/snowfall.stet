@@ -53,6 +53,10 @@ pub proof fn never_shrinks(snowfall: Snowfall, earlier: Int, later: Int) {
   claim snowfall.fallen(earlier) <= snowfall.fallen(later)
 }
 
+pub proof fn lands_one_at_a_time(snowfall: Snowfall, time: Int) {
+  claim 0 <= snowfall.fallen(time) - snowfall.fallen(time - 1) <= 1
+}
+
 // Returns the first second in `start..end` by which more than `mm` has fallen since `start`, or
 // `end` if there's none.
 pub fn Snowfall.first_over(self, mm: Int, start: Second, end: Second) -> Second {

@@ -1,6 +1,6 @@
 // One short piece of one lane: when it was cleared, and how deep the snow on it was.
 import ./passes { Pass, far_end }
-import ./snowfall { Snowfall, never_shrinks }
+import ./snowfall { Snowfall, lands_one_at_a_time, never_shrinks }
 import ./units { Lane, Period, Second, Span }
 
 pub data Clearing { time: Second, plow: Text }
@@ -93,6 +93,38 @@ pub fn Stretch.depth_at(self, snowfall: Snowfall, time: Second) -> Int {
   since = @last_clearing(time)?.time else 0
   proof never_shrinks(snowfall, since, time)
   snowfall.total_by(time) - snowfall.total_by(since)
+}
+
+// When the wait that began at clearing `index` ends: at the next one, or else with the storm.
+pub spec fn Stretch.wait_end(self, index: Int, storm_end: Int) -> Int {
+  if index + 1 < @clearings.size { min(@clearings[index + 1].time, storm_end) } else { storm_end }
+}
+
+// The snow that fell from clearing `index` until the next, which is what the next plow took away.
+pub fn Stretch.snow_after(self, snowfall: Snowfall, index: Size) -> Int {
+  require index < @clearings.size and 0 <= @clearings[index].time <= snowfall.end()
+  spec end = @wait_end(index, snowfall.end())
+
+  // It's the depth in the wait's last second, with any millimeter that landed as the plow came.
+  claim result
+    == if @clearings[index].time == end {
+      0
+    } else {
+      @snow_since_clearing(snowfall, end - 1) + snowfall.fallen(end) - snowfall.fallen(end - 1)
+    }
+
+  claim if @clearings[index].time < end {
+    0 <= result - @snow_since_clearing(snowfall, end - 1) <= 1
+  }
+
+  // If no plow came again, it's what was left on the road.
+  claim if @clearings[index + 1..].all(later => later.time > snowfall.end()) {
+    result == @snow_since_clearing(snowfall, snowfall.end())
+  }
+
+  until = @clearings.get(index + 1)?.time else snowfall.end()
+  proof lands_one_at_a_time(snowfall, end)
+  snowfall.total_by(until) - snowfall.total_by(@clearings[index].time)
 }
 
 // Cuts the storm at each clearing, into the periods that the stretch spent waiting for a plow.

@@ -2,14 +2,19 @@ import ./fixtures { northbound, report, southbound, usual_limits }
 import ./passes { find_passes }
 import ./reports { Report }
 
-// The first tenth of a mile, which a northbound plow leaves at each of these minutes.
-fn plowed_at(minutes: [Int], lane: Lane = northbound) -> Stretch {
+// The first tenth of a mile, which a northbound plow leaves at each of these times.
+fn plowed_at_seconds(times: [Int], lane: Lane = northbound) -> Stretch {
   var log = List<Report>()
-  for index, minute in minutes {
-    log.extend([report(minute - 1, 0, plow: "{index}"), report(minute, 100, plow: "{index}")])
+  for index, time in times {
+    log.push(Report { ..report(0, 0, plow: "{index}"), time: time - 60 })
+    log.push(Report { ..report(0, 100, plow: "{index}"), time })
   }
 
   Stretch(lane, Span { low: 0, high: 100 }, find_passes(log, usual_limits))
+}
+
+fn plowed_at(minutes: [Int], lane: Lane = northbound) -> Stretch {
+  plowed_at_seconds(minutes.map(minute => minute * 60), lane)
 }
 
 fn hourly_depths(stretch: Stretch) -> List<Int> {
@@ -34,4 +39,16 @@ test "a road is too deep from the millimeter that passes the limit until it's cl
 
 test "reaching the limit isn't exceeding it" {
   expect plowed_at([]).deeper_than(Snowfall([10, 20, 30]), 60) == []
+}
+
+test "the snow after a clearing is counted up to the next one, or the storm's end" {
+  stretch = plowed_at([30, 90, 90, 200])
+  expect [0, 1, 2].map(index => stretch.snow_after(Snowfall([10, 20, 30]), index)) == [15, 0, 40]
+}
+
+test "a millimeter that lands as the plow comes has fallen, but was never on the road" {
+  // The 26th millimeter lands at 25:31.
+  (stretch, snowfall) = (plowed_at_seconds([0, 1531]), Snowfall([60]))
+  expect stretch.snow_after(snowfall, 0) == 26
+  expect [1530, 1531].map(time => stretch.depth_at(snowfall, time)) == [25, 0]
 }

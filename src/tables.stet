@@ -47,8 +47,7 @@ pub fn clearings(storm: Storm, lanes: [LaneHistory]) -> Text {
       place = place_cells(storm, stretch.lane, stretch.span)
       for index, clearing in stretch.clearings {
         if not (0 <= clearing.time <= storm.end()) { continue }
-        until = stretch.clearings.get(index + 1)?.time else storm.end()
-        mm = snowfall.total_by(until) - snowfall.total_by(clearing.time)
+        mm = stretch.snow_after(snowfall, index)
         writer.write_row(
           copy place + [storm.start.text_after(clearing.time), clearing.plow, "{mm}"]
         )
