@@ -21,7 +21,11 @@ pub data Patch {
   overruns: List<Overrun>,
 }
 
-pub fn Patch.score(self) -> Int { @area / @priority }
+pub fn Patch.score(self) -> Int {
+  claim result * @priority <= @area < (result + 1) * @priority
+
+  @area / @priority
+}
 
 // The overrun that has half of the area on each side of it in the list.
 pub fn middle_by_area(overruns: [Overrun]) -> Overrun {
@@ -44,6 +48,12 @@ pub fn ranked_patches(storm: Storm, lanes: [LaneHistory]) -> List<Patch> {
 fn rank(take patches: List<Patch>) -> List<Patch> {
   claim is_permutation(result, old patches)
   claim every i in 1..result.size { result[i - 1].score() >= result[i].score() }
+  claim every i in 1..result.size {
+    if result[i - 1].score() == result[i].score() {
+      (result[i - 1].priority, result[i].area) <= (result[i].priority, result[i - 1].area)
+    }
+  }
+
   claim every above in 0..result.size {
     every below in above..result.size { not is_plainly_worse(result[below], result[above]) }
   }
@@ -90,7 +100,33 @@ fn are_one_patch(lower: Overrun, higher: Overrun) -> Bool {
     and lower.section.priority == higher.section.priority
 }
 
+// Whether `bounds` holds all the overruns, and one of them reaches each of its sides.
+spec fn just_holds(bounds: Block, overruns: [Overrun]) -> Bool {
+  overruns.all(
+    each => bounds.span.holds(each.block.span)
+      and bounds.period.start <= each.block.period.start
+      and each.block.period.end <= bounds.period.end
+  )
+    and overruns.any(each => each.block.span.low == bounds.span.low)
+    and overruns.any(each => each.block.span.high == bounds.span.high)
+    and overruns.any(each => each.block.period.start == bounds.period.start)
+    and overruns.any(each => each.block.period.end == bounds.period.end)
+}
+
 fn patch_of(lane: Lane, overruns: [Overrun]) -> Patch {
+  claim result.lane == lane and result.overruns == overruns
+  claim result.area == overruns.sum(
+    each => (each.block.span.high - each.block.span.low)
+      * (each.block.period.end - each.block.period.start)
+  )
+  claim overruns.has(result.worst) and result.priority == result.worst.section.priority
+  claim every other in overruns {
+    other.peak_mm - other.section.allowed_mm
+      <= result.worst.peak_mm - result.worst.section.allowed_mm
+  }
+
+  claim just_holds(result.bounds, overruns)
+
   // Of those that are equally deep, the worst is the one that was too deep for longest.
   worst = overruns.max_by(
     overrun => (overrun.peak_mm - overrun.section.allowed_mm, overrun.block.period.seconds())

@@ -54,10 +54,18 @@ pub fn Storm.direction_name(self, lane: Lane) -> Text {
 }
 
 pub fn Storm.section_of(self, stretch: Stretch) -> Section {
+  claim every section in @routes[stretch.lane.route].sections {
+    if section.span.holds(stretch.span) { result == section }
+  }
+
   sections = @routes[stretch.lane.route].sections
   sections[sections.partition_point(section => section.span.high <= stretch.span.low)]
 }
 
 pub fn Storm.snowfall_on(self, stretch: Stretch) -> read Snowfall {
+  claim every section in @routes[stretch.lane.route].sections {
+    if section.span.holds(stretch.span) { result == @districts[section.district].snowfall }
+  }
+
   @districts[@section_of(stretch).district].snowfall
 }
