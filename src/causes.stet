@@ -1,6 +1,7 @@
 // Says why a patch stayed buried, using only what the reports show.
 import ./history { LaneHistory, Miss, history_of }
-import ./patches { Overrun, Patch, middle_by_area }
+import ./overruns { Overrun }
+import ./patches { Patch, middle_by_area }
 import ./reports { Link }
 import ./storm { Storm }
 import ./units { Period, Span, miles_text }

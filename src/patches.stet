@@ -1,12 +1,9 @@
 // Finds the patches of road and time that were deeper than allowed, and ranks them.
 import graph { UnionFind }
 import ./history { LaneHistory }
-import ./storm { Priority, Section, Storm }
+import ./overruns { Overrun, is_too_deep, overruns_in }
+import ./storm { Priority, Storm }
 import ./units { Block, Lane }
-
-// One stretch, from when it got too deep until it was cleared or the storm ended. `stretch` is a
-// position in its lane's history.
-pub data Overrun { stretch: Size, section: Section, block: Block, peak_mm: Int }
 
 // In thousandths of a mile, times seconds.
 pub type Area = Int where it > 0
@@ -41,7 +38,31 @@ pub fn middle_by_area(overruns: [Overrun]) -> Overrun {
 
 // Returns the worst patch first.
 pub fn ranked_patches(storm: Storm, lanes: [LaneHistory]) -> List<Patch> {
-  rank(lanes.flat_map(history => patches_in(storm, history)))
+  claim every history in lanes { miss_nothing(result, storm, history) }
+  claim every patch in result {
+    any history in lanes { patch.is_true_in(storm, history) }
+  }
+
+  claim every i in 1..result.size { result[i - 1].score() >= result[i].score() }
+
+  var patches = List<Patch>()
+  for at, history in lanes {
+    invariant every done in lanes[..at] { miss_nothing(patches, storm, done) }
+    invariant every patch in patches {
+      any done in lanes { patch.is_true_in(storm, done) }
+    }
+
+    patches.append(patches_in(storm, history))
+  }
+
+  spec unranked = patches
+  ranked = rank(patches)
+  proof permutation_all(
+    ranked,
+    unranked,
+    patch => lanes.any(history => patch.is_true_in(storm, history)),
+  )
+  ranked
 }
 
 // Patches that tie on everything keep their order, which is by route, direction and milepost.
@@ -69,29 +90,64 @@ spec fn is_plainly_worse(patch: Patch, other: Patch) -> Bool {
     and (patch.area > other.area or patch.priority < other.priority)
 }
 
-fn patches_in(storm: Storm, history: LaneHistory) -> List<Patch> {
-  var overruns = List<Overrun>(), sets = UnionFind.new(), first_of_previous = 0
-  for index, stretch in history.stretches {
-    section = storm.section_of(stretch)
-    snowfall = storm.snowfall_on(stretch)
-    first = overruns.size
-    for period in stretch.deeper_than(snowfall, section.allowed_mm) {
-      block = Block { span: stretch.span, period }
-      peak_mm = stretch.depth_at(snowfall, period.end - 1)
-      overrun = Overrun { stretch: index, section, block, peak_mm }
-      for neighbor in first_of_previous..first {
-        if are_one_patch(overruns[neighbor], overrun) { _ = sets.union(neighbor, overruns.size) }
+// Whether each second in which a stretch of this lane was too deep is in one of the lane's patches.
+pub spec fn miss_nothing(patches: [Patch], storm: Storm, history: LaneHistory) -> Bool {
+  every stretch in history.stretches {
+    every time in 0..storm.end() {
+      if is_too_deep(storm, stretch, time) {
+        any patch in patches {
+          patch.lane == history.lane
+            and any overrun in patch.overruns { overrun.has(stretch.span, time) }
+        }
       }
-
-      overruns.push(overrun)
     }
+  }
+}
 
-    first_of_previous = first
+pub spec fn Patch.is_true_in(self, storm: Storm, history: LaneHistory) -> Bool {
+  opaque
+  @lane == history.lane and every overrun in @overruns { overrun.is_true_in(storm, history) }
+}
+
+fn patches_in(storm: Storm, history: LaneHistory) -> List<Patch> {
+  claim miss_nothing(result, storm, history)
+  claim every patch in result { patch.is_true_in(storm, history) }
+
+  connected_groups(overruns_in(storm, history)).map(group => patch_of(history.lane, group))
+}
+
+// Gathers the overruns that are one patch. They have to be in order of stretch.
+fn connected_groups(overruns: [Overrun]) -> List<List<Overrun>> {
+  claim every overrun in overruns {
+    any group in result { group.has(overrun) }
+  }
+
+  claim every group in result {
+    every overrun in group { overruns.has(overrun) }
+  }
+
+  var sets = UnionFind.new(), first_of_previous = 0, first = 0
+  for index, overrun in overruns {
+    if overrun.stretch != overruns[first].stretch { (first_of_previous, first) = (first, index) }
+    for neighbor in first_of_previous..first {
+      if are_one_patch(overruns[neighbor], overrun) { _ = sets.union(neighbor, index) }
+    }
   }
 
   var groups = Map<Size, List<Overrun>>()
-  for index, overrun in overruns { groups.get_or_insert(sets.find(index), []).push(overrun) }
-  groups.map((_, group) => patch_of(history.lane, group))
+  for index, overrun in overruns {
+    invariant every done in overruns[..index] {
+      any _, group in groups { group.has(done) }
+    }
+
+    invariant every _, group in groups {
+      every member in group { overruns.has(member) }
+    }
+
+    groups.get_or_insert(sets.find(index), []).push(overrun)
+  }
+
+  groups.values()
 }
 
 fn are_one_patch(lower: Overrun, higher: Overrun) -> Bool {

@@ -1,6 +1,7 @@
 import ./fixtures { report, section, storm_of, usual_limits }
 import ./history { reconstruct }
 import ./reports { Report }
+import ./storm { Section }
 
 // With 60 mm an hour, a millimeter lands 31 seconds into each minute.
 fn northbound_patches(sections: [Section], log: [Report]) -> List<Patch> {

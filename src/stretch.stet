@@ -157,6 +157,12 @@ pub spec fn Stretch.is_wait(self, period: Period) -> Bool {
     and every time in period.start..period.end { last_bare(@clearings, time) == period.start }
 }
 
+pub spec fn Stretch.is_deepest_at_end(self, snowfall: Snowfall, period: Period) -> Bool {
+  every time in period.start..period.end {
+    @snow_since_clearing(snowfall, time) <= @snow_since_clearing(snowfall, period.end - 1)
+  }
+}
+
 // The periods with more than `mm` on the road, in order. Each lies within one wait.
 pub fn Stretch.deeper_than(self, snowfall: Snowfall, mm: Int) -> List<Period> {
   claim every time in 0..snowfall.end() {
@@ -164,6 +170,7 @@ pub fn Stretch.deeper_than(self, snowfall: Snowfall, mm: Int) -> List<Period> {
   }
 
   claim every period in result { 0 <= period.start and period.end <= snowfall.end() }
+  claim every period in result { @is_deepest_at_end(snowfall, period) }
 
   waits = @waits(snowfall.end())
   var periods = List<Period>()
@@ -174,6 +181,7 @@ pub fn Stretch.deeper_than(self, snowfall: Snowfall, mm: Int) -> List<Period> {
         and every time in period.start..period.end { @snow_since_clearing(snowfall, time) > mm }
     }
 
+    invariant every period in periods { @is_deepest_at_end(snowfall, period) }
     invariant every done in waits[..at] {
       every time in done.start..done.end {
         if @snow_since_clearing(snowfall, time) > mm {
@@ -183,6 +191,12 @@ pub fn Stretch.deeper_than(self, snowfall: Snowfall, mm: Int) -> List<Period> {
     }
 
     start = snowfall.first_over(mm, wait.start, wait.end)
+    prove every time in start..wait.end {
+      snowfall.fallen(time) <= snowfall.fallen(wait.end - 1)
+    } by {
+      never_shrinks(snowfall, time, wait.end - 1)
+    }
+
     if start < wait.end { periods.push(Period { start, end: wait.end }) }
   }
 
