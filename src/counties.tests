@@ -1,0 +1,89 @@
+// Draws small counties and their storms, for the tests that compare the program with a model.
+import random
+import ./fixtures { stamp_of }
+import ./reports { GapLimits, Report }
+import ./snowfall { HourlyMm, Snowfall }
+import ./storm { Compass, District, Route, Section, Storm }
+import ./units { Lane, Span }
+
+pub type Seed = Int where 0 <= it <= 1_000_000
+
+// Each of these is met exactly by some of the steps that the plows take.
+pub const tight_limits = GapLimits { seconds: 300, distance: 200, mph: 80 }
+
+// Plows stay below this milepost, which is past the end of most routes.
+const farthest = 450
+
+fn pick(edit rng: random.Rng, choices: [Int]) -> Int { choices[rng.below(choices.size)] }
+
+// The storm begins at 23:00 on Thursday 7 January 2027, so most cross midnight.
+pub fn drawn_storm(seed: Seed) -> Storm {
+  var rng = random.new(seed)
+  hours = pick(edit rng, [1, 2, 2, 3])
+  var districts = List<District>(), routes = List<Route>(), reports = List<Report>()
+  for index in 0..rng.between(1, 3) {
+    hourly = List.filled_by(hours, _ => drawn_mm(edit rng))
+    districts.push(District { name: "District {index}", snowfall: Snowfall(hourly) })
+  }
+
+  for index in 0..rng.between(1, 3) {
+    heading = Compass.all[rng.below(4)]
+    routes.push(Route {
+      name: "CR {index}",
+      heading,
+      sections: drawn_sections(edit rng, districts.size),
+    })
+  }
+
+  // One name begins another, and their order as text isn't their order as numbers.
+  for plow in ["2", "10", "1"].first_items(pick(edit rng, [0, 1, 2, 2, 3, 3, 3, 3])) {
+    reports.append(wander(edit rng, plow, routes.size, hours * 3600))
+  }
+
+  rng.shuffle(edit reports)
+  Storm { start: stamp_of("2027-01-07 23:00"), hours, districts, routes, reports }
+}
+
+fn drawn_mm(edit rng: random.Rng) -> HourlyMm {
+  rng.between(0, pick(edit rng, [0, 1, 40, 40, 40, 40, 150, 1000]))
+}
+
+// Most sections touch the one before, and many share its priority.
+fn drawn_sections(edit rng: random.Rng, districts: Int) -> List<Section> {
+  var sections = List<Section>(), low = pick(edit rng, [0, 0, 50, 113])
+  for _ in 0..rng.between(1, 3) {
+    high = low + pick(edit rng, [1, 50, 100, 137, 150, 200, 400])
+    sections.push(Section {
+      span: Span { low, high },
+      district: rng.below(districts),
+      priority: pick(edit rng, [1, 1, 1, 2, 3]),
+      allowed_mm: rng.between(0, pick(edit rng, [0, 5, 15, 40])),
+    })
+
+    low = high + pick(edit rng, [0, 0, 0, 50])
+  }
+
+  sections
+}
+
+// A plow that mostly drives forward with its blade down, so that passes are common.
+fn wander(edit rng: random.Rng, plow: Str, routes: Int, storm_end: Int) -> List<Report> {
+  var log = List<Report>(), time = rng.below(1200) - 600, milepost = 50 * rng.below(9)
+  var lane = Lane { route: rng.below(routes), direction: :rising }, is_up = false
+  while time < storm_end + 300 {
+    time += pick(edit rng, [0, 1, 9, 45, 170, 300, 300, 301, 700])
+    is_rising = lane.direction == :rising
+    if rng.below(8) == 0 or milepost == (if is_rising { farthest } else { 0 }) {
+      lane = lane.reversed()
+    } else {
+      step = pick(edit rng, [-50, 0, 37, 50, 50, 100, 150, 200, 201, 250])
+      milepost = (if is_rising { milepost + step } else { milepost - step }).clamp(0, farthest)
+    }
+
+    if rng.below(10) == 0 { lane.route = rng.below(routes) }
+    is_up = rng.below(if is_up { 2 } else { 8 }) == 0
+    log.push(Report { plow, time, lane, milepost, blade: if is_up { :up } else { :down } })
+  }
+
+  log
+}

@@ -1,0 +1,211 @@
+// A slow model, which plays a storm second by second. It calls none of the code that it checks.
+import ./counties { tight_limits }
+import ./reports { Report }
+import ./storm { Section, Storm }
+import ./units { Direction, Lane }
+
+// Two reports in a row from one plow.
+pub data Leg { from: Report, to: Report }
+
+pub fn Leg.miles(self) -> Int { (@to.milepost - @from.milepost).abs() }
+
+pub fn Leg.drives(self, lane: Lane) -> Bool {
+  @from.lane == lane
+    and @to.lane == lane
+    and @miles() > 0
+    and (@to.milepost > @from.milepost) == (lane.direction == :rising)
+}
+
+pub fn Leg.is_too_long(self) -> Bool {
+  seconds = @to.time - @from.time
+  seconds > tight_limits.seconds
+    or @miles() > tight_limits.distance
+    or @miles() * 36 > seconds * tight_limits.mph * 10
+}
+
+pub fn Leg.plows(self, lane: Lane) -> Bool {
+  @drives(lane) and not @is_too_long() and @from.blade == :down and @to.blade == :down
+}
+
+// The model's stretch. `depths` and `fallen` have each second of the storm, and then its end.
+pub data Strip {
+  lane: Lane,
+  low: Int,
+  high: Int,
+  section: Section,
+  cleared: List<(Int, Text)>,
+  depths: List<Int>,
+  fallen: List<Int>,
+}
+
+// The seconds in a row that one strip spent in a patch.
+pub data Spell { strip: Size, start: Int, end: Int }
+
+pub data Buried { lane: Lane, priority: Int, area: Int, spells: List<Spell> }
+
+// The strips are in the chart's order, and the worst patch is first.
+pub data Replay { legs: List<Leg>, strips: List<Strip>, patches: List<Buried> }
+
+pub fn replay(storm: Storm) -> Replay {
+  var legs = List<Leg>(), strips = List<Strip>()
+  for plow in Set.of(storm.reports.map(report => report.plow)) {
+    log = storm.reports.filter(report => report.plow == plow).sorted_by(report => report.time)
+    for i in 1..log.size { legs.push(Leg { from: log[i - 1], to: log[i] }) }
+  }
+
+  for index, route in storm.routes {
+    for direction in Direction.all {
+      lane = Lane { route: index, direction }
+      ends = pass_ends(legs, lane)
+      for section in route.sections {
+        var low: Int = section.span.low
+        for high in section.span.low + 1..=section.span.high {
+          if high % 100 == 0 or high == section.span.high or ends.has(high) {
+            strips.push(play(storm, legs, lane, section, low, high))
+            low = high
+          }
+        }
+      }
+    }
+  }
+
+  patches =
+    flood(strips).sorted_by(patch => (-(patch.area / patch.priority), patch.priority, -patch.area))
+  Replay { legs, strips, patches }
+}
+
+fn pass_ends(legs: [Leg], lane: Lane) -> List<Int> {
+  var ends = List<Int>()
+  for i, leg in legs {
+    if not leg.plows(lane) { continue }
+    if not (legs.get(i - 1) is some(before) and before.to == leg.from and before.plows(lane)) {
+      ends.push(leg.from.milepost)
+    }
+
+    if not (legs.get(i + 1) is some(after) and after.from == leg.to and after.plows(lane)) {
+      ends.push(leg.to.milepost)
+    }
+  }
+
+  ends
+}
+
+fn play(storm: Storm, legs: [Leg], lane: Lane, section: Section, low: Int, high: Int) -> Strip {
+  exit = if lane.direction == :rising { high } else { low }
+  var cleared = List<(Int, Text)>()
+  for leg in legs {
+    (a, b) = (leg.from, leg.to)
+    if leg.plows(lane) and (a.milepost < exit <= b.milepost or b.milepost <= exit < a.milepost) {
+      var seconds = 0
+      while seconds * leg.miles() < (b.time - a.time) * (exit - a.milepost).abs() { seconds += 1 }
+      cleared.push((a.time + seconds, a.plow))
+    }
+  }
+
+  cleared.sort()
+  times = cleared.map(clearing => clearing.0)
+  hourly = storm.districts[section.district].snowfall.hourly
+
+  // `falling` is in 3,600ths of a millimeter, and lands once it's more than a half.
+  var depths = List<Int>(), fallen = List<Int>(), depth = 0, total = 0, falling = 0
+  for time in 0..=storm.hours * 3600 {
+    if falling > 1800 {
+      (depth, total, falling) = (depth + 1, total + 1, falling - 3600)
+    }
+
+    if times.has(time) { depth = 0 }
+    depths.push(depth)
+    fallen.push(total)
+    if time < storm.hours * 3600 { falling += hourly[time / 3600] }
+  }
+
+  Strip { lane, low, high, section, cleared, depths, fallen }
+}
+
+fn are_joined(lower: Strip, higher: Strip) -> Bool {
+  lower.lane == higher.lane
+    and lower.high == higher.low
+    and lower.section.priority == higher.section.priority
+}
+
+// Erases each patch by a flood fill, a spell at a time.
+fn flood(strips: [Strip]) -> List<Buried> {
+  var too_deep = strips.map(
+    strip => strip.depths[..strip.depths.size - 1].map(depth => depth > strip.section.allowed_mm)
+  )
+  var patches = List<Buried>()
+  for first, strip in strips {
+    while too_deep[first].find(true) is some(first_time) {
+      var patch = Buried { lane: strip.lane, priority: strip.section.priority, area: 0, spells: [] }
+      var pending: List<(Int, Int)> = [(first, first_time)]
+      while pending.pop() is some((row, time)) {
+        if not too_deep[row][time] { continue }
+        joins_lower = row > 0 and are_joined(strips[row - 1], strips[row])
+        joins_higher = row + 1 < strips.size and are_joined(strips[row], strips[row + 1])
+        var start = time
+        while too_deep[row].get(start - 1) == true { start -= 1 }
+        var end = start
+        while too_deep[row].get(end) == true {
+          too_deep[row][end] = false
+          patch.area += strips[row].high - strips[row].low
+          if joins_lower { pending.push((row - 1, end)) }
+          if joins_higher { pending.push((row + 1, end)) }
+          end += 1
+        }
+
+        patch.spells.push(Spell { strip: row, start, end })
+      }
+
+      patches.push(patch)
+    }
+  }
+
+  patches
+}
+
+// The lowest and highest milepost, and the first second and the one after the last.
+pub fn Replay.bounds(self, patch: Buried) -> (Int, Int, Int, Int) {
+  var low = Int.max_value(), high = 0, start = Int.max_value(), end = 0
+  for spell in patch.spells {
+    (low, high) = (min(low, @strips[spell.strip].low), max(high, @strips[spell.strip].high))
+    (start, end) = (min(start, spell.start), max(end, spell.end))
+  }
+
+  (low, high, start, end)
+}
+
+// The depth and the allowed depth, at each place where the patch was furthest over its limit.
+pub fn Replay.worst(self, patch: Buried) -> List<(Int, Int)> {
+  peaks: List<(Int, Int)> = patch.spells.map(spell => {
+    strip = @strips[spell.strip]
+    peak = strip.depths[spell.start..spell.end].max() else panic("a spell has a second")
+    (peak, strip.section.allowed_mm)
+  })
+
+  peaks.filter(peak => peaks.all(other => other.0 - other.1 <= peak.0 - peak.1))
+}
+
+// The rest word things as the output does.
+
+pub fn heading_of(storm: Storm, lane: Lane) -> Text {
+  turns = Int(storm.routes[lane.route].heading) + (if lane.direction == :rising { 0 } else { 2 })
+  ["northbound", "eastbound", "southbound", "westbound"][turns % 4]
+}
+
+pub fn mile(milepost: Int) -> Text { "{F64(milepost) / 1000.0}" }
+
+// An area divided by a priority, to the nearest hundredth of a mile-hour.
+pub fn mile_hours(area: Int, priority: Int = 1) -> Text {
+  hundredths = area.mul_div(100, priority * 1000 * 3600, :half_up) else panic("areas are small")
+  (F64(hundredths) / 100.0).to_fixed(2)
+}
+
+pub fn date_and_time(time: Int) -> Text {
+  since_new_year = (6 * 24 + 23) * 3600 + time
+  [hour, minute, second] = [
+    since_new_year / 3600 % 24,
+    since_new_year / 60 % 60,
+    since_new_year % 60,
+  ]
+  "2027-01-{(1 + since_new_year / 86_400).zero_pad(2)} {hour.zero_pad(2)}:{minute.zero_pad(2)}:{second.zero_pad(2)}"
+}
