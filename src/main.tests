@@ -1,6 +1,8 @@
 // These tests run the real main on a simulated machine.
 import server/scenarios { CommandResult, read_file, run_command, write_file }
+import ./counties { Seed, drawn_storm, tight_limits }
 import ./fixtures { usual_limits }
+import ./replay { date_and_time, heading_of, mile }
 
 const roads = """
   route,heading,from_mile,to_mile,district,priority,allowed_mm
@@ -99,6 +101,61 @@ test "each kind of failure has its own exit code" with scenarios {
     expect run_command("roads snow x") == refused(2, "x: no such file or folder")
     expect run_with("--max-gap-minutes 0").exit_code == 2
     expect run_with("-o no/x") == refused(3, "couldn't write no/x: no such file or folder")
+  })
+}
+
+// Writes a drawn storm's files, with each route's sections and each district's hours backward.
+fn write_storm(storm: Storm) {
+  var road_rows = "{roads.lines()[0]}\n"
+  var snow_rows = "{snow.lines()[0]}\n"
+  var plow_rows = "{plows.lines()[0]}\n"
+  for route in storm.routes {
+    for _, section in reverse route.sections {
+      road_rows.add(
+        "{route.name},{route.heading.name},{mile(section.span.low)},{mile(section.span.high)},"
+      )
+      road_rows.add(
+        "{storm.districts[section.district].name},{section.priority},{section.allowed_mm}\n"
+      )
+    }
+  }
+
+  for district in storm.districts {
+    for hour, mm in reverse district.snowfall.hourly {
+      snow_rows.add("{date_and_time(hour * 3600)},{district.name},{mm}\n")
+    }
+  }
+
+  for report in storm.reports {
+    plow_rows.add(
+      "{date_and_time(report.time)},{report.plow},{storm.routes[report.lane.route].name},"
+    )
+    plow_rows.add("{mile(report.milepost)},{heading_of(storm, report.lane)},{report.blade.name}\n")
+  }
+
+  write_file("roads", road_rows)
+  write_file("snow", snow_rows)
+  write_file("plows", plow_rows)
+}
+
+// Other tests compare these same calls with the model.
+test "a drawn storm's files give the storm's chart and tables" (seed: Seed) with scenarios {
+  set_time_limit(120s)
+  storm = drawn_storm(seed)
+  lanes = reconstruct(storm, tight_limits)
+  ranked = ranked_patches(storm, lanes)
+  views: List<(Text, Text)> = [
+    ("chart", draw_chart(storm, tight_limits, lanes, ranked)),
+    ("patches", tables.ranking(storm, lanes, ranked)),
+    ("depths", tables.depths(storm, lanes)),
+    ("clearings", tables.clearings(storm, lanes)),
+  ]
+  with_tool(() => {
+    write_storm(storm)
+    for (view, output) in views {
+      result = run_with("--show {view} --max-gap-minutes 5 --max-gap-miles 0.2")
+      expect (result.exit_code, result.stdout) == (0, output)
+    }
   })
 }
 
