@@ -1,0 +1,166 @@
+// Reads whole charts of drawn storms as a dispatcher would, and compares them with the model.
+import ../counties { Seed, drawn_storm, tight_limits }
+import ../history { reconstruct }
+import ../patches { ranked_patches }
+import ../replay { Replay, heading_of, replay }
+import ../storm { Storm }
+import ../units { Direction, Lane, Span }
+import ./page { draw_chart }
+import ./svg_reader { Tag, bands_of, filled_at, lines_of }
+
+fn read_chart(storm: Storm) -> List<List<Tag>> {
+  lanes = reconstruct(storm, tight_limits)
+  svg = draw_chart(storm, tight_limits, lanes, ranked_patches(storm, lanes))
+  expect svg.contains("path \{ fill-rule: evenodd }")
+  bands_of(svg)
+}
+
+fn band_titled(bands: [List<Tag>], title: Str) -> List<Tag> {
+  [band] = bands.filter(tags => tags[0].text == title) else panic("one band is titled {title}")
+  band
+}
+
+// `left` and `top` are in pixels. What's inside is in tenths of one, as are `width` and `height`.
+data Panel {
+  lane: Lane,
+  road: Span,
+  seconds: Int,
+  left: Int,
+  top: Int,
+  width: Int,
+  height: Int,
+  tags: List<Tag>,
+}
+
+fn Panel.x(self, time: Int) -> Int { time * @width / @seconds }
+fn Panel.y(self, milepost: Int) -> Int { (@road.high - milepost) * @height / @road.length() }
+
+// A column is about two seconds wide, and shows the last second that's in it.
+fn Panel.time_at(self, x: Int) -> Int { ((x + 1) * @seconds).ceil_div(@width) - 1 }
+
+// Finds each lane's panel by its route's name, and the direction that's written above it.
+fn panels_of(storm: Storm, bands: [List<Tag>]) -> List<Panel> {
+  var panels = List<Panel>()
+  for index, route in storm.routes {
+    band = band_titled(bands, route.name)
+    road = Span {
+      low: route.sections[0].span.low,
+      high: route.sections[route.sections.size - 1].span.high,
+    }
+
+    for direction in Direction.all {
+      lane = Lane { route: index, direction }
+      label =
+        band.first_where(tag => tag.text == heading_of(storm, lane)) else panic("it's labeled")
+      at = band.find_where(tag => tag.name == "svg" and tag.get("x") == label.get("x"))
+        else panic("a panel is below its label")
+      size = band[at..].find_where(tag => tag.name == "/svg") else panic("a panel ends")
+      expect band[at + 1].get("transform") == "scale(.1)"
+      panels.push(Panel {
+        lane,
+        road,
+        seconds: storm.hours * 3600,
+        left: band[at].number("x"),
+        top: band[at].number("y"),
+        width: band[at].number("width") * 10,
+        height: band[at].number("height") * 10,
+        tags: band[at..at + size],
+      })
+    }
+  }
+
+  panels
+}
+
+// Each color in the legend, after the depth that's written at its left edge.
+fn legend_of(bands: [List<Tag>]) -> List<(Int, Text)> {
+  band = band_titled(bands, "Depth in mm")
+  band.filter(tag => tag.name == "rect").map(swatch => {
+    label = band.first_where(tag => tag.name == "text" and tag.get("x") == swatch.get("x"))
+    ((label?.text else "").to_int() else panic("a swatch has a depth"), swatch.get("fill"))
+  })
+}
+
+// What the shapes leave in each column of row `y`, when each paints its number over the last.
+fn Panel.paint(self, shapes: [(Int, Tag)], y: Int) -> List<Int?> {
+  var row: List<Int?> = List.filled(@width, none)
+  for (number, shape) in shapes {
+    for (from, to) in filled_at(lines_of(shape.get("d")), y) {
+      for x in from..to { row[x] = number }
+    }
+  }
+
+  row
+}
+
+// Expects the shapes to show `wanted(strip, time)` all over the panel, and nothing between
+// sections.
+fn Panel.expect_picture(self, model: Replay, shapes: [(Int, Tag)], wanted: fn(Int, Int) -> Int?) {
+  var edges = List<Int>()
+  for index, strip in model.strips {
+    if strip.lane != @lane { continue }
+    edges.extend([@y(strip.low), @y(strip.high)])
+    row = @paint(shapes, @y(strip.high))
+    first_wrong = List.filled_by(@width, x => row[x] == wanted(index, @time_at(x))).find(false)
+    expect first_wrong is none
+
+    if not model.strips.any(below => below.lane == @lane and below.high == strip.low) {
+      expect @paint(shapes, @y(strip.low)).all(shown => shown is none)
+    }
+  }
+
+  // The picture only changes at a strip's edge, so the rows above stand for all the others.
+  for (_, shape) in shapes {
+    for line in lines_of(shape.get("d")) {
+      expect edges.has(line.y1) and (line.x1 == line.x2 or line.y1 == line.y2)
+    }
+  }
+}
+
+test "every point of every panel has the legend's color for its depth" (seed: Seed) {
+  set_time_limit(120s)
+  storm = drawn_storm(seed)
+  (model, bands) = (replay(storm), read_chart(storm))
+  legend = legend_of(bands)
+  expect legend.map(swatch => swatch.0) == [0, 1, 10, 25, 50, 75, 100, 150, 200, 300]
+
+  for panel in panels_of(storm, bands) {
+    shapes = panel.tags.filter(tag => tag.name == "path" and tag.get("fill") != "").map(tag => {
+      swatch =
+        legend.first_where(each => each.1 == tag.get("fill")) else panic("it's in the legend")
+      (swatch.0, tag)
+    })
+
+    panel.expect_picture(model, shapes, (strip, time) => {
+      legend.last_where(swatch => swatch.0 <= model.strips[strip].depths[time])?.0
+    })
+  }
+}
+
+test "each patch is outlined under its rank, just where the road was too deep" (seed: Seed) {
+  set_time_limit(120s)
+  storm = drawn_storm(seed)
+  model = replay(storm)
+  var ranks: List<List<Int?>> = model.strips.map(strip => List.filled(strip.depths.size, none))
+  for index, patch in model.patches {
+    for spell in patch.spells {
+      for time in spell.start..spell.end { ranks[spell.strip][time] = index + 1 }
+    }
+  }
+
+  for panel in panels_of(storm, read_chart(storm)) {
+    var shapes = List<(Int, Tag)>()
+    for at, tag in panel.tags {
+      if not tag.has_class("patch") { continue }
+      rank = panel.tags[at + 1].text.trim_prefix("Patch ").to_int() else panic("it has a title")
+      shapes.push((rank, tag))
+    }
+
+    expect shapes.size == model.patches.count(patch => patch.lane == panel.lane)
+
+    // An outline that strayed into another patch would be painted over in only one of these.
+    for order in [shapes, shapes.reversed()] {
+      panel.expect_picture(model, order, (strip, time) => ranks[strip][time])
+    }
+  }
+}
