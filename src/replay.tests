@@ -209,3 +209,7 @@ pub fn date_and_time(time: Int) -> Text {
   ]
   "2027-01-{(1 + since_new_year / 86_400).zero_pad(2)} {hour.zero_pad(2)}:{minute.zero_pad(2)}:{second.zero_pad(2)}"
 }
+
+pub fn weekday_and_time(time: Int) -> Text {
+  "{if time < 3600 { "Thu" } else { "Fri" }} {date_and_time(time)[11..16]}"
+}

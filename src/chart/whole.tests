@@ -2,11 +2,14 @@
 import ../counties { Seed, drawn_storm, tight_limits }
 import ../history { reconstruct }
 import ../patches { ranked_patches }
-import ../replay { Replay, heading_of, replay }
+import ../replay {
+  Leg, Replay, date_and_time, heading_of, mile, mile_hours, replay, weekday_and_time,
+}
 import ../storm { Storm }
-import ../units { Direction, Lane, Span }
+import ../units { Direction, Lane, Miles, Span }
+import ../causes { explain }
 import ./page { draw_chart }
-import ./svg_reader { Tag, bands_of, filled_at, lines_of }
+import ./svg_reader { Line, Tag, bands_of, filled_at, lines_of }
 
 fn read_chart(storm: Storm) -> List<List<Tag>> {
   lanes = reconstruct(storm, tight_limits)
@@ -100,9 +103,13 @@ fn Panel.expect_picture(self, model: Replay, shapes: [(Int, Tag)], wanted: fn(In
   for index, strip in model.strips {
     if strip.lane != @lane { continue }
     edges.extend([@y(strip.low), @y(strip.high)])
-    row = @paint(shapes, @y(strip.high))
-    first_wrong = List.filled_by(@width, x => row[x] == wanted(index, @time_at(x))).find(false)
-    expect first_wrong is none
+
+    // A strip that's thinner than a tenth of a pixel may have no row of its own.
+    if @y(strip.high) < @y(strip.low) {
+      row = @paint(shapes, @y(strip.high))
+      first_wrong = List.filled_by(@width, x => row[x] == wanted(index, @time_at(x))).find(false)
+      expect first_wrong is none
+    }
 
     if not model.strips.any(below => below.lane == @lane and below.high == strip.low) {
       expect @paint(shapes, @y(strip.low)).all(shown => shown is none)
@@ -163,4 +170,149 @@ test "each patch is outlined under its rank, just where the road was too deep" (
       panel.expect_picture(model, order, (strip, time) => ranks[strip][time])
     }
   }
+}
+
+fn Panel.line_of(self, leg: Leg) -> Line {
+  Line {
+    x1: @x(leg.from.time),
+    y1: @y(leg.from.milepost),
+    x2: @x(leg.to.time),
+    y2: @y(leg.to.milepost),
+  }
+}
+
+fn Panel.track(self, class: Str) -> List<Line> {
+  @tags.filter(tag => tag.has_class(class)).flat_map(tag => lines_of(tag.get("d")))
+}
+
+fn in_order(lines: [Line]) -> List<Line> {
+  lines.sorted_by(line => (line.x1, line.y1, line.x2, line.y2))
+}
+
+test "a panel has a line for each leg that was plowed or raised, and only dots for a gap" (
+  seed: Seed,
+) {
+  set_time_limit(120s)
+  storm = drawn_storm(seed)
+  legs = replay(storm).legs
+  for panel in panels_of(storm, read_chart(storm)) {
+    var plowed = List<Line>(), raised = List<Line>(), dots = List<(Int, Int)>()
+    for leg in legs.filter(each => each.drives(panel.lane)) {
+      line = panel.line_of(leg)
+      if leg.plows(panel.lane) {
+        plowed.push(line)
+      } else if leg.is_too_long() {
+        dots.extend([(line.x1, line.y1), (line.x2, line.y2)])
+      } else {
+        raised.push(line)
+      }
+    }
+
+    expect in_order(panel.track("pass")) == in_order(plowed)
+    expect in_order(panel.track("raised")) == in_order(raised)
+    circles = panel.tags.filter(tag => tag.has_class("gap"))
+    expect circles.map(tag => (tag.number("cx"), tag.number("cy"))).sorted() == dots.sorted()
+  }
+}
+
+// A label's baseline is 4 pixels below its middle.
+fn middle_of(label: Tag) -> Int { label.number("y") - 4 }
+
+test "each hour, milepost and section is labeled where the panels have it" (seed: Seed) {
+  set_time_limit(120s)
+  storm = drawn_storm(seed)
+  bands = read_chart(storm)
+  for panel in panels_of(storm, bands) {
+    route = storm.routes[panel.lane.route]
+    band = band_titled(bands, route.name)
+    for hour in 0..=storm.hours {
+      x = panel.left + panel.x(hour * 3600) / 10
+      label = band.first_where(tag => tag.has_class("tick") and tag.get("x") == "{x}")
+      expect label?.text == date_and_time(hour * 3600)[11..16]
+    }
+
+    miles = band.filter(tag => tag.has_class("end") and tag.text != "mile")
+    expect miles.size >= 2
+    for label in miles {
+      milepost = (Miles.read(label.text) else panic("it's a milepost")).units
+      expect panel.road.low <= milepost <= panel.road.high
+      expect middle_of(label) == panel.top + panel.y(milepost) / 10
+    }
+
+    var brackets = List<(Int, Text)>()
+    for at, tag in band {
+      if tag.has_class("bracket") { brackets.push((tag.number("y") - 1, band[at + 1].text)) }
+    }
+
+    expect brackets == route.sections.map(
+      section => (
+        panel.top + panel.y(section.span.high) / 10,
+        "{storm.districts[section.district].name}: priority {section.priority}, {section.allowed_mm} mm allowed",
+      )
+    )
+  }
+}
+
+test "a patch's number is on it, or just before it" (seed: Seed) {
+  set_time_limit(120s)
+  storm = drawn_storm(seed)
+  model = replay(storm)
+  for panel in panels_of(storm, read_chart(storm)) {
+    badges = panel.tags.filter(tag => tag.has_class("rank"))
+    worst = model.patches.find_where(patch => patch.lane == panel.lane)
+    expect badges.first()?.text.to_int() == worst.map(index => index + 1)
+
+    // In pixels, a badge moves by at most its own size to stay off a small patch and in the panel.
+    for badge in badges {
+      patch = model.patches[(badge.text.to_int() else panic("a badge has a rank")) - 1]
+      (x, y) = (badge.number("x"), middle_of(badge))
+      expect patch.lane == panel.lane and patch.spells.any(spell => {
+        strip = model.strips[spell.strip]
+        panel.x(spell.start) / 10 - 16 <= x <= panel.x(spell.end) / 10 + 16
+          and panel.y(strip.high) / 10 - 12 <= y <= panel.y(strip.low) / 10 + 12
+      })
+    }
+  }
+}
+
+test "the chart lists each patch with the model's figures and its own explanation" (seed: Seed) {
+  set_time_limit(120s)
+  storm = drawn_storm(seed)
+  model = replay(storm)
+  lanes = reconstruct(storm, tight_limits)
+  ranked = ranked_patches(storm, lanes)
+  rows = read_chart(storm)
+    .filter(band => band[0].text.ends_with(" patches"))
+    .flat_map(band => band.split_where(tag => tag.has_class("rule"))[1..].map(row => copy row))
+  expect rows.size == model.patches.size
+
+  for index, patch in model.patches {
+    (low, high, start, end) = model.bounds(patch)
+    until = if end == storm.end() { "the chart's end" } else { weekday_and_time(end) }
+    cells = rows[index].filter(tag => tag.name == "text").map(tag => tag.text)
+    expect cells[..3] == [
+      "{index + 1}",
+      "{storm.routes[patch.lane.route].name} {heading_of(storm, patch.lane)}, mile {mile(low)}-{mile(high)}",
+      "{weekday_and_time(start)} to {until}",
+    ]
+    expect model.worst(patch).any(worst => cells[3] == "{worst.0} / {worst.1} mm")
+    expect cells[4..7]
+      == [mile_hours(patch.area), "{patch.priority}", mile_hours(patch.area, patch.priority)]
+    expect cells[7..].join(" ") == explain(storm, lanes, ranked[index]).join(" ")
+  }
+}
+
+test "each district's name is beside its own snowfall" (seed: Seed) {
+  set_time_limit(120s)
+  storm = drawn_storm(seed)
+  var wanted: List<Text> = ["Snowfall each hour, in mm"]
+  for district in storm.districts {
+    hourly = district.snowfall.hourly
+    bars: List<Text> = hourly.filter(mm => mm > 0).map(mm => "{mm}")
+    wanted += bars + bars + [district.name, "{hourly.sum()} mm in all, peak {hourly.max() else 0}"]
+  }
+
+  band = band_titled(read_chart(storm), wanted[0])
+  expect band.filter(tag => tag.name == "text").map(tag => tag.text).first_items(wanted.size)
+    == wanted
 }
