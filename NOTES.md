@@ -36,6 +36,8 @@ The spec is silent on these. Each says what the program does today.
 - Patches with equal scores rank by priority, then size, and then in the chart's order.
 - A patch's depth is where it was furthest over its limit. Its explanation gives the wait at a
   typical stretch, and the longest raised blade and gap in the reports that fed it.
+- An explanation names a raised blade only over reports in a row that all say up, which may be just
+  one. A panel draws "Blade up" between any two reports of which either says up.
 - A patch's number is left off its panel if it would cover a worse patch's. It's still outlined
   and listed.
 - Names are matched exactly. An unknown route or district is refused, and so are overlapping

@@ -2,7 +2,7 @@
 import ./history { LaneHistory, Miss, history_of }
 import ./overruns { Overrun }
 import ./patches { Patch, middle_by_area }
-import ./reports { Link }
+import ./reports { Report }
 import ./storm { Storm }
 import ./units { Period, Span, miles_text }
 
@@ -17,11 +17,12 @@ pub fn explain(storm: Storm, lanes: [LaneHistory], patch: Patch) -> List<Text> {
   var sentences: List<Text> = [describe_wait(storm, span, wait)]
 
   misses = history.misses.filter(miss => would_have_helped(miss, patch, history))
-  if longest_run(misses, :blade_up) is some(miss) {
+  raised = misses.filter(miss => miss.link == :blade_up).map(miss => reported_up(miss))
+  if longest_run(raised) is some(miss) {
     sentences.push("Plow {miss.first.plow} had its blade up {describe_miss(storm, miss)}.")
   }
 
-  if longest_run(misses, :too_far_apart) is some(miss) {
+  if longest_run(misses.filter(miss => miss.link == :too_far_apart)) is some(miss) {
     sentences.push(
       "Plow {miss.first.plow}'s reports are too far apart {describe_miss(storm, miss)}."
     )
@@ -53,11 +54,21 @@ fn would_have_helped(miss: Miss, patch: Patch, history: LaneHistory) -> Bool {
   })
 }
 
-// Joins the misses of one kind that follow on from each other, and returns the longest by distance.
-fn longest_run(misses: [Miss], link: Link) -> Miss? {
+// Leaves out an end whose report says down, so that a driver is blamed only for what was reported.
+fn reported_up(miss: Miss) -> Miss {
+  claim if miss.first.blade == :up or miss.last.blade == :up {
+    result.first.blade == :up and result.last.blade == :up
+  }
+
+  if miss.first.blade == :down { return Miss { ..miss, first: miss.last } }
+  if miss.last.blade == :down { return Miss { ..miss, last: miss.first } }
+  miss
+}
+
+// Joins the misses that follow on from each other, and returns the longest by distance.
+fn longest_run(misses: [Miss]) -> Miss? {
   var runs = List<Miss>()
   for miss in misses {
-    if miss.link != link { continue }
     if runs.last()?.last == miss.first {
       runs[runs.size - 1].last = miss.last
     } else {
@@ -65,7 +76,7 @@ fn longest_run(misses: [Miss], link: Link) -> Miss? {
     }
   }
 
-  runs.max_by(run => run.span().length())
+  runs.max_by(run => run.first.distance_to(run.last.milepost))
 }
 
 fn describe_wait(storm: Storm, span: Span, wait: Period) -> Text {
@@ -80,6 +91,10 @@ fn describe_wait(storm: Storm, span: Span, wait: Period) -> Text {
 }
 
 fn describe_miss(storm: Storm, miss: Miss) -> Text {
-  "between mile {miles_text(miss.first.milepost)} ({storm.clock(miss.first.time)})"
-    + " and mile {miles_text(miss.last.milepost)} ({storm.clock(miss.last.time)})"
+  if miss.first == miss.last { return "at {describe_report(storm, miss.first)}" }
+  "between {describe_report(storm, miss.first)} and {describe_report(storm, miss.last)}"
+}
+
+fn describe_report(storm: Storm, report: Report) -> Text {
+  "mile {miles_text(report.milepost)} ({storm.clock(report.time)})"
 }

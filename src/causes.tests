@@ -1,7 +1,6 @@
 import ./fixtures { report, section, southbound, storm_of, usual_limits }
 import ./history { reconstruct }
 import ./patches { ranked_patches }
-import ./reports { Report }
 
 // Explains each northbound patch, worst first.
 fn explanations(log: [Report]) -> List<Text> {
@@ -29,6 +28,14 @@ test "a sliver that's never plowed doesn't speak for its patch" {
 test "a run with the blade up is named as a whole" {
   expect explanations([report(5, 0, :up), report(6, 50, :up), report(7, 100, :up)])
     == ["{unplowed} Plow 7 had its blade up between mile 0 (Fri 00:05) and mile 0.1 (Fri 00:07)."]
+}
+
+test "a blade is never said to be up where a report says down" {
+  expect explanations([report(5, 0), report(6, 30, :up), report(7, 60), report(8, 100, :up)])
+    == ["{unplowed} Plow 7 had its blade up at mile 0.03 (Fri 00:06)."]
+  expect explanations([report(5, 0), report(6, 30, :up), report(7, 60, :up), report(8, 100)]) == [
+    "{unplowed} Plow 7 had its blade up between mile 0.03 (Fri 00:06) and mile 0.06 (Fri 00:07).",
+  ]
 }
 
 test "a silence is named" {
