@@ -45,6 +45,13 @@ test "a silence is named" {
   ]
 }
 
+test "a report from the week before doesn't look like one from the storm" {
+  expect explanations([report(28 - 7 * 24 * 60, 0), report(30, 100)]) == [
+    "{unplowed} Plow 7's reports are too far apart "
+      + "between mile 0 (1 Jan 2027 00:28) and mile 0.1 (Fri 00:30).",
+  ]
+}
+
 test "a raised blade isn't blamed if it was elsewhere, or before the snow" {
   expect explanations([report(5, 100, :up), report(6, 200, :up)]) == [unplowed]
   expect explanations([report(-9, 0, :up), report(-8, 100, :up)]) == [unplowed]

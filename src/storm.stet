@@ -41,8 +41,10 @@ pub data Storm {
 
 pub fn Storm.end(self) -> Second { @hours * per_hour }
 
-// Such as "Fri 03:20", or "8 Jan 03:20" in a storm so long that a weekday could repeat.
+// Such as "Fri 03:20", or "8 Jan 03:20" in a storm so long that a weekday could repeat. A report
+// from outside the storm may be from any week or year, so it's given as "8 Jan 2026 03:20".
 pub fn Storm.clock(self, time: Second) -> Text {
+  if not (0 <= time <= @end()) { return @start.format_after(time, "%-d %b %Y %H:%M") }
   @start.format_after(time, if @hours <= 6 * 24 { "%a %H:%M" } else { "%-d %b %H:%M" })
 }
 
