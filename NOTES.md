@@ -38,6 +38,8 @@ The spec is silent on these. Each says what the program does today.
   typical stretch, and the longest raised blade and gap in the reports that fed it.
 - An explanation names a raised blade only over reports in a row that all say up, which may be just
   one. A panel draws "Blade up" between any two reports of which either says up.
+- An explanation says how often all of that stretch was cleared in the other direction during the
+  wait, if that was twice or more.
 - An explanation's times drop their seconds. One outside the storm's hours has its date and year.
 - A patch's number is left off its panel if it would cover a worse patch's. It's still outlined
   and listed.

@@ -29,8 +29,7 @@ pub fn explain(storm: Storm, lanes: [LaneHistory], patch: Patch) -> List<Text> {
   }
 
   // One pass the other way is just the first half of a round trip.
-  other = history_of(lanes, patch.lane.reversed())
-  count = other.passes.count(pass => pass.clears(other.lane, span) is some(time) and wait.has(time))
+  count = times_plowed(history_of(lanes, patch.lane.reversed()), span, wait)
   if count > 1 {
     sentences.push("The other direction was plowed {count} times meanwhile.")
   }
@@ -43,6 +42,17 @@ fn wait_behind(overrun: Overrun, history: LaneHistory) -> Period {
   period = overrun.block.period
   start = history.stretches[overrun.stretch].last_clearing(period.start)?.time else 0
   Period { start, end: period.end }
+}
+
+// How often all of `span` was cleared. That may take two passes, if a plow stopped partway along
+// it.
+fn times_plowed(history: LaneHistory, span: Span, period: Period) -> Int {
+  first = history.stretches.partition_point(stretch => stretch.span.high <= span.low)
+  end = history.stretches.partition_point(stretch => stretch.span.low < span.high)
+  counts = history.stretches[first..end].map(
+    stretch => stretch.clearings.count(clearing => period.has(clearing.time))
+  )
+  counts.min() else panic("both lanes cover the same road")
 }
 
 fn would_have_helped(miss: Miss, patch: Patch, history: LaneHistory) -> Bool {

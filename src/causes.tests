@@ -67,6 +67,16 @@ test "plowing only the other direction is named" {
   expect explanations(log) == ["{unplowed} The other direction was plowed 2 times meanwhile."]
 }
 
+test "a trip the other way counts if the plow paused, but not if it gave up" {
+  trip = [(0, 100), (1, 50), (2, 50), (3, 0)]
+  log = [10, 30, 50].flat_map(
+    start => trip.map(((minute, milepost)) => report(start + minute, milepost, lane: southbound))
+  )
+  expect explanations(log) == ["{unplowed} The other direction was plowed 3 times meanwhile."]
+  expect explanations(log[..log.size - 1])
+    == ["{unplowed} The other direction was plowed 2 times meanwhile."]
+}
+
 test "a storm of more than six days is told by dates" {
   expect storm_of(List.filled(144, 0), [section(0, 100)], []).clock(60) == "Fri 00:01"
   expect storm_of(List.filled(145, 0), [section(0, 100)], []).clock(60) == "8 Jan 00:01"
