@@ -1,0 +1,143 @@
+// Reads each explanation of a drawn storm, and checks every sentence against the plows' reports.
+import ./causes { explain }
+import ./counties { Seed, drawn_storm, tight_limits }
+import ./history { reconstruct }
+import ./patches { ranked_patches }
+import ./replay { Buried, Leg, Replay, Spell, date_and_time, mile, replay, weekday_and_time }
+import ./reports { Report }
+
+// What a sentence about one patch is checked against.
+data Facts { model: Replay, patch: Buried, storm_end: Int }
+
+fn Facts.clock(self, time: Int) -> Text {
+  if 0 <= time <= @storm_end { return weekday_and_time(time) }
+  stamp = date_and_time(time)
+  "{stamp[8..10].trim_prefix("0")} Jan 2027 {stamp[11..16]}"
+}
+
+fn Facts.place(self, report: Report) -> Text {
+  "mile {mile(report.milepost)} ({@clock(report.time)})"
+}
+
+// When the snow of this spell began to pile up.
+fn Facts.bare_at(self, spell: Spell) -> Int {
+  earlier = @model.strips[spell.strip].cleared.filter(clearing => clearing.0 <= spell.start)
+  max(earlier.last()?.0 else 0, 0)
+}
+
+// The one true sentence about the wait that led to this spell.
+fn Facts.wait_sentence(self, spell: Spell) -> Text {
+  strip = @model.strips[spell.strip]
+  (start, end) = (@bare_at(spell), spell.end)
+  expect not strip.cleared.any(clearing => start < clearing.0 < end)
+  expect end == @storm_end or strip.cleared.any(clearing => clearing.0 == end)
+
+  var when = "from {@clock(start)} to {@clock(end)}"
+  if start == 0 { when = "until {@clock(end)}" }
+  if end == @storm_end { when = "after {@clock(start)}" }
+  if start == 0 and end == @storm_end { when = "during the storm" }
+  "No known pass at mile {mile(strip.low)}-{mile(strip.high)} {when}."
+}
+
+// Whether at most half of the patch was too deep for longer than this, and at most half for less.
+fn Facts.is_typical(self, spell: Spell) -> Bool {
+  var shorter = 0, longer = 0
+  for other in @patch.spells {
+    area =
+      (@model.strips[other.strip].high - @model.strips[other.strip].low) * (other.end - other.start)
+    if other.end - other.start < spell.end - spell.start { shorter += area }
+    if other.end - other.start > spell.end - spell.start { longer += area }
+  }
+
+  2 * max(shorter, longer) <= @patch.area
+}
+
+// The sentence about the other direction, or none if it was plowed less than twice.
+fn Facts.other_way_sentence(self, spell: Spell) -> Text? {
+  strip = @model.strips[spell.strip]
+  across = @model.strips.filter(
+    other => other.lane.route == strip.lane.route
+      and other.lane != strip.lane
+      and other.low < strip.high
+      and strip.low < other.high
+  )
+  count = try across
+    .map(other => other.cleared.count(clearing => @bare_at(spell) <= clearing.0 < spell.end))
+    .min()
+  if count < 2 { none } else { "The other direction was plowed {count} times meanwhile." }
+}
+
+// The legs that drove over the patch's road, in its direction, while its snow was piling up.
+fn Facts.legs_over_patch(self) -> List<Leg> {
+  @model.legs.filter(
+    leg => leg.drives(@patch.lane) and @patch.spells.any(spell => {
+      strip = @model.strips[spell.strip]
+      min(leg.from.milepost, leg.to.milepost) < strip.high
+        and strip.low < max(leg.from.milepost, leg.to.milepost)
+        and leg.from.time < spell.end
+        and @bare_at(spell) < leg.to.time
+    })
+  )
+}
+
+// Every way to join some of these legs end to end.
+fn chains(legs: [Leg]) -> List<Leg> {
+  var found = List<Leg>()
+  for first, leg in legs {
+    found.push(leg)
+    for last in first + 1..legs.size {
+      if legs[last].from != legs[last - 1].to { break }
+      found.push(Leg { from: leg.from, to: legs[last].to })
+    }
+  }
+
+  found
+}
+
+fn longest(runs: [Leg]) -> List<Leg> {
+  runs.filter(run => runs.all(other => other.miles() <= run.miles()))
+}
+
+// The true sentences about the longest raised blade. There are several if some tie.
+fn Facts.blade_sentences(self) -> List<Text> {
+  legs = @legs_over_patch().filter(leg => not leg.is_too_long())
+  runs = chains(legs.filter(leg => leg.from.blade == :up and leg.to.blade == :up))
+  if runs.is_empty() {
+    raised = legs.flat_map(leg => [leg.from, leg.to]).filter(report => report.blade == :up)
+    return raised.map(report => "Plow {report.plow} had its blade up at {@place(report)}.")
+  }
+
+  longest(runs).map(
+    run => "Plow {run.from.plow} had its blade up between {@place(run.from)} and {@place(run.to)}."
+  )
+}
+
+fn Facts.gap_sentences(self) -> List<Text> {
+  longest(chains(@legs_over_patch().filter(leg => leg.is_too_long()))).map(
+    run => "Plow {run.from.plow}'s reports are too far apart between {@place(run.from)} and {@place(run.to)}."
+  )
+}
+
+test "every sentence is true of the reports, and no cause is left out" (seed: Seed) {
+  set_time_limit(120s)
+  storm = drawn_storm(seed)
+  model = replay(storm)
+  lanes = reconstruct(storm, tight_limits)
+  for index, patch in ranked_patches(storm, lanes) {
+    facts = Facts { model, patch: model.patches[index], storm_end: storm.hours * 3600 }
+    var said = explain(storm, lanes, patch)
+    wait = said.remove(0)
+    spells = facts.patch.spells.filter(
+      spell => facts.wait_sentence(spell) == wait and facts.is_typical(spell)
+    )
+    expect not spells.is_empty()
+
+    for true_ones in [facts.blade_sentences(), facts.gap_sentences()] {
+      if true_ones.is_empty() { continue }
+      expect said.first() is some(sentence) and true_ones.has(sentence)
+      _ = said.remove(0)
+    }
+
+    expect said.size <= 1 and spells.any(spell => facts.other_way_sentence(spell) == said.first())
+  }
+}
