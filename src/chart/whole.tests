@@ -75,10 +75,11 @@ fn panels_of(storm: Storm, bands: [List<Tag>]) -> List<Panel> {
   panels
 }
 
-// Each color in the legend, after the depth that's written at its left edge.
+// Each color in the legend from left to right, after the depth that's written at its left edge.
 fn legend_of(bands: [List<Tag>]) -> List<(Int, Text)> {
   band = band_titled(bands, "Depth in mm")
-  band.filter(tag => tag.name == "rect").map(swatch => {
+  swatches = band.filter(tag => tag.name == "rect").sorted_by(tag => tag.number("x"))
+  swatches.map(swatch => {
     label = band.first_where(tag => tag.name == "text" and tag.get("x") == swatch.get("x"))
     ((label?.text else "").to_int() else panic("a swatch has a depth"), swatch.get("fill"))
   })
