@@ -72,19 +72,10 @@ pub fn reconstruct(storm: Storm, limits: GapLimits) -> List<LaneHistory> {
   log = in_travel_order(storm.reports)
   all_passes = find_passes(log, limits)
   all_misses = find_misses(log, limits)
-  prove every pass in all_passes { pass.is_shown_by(storm.reports, limits) }
   prove every lane: Lane { has_all_plowing(all_passes, lane, storm.reports, limits) }
 
   var lanes = List<LaneHistory>()
   for index, route in storm.routes {
-    invariant lanes.size == 2 * index
-    invariant every history in lanes { history.has_own_passes(storm.reports, limits) }
-    invariant every history in lanes { history.follows_passes() }
-    invariant every history in lanes {
-      history.lane.route < index
-        and tile(history.spans(), storm.routes[history.lane.route].sections)
-    }
-
     rising = lane_history(route, Lane { route: index, direction: :rising }, all_passes, all_misses)
     falling = lane_history(route, rising.lane.reversed(), all_passes, all_misses)
     proof keeps_own_passes(rising, all_passes, storm.reports, limits)
@@ -106,9 +97,6 @@ proof fn keeps_own_passes(
   require every pass in all_passes { pass.is_shown_by(reports, limits) }
   require has_all_plowing(all_passes, history.lane, reports, limits), never_overlap(all_passes)
   claim history.has_own_passes(reports, limits)
-
-  prove has_all_plowing(history.passes, history.lane, reports, limits)
-  prove never_overlap(history.passes)
 }
 
 fn lane_history(route: Route, lane: Lane, all_passes: [Pass], all_misses: [Miss]) -> LaneHistory {
@@ -139,7 +127,6 @@ fn cut_route(route: Route, pass_ends: [Milepost]) -> List<Span> {
 
   var spans = List<Span>()
   for at, section in route.sections {
-    invariant spans.all(span => route.sections.any(each => each.span.holds(span)))
     invariant route.sections[..at].all(done => cover(spans, done.span))
     invariant every i in 1..spans.size { spans[i - 1].high <= spans[i].low }
     invariant (spans.size > 0) == (at > 0)

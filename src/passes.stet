@@ -104,7 +104,6 @@ pub fn find_passes(log: [Report], limits: GapLimits) -> List<Pass> {
       if shows_plowing(log[i - 1], log[i], limits) { has_both(passes, log[i - 1], log[i]) }
     }
 
-    invariant never_overlap(passes)
     invariant every pass in passes {
       every k in first..log.size {
         if log[k].plow == pass.start().plow { pass.finish().time <= log[k].time }

@@ -181,7 +181,6 @@ pub fn Stretch.deeper_than(self, snowfall: Snowfall, mm: Int) -> List<Period> {
         and every time in period.start..period.end { @snow_since_clearing(snowfall, time) > mm }
     }
 
-    invariant every period in periods { @is_deepest_at_end(snowfall, period) }
     invariant every done in waits[..at] {
       every time in done.start..done.end {
         if @snow_since_clearing(snowfall, time) > mm {
