@@ -121,8 +121,17 @@ pub fn find_passes(log: [Report], limits: GapLimits) -> List<Pass> {
   passes
 }
 
-pub fn Pass.start(self) -> read Report { @reports[0] }
-pub fn Pass.finish(self) -> read Report { @reports[@reports.size - 1] }
+pub fn Pass.start(self) -> read Report {
+  claim @reports.has(result) and @reports.all(report => result.time <= report.time)
+
+  @reports[0]
+}
+
+pub fn Pass.finish(self) -> read Report {
+  claim @reports.has(result) and @reports.all(report => report.time <= result.time)
+
+  @reports[@reports.size - 1]
+}
 
 // Whether the plow drove all of `span`, in this lane.
 pub spec fn Pass.traveled(self, lane: Lane, span: Span) -> Bool {

@@ -18,7 +18,11 @@ pub fn Snowfall.new(take hourly: List<HourlyMm>) -> Snowfall {
 }
 
 // When the storm's last hour ends.
-pub fn Snowfall.end(self) -> Int { @hourly.size * per_hour }
+pub fn Snowfall.end(self) -> Int {
+  claim result == @hourly.size * 3600
+
+  @hourly.size * per_hour
+}
 
 // The part of an hour's snow that falls in its first `seconds`, to the nearest millimeter. A half
 // counts as falling later, so it stays on a road that's plowed at that moment.
