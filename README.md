@@ -45,24 +45,55 @@ Give seconds if plows report more than once a minute. If the files use different
 clocks changed during the storm, give every time a UTC offset, as in `2027-01-07 19:30-06:00`.
 
 ## What's proved
+The proofs begin with the storm as it was read, and end at the numbers. They don't cover the files,
+or the text and pictures that are made from those numbers.
+
+**Passes**
+- Each plow's reports are put in order of time. None is lost, and those that tie keep their order.
 - Two reports in a row are joined exactly when they show one plow moving forward in one direction
-  of one route, with its blade down at both, within all three limits. A pass skips no report.
-- A pass clears a stretch exactly when it drove all of it in that direction, at a time between its
-  reports on either side of the stretch's far end.
-- A section is cut into stretches with no gap or overlap, and at every end of a pass that it's given.
+  of one route, with its blade down at both, within all three limits.
+- A pass is made of the plow's own reports, and skips none that came between them.
+- Each direction of each route gets all of its own passes, once each, and no others. This last step
+  of the proof leaves out two reports if another from that plow has the same second as one of them.
+
+**Clearings**
+- The stretches cover each section with no gap or overlap, and no pass begins or ends inside one.
+- A stretch has one clearing for each pass that drove all of it in that direction, and no others.
+  It names that plow, and the first second by which it had left the stretch at a steady speed.
+
+**Depths**
+- A stretch gets the allowed depth of the section that it's in, and that district's snow.
 - A stretch's depth, at any second, is the snowfall since its last clearing. It's never negative or
   more than has fallen, and until a plow comes it's all that has fallen.
-- The periods found for a stretch's outlines and shades are exactly the seconds when it was over
-  that depth.
-- Ranking loses no patch and puts higher scores first. No patch is below a smaller one on a road
-  that matters no more.
+- The snow after a clearing is the depth in the second before the next one, plus any one millimeter
+  that lands as that plow comes. If no plow came again, it's the depth when the storm ended.
+- The periods found for a stretch's shades are exactly the seconds when it was over that depth.
+
+**Patches**
+- The patches hold every stretch and second that was deeper than allowed, and no others.
+- Given a patch's pieces, its size is their sum, its miles and times just enclose them, and its
+  depth is where it was furthest over its limit. Which pieces make one patch, and that none is
+  counted twice, is only tested.
+- A score is the size divided by the priority. Ranking loses no patch and puts higher scores first,
+  with ties by priority and then size. No patch is below a smaller one on a road that matters no
+  more.
 
 ## What's only tested
-- Putting each plow's reports in order, giving each stretch its passes and allowed depth, the exact
-  second of a clearing, and joining and measuring patches. A second-by-second model checks these on
-  generated storms.
-- Reading the files, giving each stretch its district's snow, the score's formula, the
-  explanations, the CSV tables and the drawing.
+Most of this is compared with a second-by-second model (src/replay.tests), on drawn counties of up
+to three routes, sections to a route, districts, priorities, plows and hours. Longer routes and
+storms have only a few fixed cases.
+
+- Reading the files and the options, and passing them to the proved code.
+- Cutting stretches at each tenth of a mile, and the passes of reports that share a second.
+- Joining pieces into patches, and the order of patches that tie on everything.
+- Every figure in the three CSV tables.
+- The chart. Its SVG is read back, and each panel's shades and outlines are compared with the
+  model's to a tenth of a pixel. So are its tracks and its list of patches. The legend, labels and
+  patch numbers are checked too, but no test looks at it in a browser.
+- The explanations. Each sentence has to be true of the reports, and no cause may be left out.
 - test/large.sh runs a county of 800 miles and 105,000 reports.
 
-Overflow and indexes that aren't proved safe are checked at run time.
+## What's checked at run time
+Overflow and indexes that aren't proved safe are checked as the program runs, and so are a few
+conditions on the data, such as that a route's sections are in order and that each district has
+every hour. The proofs are about runs that finish, and don't rule out a panic.
