@@ -1,4 +1,4 @@
-import ../fixtures { report, section, storm_of, usual_limits }
+import ../fixtures { report, section, stamp_of, storm_of, usual_limits }
 import ../history { reconstruct }
 import ../patches { ranked_patches }
 
@@ -37,4 +37,24 @@ test "the five worst patches are listed above the routes, and the rest below" {
   // Each rank is in the table and on a panel.
   for rank in 1..=8 { expect svg.count("<title>Patch {rank}</title>") == 1 }
   expect svg.count("class='badge'") == 16
+}
+
+test "a storm of nine days is labeled and ruled at its midnights" {
+  var storm = storm_of(List.filled(9 * 24, 0), [section(0, 100)], [])
+  storm.start = stamp_of("2027-01-08 12:00")
+  svg = chart_of(storm)
+
+  // A day is 60 pixels wide, and the first panel begins at 80.
+  for day, name in ["Sat 9", "Sun 10", "Mon 11"] {
+    expect svg.contains("x='{110 + 60 * day}' y='207'>{name}</text>")
+  }
+
+  grid: List<Text> = List.filled_by(9, day => "M{300 + 600 * day} 0v1200")
+  expect svg.count("<path class='grid' d='{grid.join("")}'/>") == 2
+}
+
+test "the title gives the UTC offset that the times are shown at" {
+  var storm = storm_of([0], [section(0, 100)], [])
+  storm.start = stamp_of("2027-01-08 23:00-06:00")
+  expect chart_of(storm).contains("Fri 8 Jan 2027, 23:00 to Sat 9 Jan 2027, 00:00 (UTC-06:00)")
 }
