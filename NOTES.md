@@ -9,6 +9,9 @@ The spec is silent on these. Each says what the program does today.
   so that road isn't cleared. The chart may show snow that was plowed, rather than the reverse.
 - **How much of an hour's snow fell after a pass in that hour?** The snow is taken to fall evenly,
   and is split to the nearest millimeter. A half stays on the road.
+- **Does a millimeter that lands in the very second of a clearing count?** It's never part of a
+  depth. It is part of the `snow_after_mm` of the clearing before, so that no snow is lost between
+  rows. That figure is then 1 mm more than the stretch's depth ever was.
 - **How do size and priority combine?** A patch's score is its mile-hours divided by its road's
   priority number, where 1 is the most important.
 - **Is a missing hour of snowfall a dry hour?** No. It's refused, since a dead gauge would otherwise
@@ -20,6 +23,7 @@ The spec is silent on these. Each says what the program does today.
 3. A stretch's depth is exactly the snowfall since its last clearing, in whole millimeters.
 4. A road is outlined wherever and whenever it was deeper than allowed, and nowhere else.
 5. A patch never ranks below one that's smaller and on a road that matters no more.
+6. Each sentence of an explanation is true of the plows' reports.
 
 ## Other rules
 - Every road is bare when the first hour begins. A pass leaves 0 mm, and snow doesn't melt or drift.
@@ -29,8 +33,6 @@ The spec is silent on these. Each says what the program does today.
   the second.
 - Standing still, backing up, turning around or changing routes ends a pass.
 - One plow's reports with the same time are taken in the file's order.
-- `snow_after_mm` counts a millimeter that lands in the very second of the next clearing, so that
-  no snow is lost between rows. It's then 1 mm more than the stretch's depth ever was.
 - A depth equal to the allowed depth isn't over it.
 - A patch is connected road and time, in one direction. It's split where the priority changes.
 - Patches with equal scores rank by priority, then size, and then in the chart's order.
