@@ -20,6 +20,14 @@ test "a wait is told by the passes around it" {
   ]
 }
 
+test "a wait says nothing of the time before or after the storm, when a plow may have come" {
+  log = [-10, 60, 130].flat_map(minute => [report(minute - 1, 0), report(minute, 100)])
+  expect explanations(log) == [
+    "No known pass at mile 0-0.1 from the storm's start to Fri 01:00.",
+    "No known pass at mile 0-0.1 from Fri 01:00 to the storm's end.",
+  ]
+}
+
 test "a sliver that's never plowed doesn't speak for its patch" {
   expect explanations([report(79, 1), report(80, 100)])
     == ["No known pass at mile 0.001-0.1 until Fri 01:20."]
