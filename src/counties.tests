@@ -44,6 +44,23 @@ pub fn drawn_storm(seed: Seed) -> Storm {
   Storm { start: stamp_of("2027-01-07 23:00"), hours, districts, routes, reports }
 }
 
+// A drawn storm whose plows were at work well before its one hour of snow, and well after it.
+pub fn drawn_flurry(seed: Seed) -> Storm {
+  storm = drawn_storm(seed)
+  Storm {
+    ..storm,
+    hours: 1,
+    districts: storm.districts.map(district => District {
+      ..district,
+      snowfall: Snowfall([district.snowfall.hourly[0]]),
+    }),
+    reports: storm.reports.map(report => Report {
+      ..report,
+      time: report.time - (storm.hours - 1) * 1800,
+    }),
+  }
+}
+
 fn drawn_mm(edit rng: random.Rng) -> HourlyMm {
   rng.between(0, pick(edit rng, [0, 1, 40, 40, 40, 40, 150, 1000]))
 }

@@ -1,6 +1,6 @@
 // Reads each explanation of a drawn storm, and checks every sentence against the plows' reports.
 import ./causes { explain }
-import ./counties { Seed, drawn_storm, tight_limits }
+import ./counties { Seed, drawn_flurry, drawn_storm, tight_limits }
 import ./history { reconstruct }
 import ./patches { ranked_patches }
 import ./replay { Buried, Leg, Replay, Spell, date_and_time, mile, replay, weekday_and_time }
@@ -139,5 +139,46 @@ test "every sentence is true of the reports, and no cause is left out" (seed: Se
     }
 
     expect said.size <= 1 and spells.any(spell => facts.other_way_sentence(spell) == said.first())
+  }
+}
+
+// The time that a sentence names, to the minute.
+fn time_named(words: Str, storm_end: Int) -> Int {
+  if words == "the storm's start" { return 0 }
+  if words == "the storm's end" { return storm_end }
+  List
+      .filled_by(storm_end / 60 + 1, minute => minute * 60)
+      .first_where(time => weekday_and_time(time) == words)
+    else panic("a time is in the storm")
+}
+
+// Whether a reader would take these words to rule out a pass at `time`. A time with no seconds may
+// be anywhere in its minute.
+fn rules_out(words: Str, time: Int, storm_end: Int) -> Bool {
+  if words == "during the storm" { return 0 < time < storm_end }
+  (preposition, some(rest)) = words.cut(' ') else panic("a wait has a time")
+  match (preposition, rest.cut_text(" to ")) {
+    ("after", (start, none)) => time_named(start, storm_end) + 60 <= time
+    ("until", (end, none)) => time < time_named(end, storm_end)
+    ("from", (start, some(end))) =>
+      time_named(start, storm_end) + 60 <= time < time_named(end, storm_end)
+    else => panic("a reader knows these words")
+  }
+}
+
+// This goes by what the words mean, and not by how they were chosen.
+test "no explanation denies a pass that the reports show, at any time" (seed: Seed) {
+  set_time_limit(120s)
+  storm = drawn_flurry(seed)
+  strips = replay(storm).strips
+  lanes = reconstruct(storm, tight_limits)
+  for patch in ranked_patches(storm, lanes) {
+    sentence = explain(storm, lanes, patch)[0]
+    (miles, some(words)) = sentence.trim_prefix("No known pass at mile ").trim_suffix(".").cut(' ')
+      else panic("a wait has a place and a time")
+    strip = strips.first_where(
+      each => each.lane == patch.lane and "{mile(each.low)}-{mile(each.high)}" == miles
+    ) else panic("a wait is at a stretch")
+    expect strip.cleared.filter(clearing => rules_out(words, clearing.0, storm.end())) == []
   }
 }
