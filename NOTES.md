@@ -38,6 +38,7 @@ The spec is silent on these. Each says what the program does today.
 - Patches with equal scores rank by priority, then size, and then in the chart's order.
 - A patch's depth is where it was furthest over its limit. Its explanation gives the wait at a
   typical stretch, and the longest raised blade and gap in the reports that fed it.
+- A wait is told only within the storm's hours, even if the reports show passes outside them.
 - An explanation names a raised blade only over reports in a row that all say up, which may be just
   one. A panel draws "Blade up" between any two reports of which either says up.
 - An explanation says how often all of that stretch was cleared in the other direction during the

@@ -89,11 +89,12 @@ fn longest_run(misses: [Miss]) -> Miss? {
   runs.max_by(run => run.first.distance_to(run.last.milepost))
 }
 
+// It names both ends of the wait, since a plow may have come before the storm or after it.
 fn describe_wait(storm: Storm, span: Span, wait: Period) -> Text {
   when = match (wait.start > 0, wait.end < storm.end()) {
     (true, true) => "from {storm.clock(wait.start)} to {storm.clock(wait.end)}"
-    (true, false) => "after {storm.clock(wait.start)}"
-    (false, true) => "until {storm.clock(wait.end)}"
+    (true, false) => "from {storm.clock(wait.start)} to the storm's end"
+    (false, true) => "from the storm's start to {storm.clock(wait.end)}"
     (false, false) => "during the storm"
   }
 

@@ -14,9 +14,9 @@ const unplowed = "No known pass at mile 0-0.1 during the storm."
 test "a wait is told by the passes around it" {
   expect explanations([]) == [unplowed]
   expect explanations([report(49, 0), report(50, 100), report(89, 0), report(90, 100)]) == [
-    "No known pass at mile 0-0.1 until Fri 00:50.",
+    "No known pass at mile 0-0.1 from the storm's start to Fri 00:50.",
     "No known pass at mile 0-0.1 from Fri 00:50 to Fri 01:30.",
-    "No known pass at mile 0-0.1 after Fri 01:30.",
+    "No known pass at mile 0-0.1 from Fri 01:30 to the storm's end.",
   ]
 }
 
@@ -30,7 +30,7 @@ test "a wait says nothing of the time before or after the storm, when a plow may
 
 test "a sliver that's never plowed doesn't speak for its patch" {
   expect explanations([report(79, 1), report(80, 100)])
-    == ["No known pass at mile 0.001-0.1 until Fri 01:20."]
+    == ["No known pass at mile 0.001-0.1 from the storm's start to Fri 01:20."]
 }
 
 test "a run with the blade up is named as a whole" {

@@ -33,8 +33,8 @@ fn Facts.wait_sentence(self, spell: Spell) -> Text {
   expect end == @storm_end or strip.cleared.any(clearing => clearing.0 == end)
 
   var when = "from {@clock(start)} to {@clock(end)}"
-  if start == 0 { when = "until {@clock(end)}" }
-  if end == @storm_end { when = "after {@clock(start)}" }
+  if start == 0 { when = "from the storm's start to {@clock(end)}" }
+  if end == @storm_end { when = "from {@clock(start)} to the storm's end" }
   if start == 0 and end == @storm_end { when = "during the storm" }
   "No known pass at mile {mile(strip.low)}-{mile(strip.high)} {when}."
 }

@@ -65,7 +65,7 @@ test "the patches are listed worst first, with reasons" with scenarios {
     + "1,A,southbound,0,0.1,2027-01-08 01:11:01,2027-01-08 02:00:00,"
     + "50,25,0.08,1,0.08,No known pass at mile 0-0.1 during the storm.\n"
     + "2,A,northbound,0,0.1,2027-01-08 01:31:01,2027-01-08 02:00:00,"
-    + "40,25,0.05,1,0.05,No known pass at mile 0-0.1 after Fri 00:30.\n"
+    + "40,25,0.05,1,0.05,No known pass at mile 0-0.1 from Fri 00:30 to the storm's end.\n"
   with_tool(() => {
     expect run_with("--show patches") == CommandResult { stdout }
   })
