@@ -95,6 +95,36 @@ test "reports from another day get a note" with scenarios {
   })
 }
 
+// The clearings that a plow makes with these reports, which are given oldest first.
+fn cleared_by_newest_first(reports: [Str]) -> Text {
+  rows: List<Text> = reports.reversed().map(report => "A,7,2027-01-08 {report}\n")
+  write_file("plows", "route,plow,time,milepost,direction,blade\n{rows.join("")}")
+  run_with("--show clearings").stdout.trim_prefix(clearings_header)
+}
+
+test "newest first, a raised blade isn't skipped for sharing its minute" with scenarios {
+  log = ["00:29,0,n,down", "00:30,0.05,n,up", "00:30,0.1,n,down", "00:31,0.2,n,down"]
+  with_tool(() => {
+    expect cleared_by_newest_first(log) == "A,northbound,0.1,0.2,2027-01-08 00:31:00,7,2\n"
+  })
+}
+
+test "newest first, a turn within one minute loses neither pass" with scenarios {
+  log = ["00:29,0,n,down", "00:30,0.1,n,down", "00:30,0.1,s,down", "00:33,0,s,down"]
+  with_tool(() => {
+    expect cleared_by_newest_first(log)
+      == "A,northbound,0,0.1,2027-01-08 00:30:00,7,40\n"
+        + "A,southbound,0,0.1,2027-01-08 00:33:00,7,39\n"
+  })
+}
+
+test "newest first, a fraction of a second says when the blade rose" with scenarios {
+  log = ["00:29,0,n,down", "00:30:00.2,0.1,n,down", "00:30:00.7,0.1,n,up", "00:31,0.2,n,down"]
+  with_tool(() => {
+    expect cleared_by_newest_first(log) == "A,northbound,0,0.1,2027-01-08 00:30:00,7,40\n"
+  })
+}
+
 test "each kind of failure has its own exit code" with scenarios {
   with_tool(() => {
     expect run_command("roads plows snow") == refused(1, "plows: there's no column named hour")
