@@ -32,7 +32,9 @@ The spec is silent on these. Each says what the program does today.
 - A stretch is cleared when the plow leaves it, at a steady speed between reports, rounded up to
   the second.
 - Standing still, backing up, turning around or changing routes ends a pass.
-- One plow's reports with the same time are taken in the file's order.
+- One plow's reports with the same time, to the fraction of a second, are taken a lane at a time,
+  in the direction of travel. The lane that it was already in comes first. The file's order decides
+  the rest, such as between two reports from one place.
 - A depth equal to the allowed depth isn't over it.
 - A patch is connected road and time, in one direction. It's split where the priority changes.
 - Patches with equal scores rank by priority, then size, and then in the chart's order.

@@ -41,20 +41,27 @@ began, and `snow_mm` is a whole number from 0 to 1,000.
     time,plow,route,milepost,direction,blade
     2027-01-07 19:30,4,Highway 12,0,east,down
 
-Give seconds if plows report more than once a minute. If the files use different clocks, or the
-clocks changed during the storm, give every time a UTC offset, as in `2027-01-07 19:30-06:00`.
+Give seconds if plows report more than once a minute, since two reports in the same second are never
+joined. A plow's reports with the same time are put in order by their lanes and mileposts. Where
+those can't tell, as when it reports its blade down and up from one place, the earlier row is taken
+to be the earlier report.
+
+If the files use different clocks, or the clocks changed during the storm, give every time a UTC
+offset, as in `2027-01-07 19:30-06:00`.
 
 ## What's proved
 The proofs begin with the storm as it was read, and end at the numbers. They don't cover the files,
 or the text and pictures that are made from those numbers.
 
 **Passes**
-- Each plow's reports are put in order of time. None is lost, and those that tie keep their order.
+- Each plow's reports are put in order of time, and those that share a time and a lane in the
+  direction of travel. None is lost, and those from one time and place keep the file's order.
 - Two reports in a row are joined exactly when they show one plow moving forward in one direction
   of one route, with its blade down at both, within all three limits.
 - A pass is made of the plow's own reports, and skips none that came between them.
 - Each direction of each route gets all of its own passes, once each, and no others. This last step
-  of the proof leaves out two reports if another from that plow has the same second as one of them.
+  of the proof leaves out two reports if one of them shares its time with a report from another
+  lane, or with a different report from the same place.
 
 **Clearings**
 - The stretches cover each section with no gap or overlap, and no pass begins or ends inside one.
@@ -84,7 +91,8 @@ to three routes, sections to a route, districts, priorities, plows and hours. Lo
 storms have only a few fixed cases.
 
 - Reading the files and the options, and passing them to the proved code.
-- Cutting stretches at each tenth of a mile, and the passes of reports that share a second.
+- Cutting stretches at each tenth of a mile, and the order of a plow's lanes when it reports from
+  several at one time.
 - Joining pieces into patches, and the order of patches that tie on everything.
 - Every figure in the three CSV tables.
 - The chart. Its SVG is read back, and each panel's shades and outlines are compared with the

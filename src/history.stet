@@ -1,5 +1,6 @@
 // Reconstructs when every stretch of every lane was cleared.
-import ./passes { Pass, find_passes, in_travel_order, has_all_plowing, never_overlap }
+import ./order { in_travel_order }
+import ./passes { Pass, find_passes, has_all_plowing, never_overlap }
 import ./reports { GapLimits, Link, Report, link }
 import ./storm { Route, Section, Storm }
 import ./stretch { Stretch }

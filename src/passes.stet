@@ -1,4 +1,5 @@
 // Joins reports into passes, and finds when a pass cleared a piece of road.
+import ./order { comes_before, is_in_travel_order }
 import ./reports { GapLimits, Report, link, shows_plowing }
 import ./units { Lane, Milepost, Second, Span }
 
@@ -8,23 +9,6 @@ pub type Pass { pub readonly reports: List<Report>, pub readonly limits: GapLimi
   claim every report in @reports { report.lane == @reports[0].lane }
   claim every report in @reports { report.plow == @reports[0].plow }
   claim every i in 1..@reports.size { shows_plowing(@reports[i - 1], @reports[i], @limits) }
-
-// Whether each plow's reports are together, and in order of time.
-pub spec fn is_in_travel_order(log: [Report]) -> Bool {
-  every i in 0..log.size {
-    every j in i..log.size {
-      log[i].plow <= log[j].plow and if log[i].plow == log[j].plow { log[i].time <= log[j].time }
-    }
-  }
-}
-
-pub fn in_travel_order(reports: [Report]) -> List<Report> {
-  claim is_permutation(result, reports)
-  claim is_in_travel_order(result)
-  claim keeps_ties(result, reports, (a, b) => (a.plow[..], a.time) < (b.plow[..], b.time))
-
-  reports.sorted_by(report => (report.plow[..], report.time))
-}
 
 // Whether `run` is in `log` with nothing left out of it, such as a report of a raised blade.
 pub spec fn is_run_of(run: [Report], log: [Report]) -> Bool {
@@ -39,16 +23,16 @@ pub spec fn has_both(passes: [Pass], first: Report, second: Report) -> Bool {
 pub spec fn Pass.skips_none_of(self, reports: [Report]) -> Bool {
   every i in 1..@reports.size {
     every other in reports {
-      not (other.plow == @reports[i].plow and @reports[i - 1].time < other.time < @reports[i].time)
+      not (comes_before(@reports[i - 1], other) and comes_before(other, @reports[i]))
     }
   }
 }
 
-// Whether the plow sent nothing else from the time of `first` to that of `second`.
+// Whether all else that the plow sent came before `first` or after `second`.
 pub spec fn are_in_a_row(first: Report, second: Report, reports: [Report]) -> Bool {
   every other in reports {
-    if other.plow == first.plow and first.time <= other.time <= second.time {
-      other == first or other == second
+    if other.plow == first.plow and other != first and other != second {
+      comes_before(other, first) or comes_before(second, other)
     }
   }
 }
@@ -112,7 +96,13 @@ pub fn find_passes(log: [Report], limits: GapLimits) -> List<Pass> {
 
     if last + 1 < log.size and link(log[last], log[last + 1], limits) == :plowed { continue }
     if first < last {
-      passes.push(Pass { reports: copy log[first..last + 1], limits })
+      pass = Pass { reports: copy log[first..last + 1], limits }
+      prove pass.start().plow == log[last].plow and pass.finish().time == log[last].time
+      prove every k in last..log.size {
+        if log[k].plow == log[last].plow { log[last].time <= log[k].time }
+      }
+
+      passes.push(pass)
     }
 
     first = last + 1

@@ -1,4 +1,5 @@
 import ./fixtures { northbound, report, southbound, usual_limits }
+import ./order { in_travel_order }
 
 fn passes_of(reports: [Report]) -> List<Pass> {
   find_passes(in_travel_order(reports), usual_limits)
@@ -32,7 +33,7 @@ test "two plows' reports may be mixed, in any order" {
   ]) == [(0, 1000), (500, 1500)]
 }
 
-test "one plow's reports with the same time are taken in the file's order" {
+test "one plow's reports with the same time and place are taken in the file's order" {
   (start, finish) = (report(0, 0), report(2, 1000))
   expect ends_of([finish, report(1, 500), report(1, 500, :up), start]) == [(0, 500)]
   expect ends_of([finish, report(1, 500, :up), report(1, 500), start]) == [(500, 1000)]

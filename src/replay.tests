@@ -49,7 +49,7 @@ pub data Replay { legs: List<Leg>, strips: List<Strip>, patches: List<Buried> }
 pub fn replay(storm: Storm) -> Replay {
   var legs = List<Leg>(), strips = List<Strip>()
   for plow in Set.of(storm.reports.map(report => report.plow)) {
-    log = storm.reports.filter(report => report.plow == plow).sorted_by(report => report.time)
+    log = as_driven(storm.reports.filter(report => report.plow == plow))
     for i in 1..log.size { legs.push(Leg { from: log[i - 1], to: log[i] }) }
   }
 
@@ -72,6 +72,27 @@ pub fn replay(storm: Storm) -> Replay {
   patches =
     flood(strips).sorted_by(patch => (-(patch.area / patch.priority), patch.priority, -patch.area))
   Replay { legs, strips, patches }
+}
+
+// Follows one plow. Of its earliest reports, it takes the one furthest back in the lane that it's
+// in, or if there's none, in the lane that the file has first.
+fn as_driven(take left: List<Report>) -> List<Report> {
+  var log = List<Report>()
+  while left.map(report => report.time).min() is some(time) {
+    earliest = left.filter(report => report.time == time)
+    lane = (earliest.first_where(report => log.last()?.lane == report.lane) else earliest[0]).lane
+    next = earliest
+        .filter(report => report.lane == lane)
+        .min_by(report => if lane.direction == :rising {
+          report.milepost
+        } else {
+          -report.milepost
+        })
+      else panic("the lane is a report's")
+    log.push(left.remove(left.find(next) else panic("it's one of those left")))
+  }
+
+  log
 }
 
 fn pass_ends(legs: [Leg], lane: Lane) -> List<Int> {

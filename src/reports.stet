@@ -3,7 +3,15 @@ import ./units { Lane, Milepost, Second, per_hour, per_mile }
 
 pub type Blade = up | down
 
-pub data Report { plow: Text, time: Second, lane: Lane, milepost: Milepost, blade: Blade }
+// `nanos` is the fraction of a second after `time`. It only puts reports in order.
+pub data Report {
+  plow: Text,
+  time: Second,
+  nanos: Int = 0,
+  lane: Lane,
+  milepost: Milepost,
+  blade: Blade,
+}
 
 pub type Mph = Int where 1 <= it <= 1000
 

@@ -3,7 +3,8 @@ import random
 import ./counties { Seed, tight_limits }
 import ./fixtures { northbound, section, stamp_of }
 import ./input/plows_file { read_plows }
-import ./passes { find_passes, in_travel_order }
+import ./order { in_travel_order }
+import ./passes { find_passes }
 import ./replay { Leg, date_and_time, mile }
 import ./reports { Report }
 import ./storm { Route }

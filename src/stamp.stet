@@ -2,17 +2,22 @@
 import zone
 import ./units { Second, per_hour }
 
-// `wall` is what the clock showed, in seconds since 1970. `offset` is its seconds ahead of UTC.
-pub type Stamp { wall: Int, offset: Int? }
+// `wall` is what the clock showed, in whole seconds since 1970, and `nanos` is the fraction after
+// that. `offset` is the clock's seconds ahead of UTC.
+pub type Stamp { wall: Int, pub readonly nanos: Int, offset: Int? }
 
-// Reads an ISO 8601 date and time, and drops any fraction of a second.
+// Reads an ISO 8601 date and time.
 pub fn Stamp.parse(text: Str) -> Stamp? {
   // The library would read a date alone as midnight.
   if text.size <= "2027-01-08".size { return none }
   parsed = try zone.parse_iso8601(text)
   if parsed.has_unknown_zone { return none }
   local = parsed.local_time()
-  Stamp { wall: local.date.at(local.time).ms().floor_div(1000), offset: parsed.offset }
+  Stamp {
+    wall: local.date.at(local.time).ms().floor_div(1000),
+    nanos: local.time.ms * 1_000_000 + parsed.extra_nanos,
+    offset: parsed.offset,
+  }
 }
 
 pub fn Stamp.is_on_the_hour(self) -> Bool { @wall % per_hour == 0 }

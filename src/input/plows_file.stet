@@ -8,8 +8,10 @@ import ./rows { Row, each_row }
 pub fn read_plows(text: Str, start: Stamp, routes: [Route]) -> List<Report> {
   var reports = List<Report>()
   each_row(text, ["time", "plow", "route", "milepost", "direction", "blade"], row => {
+    stamp = row.stamp("time")
     reports.push(Report {
-      time: row.seconds_since("time", start),
+      time: row.seconds_between(start, stamp),
+      nanos: stamp.nanos,
       plow: row.name("plow"),
       lane: read_lane(row, routes),
       milepost: row.milepost("milepost"),

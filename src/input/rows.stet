@@ -54,8 +54,9 @@ pub fn Row.stamp(self, column: Str) -> Stamp {
   @parse(column, "a date and time such as 2027-01-08 03:00", cell => Stamp.parse(cell))
 }
 
-pub fn Row.seconds_since(self, column: Str, start: Stamp) -> Second {
-  @stamp(column).seconds_since(start)
+// How long after `start` one of this row's stamps is.
+pub fn Row.seconds_between(self, start: Stamp, stamp: Stamp) -> Second {
+  stamp.seconds_since(start)
     else fail @invalid("either every snowfall and plow time has a UTC offset, or none may")
 }
 

@@ -1,0 +1,82 @@
+// Puts each plow's reports in the order in which it sent them, whatever the order of the rows.
+import ./reports { Report }
+import ./units { Lane, Second }
+
+// Whether one plow sent both reports, and they show that `first` came first: it has the earlier
+// time, or the same time and a place further back in the same lane.
+pub spec fn comes_before(first: Report, second: Report) -> Bool {
+  first.plow == second.plow
+    and if first.time == second.time and first.nanos == second.nanos {
+      first.lane == second.lane and match first.lane.direction {
+        :rising => first.milepost < second.milepost
+        :falling => first.milepost > second.milepost
+      }
+    } else {
+      first.time < second.time or (first.time == second.time and first.nanos < second.nanos)
+    }
+}
+
+// Whether each plow's reports are together, and none is after one that it came before.
+pub spec fn is_in_travel_order(log: [Report]) -> Bool {
+  every i in 0..log.size {
+    every j in i..log.size {
+      log[i].plow <= log[j].plow and not comes_before(log[j], log[i])
+    }
+  }
+}
+
+pub fn in_travel_order(reports: [Report]) -> List<Report> {
+  claim is_permutation(result, reports)
+  claim is_in_travel_order(result)
+
+  // Only the file can say which of two reports from one time and place came first.
+  claim keeps_ties(result, reports, (a, b) => time_and_place(a) < time_and_place(b))
+
+  turns = find_turns(reports)
+  reports.sorted_by(report => (sent(report), turns.place_of(report), progress(report)))
+}
+
+spec fn time_and_place(report: Report) -> (Str, Int, Int, Int, Bool, Int) {
+  lane = report.lane
+  (
+    report.plow[..],
+    report.time,
+    report.nanos,
+    lane.route,
+    lane.direction == :rising,
+    report.milepost,
+  )
+}
+
+// Who sent a report, and when.
+fn sent(report: Report) -> (Str, Second, Int) { (report.plow[..], report.time, report.nanos) }
+
+// This grows as a plow drives along its lane.
+fn progress(report: Report) -> Int {
+  if report.lane.direction == :rising { report.milepost } else { -report.milepost }
+}
+
+// For each time at which a plow reported from several lanes, those lanes in the order it drove
+// them.
+type Turns { lanes: Map<(Text, Second, Int), List<Lane>> }
+
+fn Turns.place_of(self, report: Report) -> Int {
+  lanes = @lanes.get((report.plow, report.time, report.nanos)) else return 0
+  lanes.find(report.lane) else panic("a turn has all of its reports' lanes")
+}
+
+// The lane that the plow was already in comes first, and the others are in the file's order.
+fn find_turns(reports: [Report]) -> Turns {
+  var turns = Turns { lanes: Map() }, latest: (Text, Lane)? = none
+  log = reports.sorted_by(report => sent(report))
+  for tied in log.chunks_by(report => sent(report)) {
+    plow = tied[0].plow
+    var lanes = List<Lane>()
+    for report in tied { lanes.push_unique(report.lane) }
+    lanes.sort_by(lane => latest != (plow, lane))
+    latest = (plow, lanes[lanes.size - 1])
+    if lanes.size > 1 { turns.lanes[(plow, tied[0].time, tied[0].nanos)] = lanes }
+  }
+
+  turns
+}
