@@ -51,3 +51,18 @@ for mess in repeats jumps; do
   taken=$(milliseconds patches)
   test "$taken" -lt 12000 || { echo "$mess: $taken ms"; exit 1; }
 done
+
+# The same driving should take about as long on one route as on 40 short ones. Any work that grows
+# with the square of a route's length is 40 times as much there.
+for mess in repeats stops blades jumps; do
+  for view in patches chart; do
+    write_storm 40 "$mess"
+    short=$(milliseconds "$view")
+    write_storm 1 "$mess"
+    long=$(milliseconds "$view")
+    test "$long" -lt $((5 * short)) || echo "$mess, $view: $long ms on one route, $short ms on 40"
+  done
+done > too_slow
+
+cat too_slow
+test ! -s too_slow
