@@ -99,7 +99,8 @@ storms have only a few fixed cases.
   model's to a tenth of a pixel. So are its tracks and its list of patches. The legend, labels and
   patch numbers are checked too, but no test looks at it in a browser.
 - The explanations. Each sentence has to be true of the reports, and no cause may be left out.
-- test/large.sh runs a county of 800 miles and 105,000 reports.
+- Speed. test/large.sh runs a county of 800 miles and 105,000 reports, and test/messy.sh times logs
+  with repeated rows, stops, raised blades and jumps.
 
 ## What's checked at run time
 Overflow and indexes that aren't proved safe are checked as the program runs, and so are a few

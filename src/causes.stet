@@ -4,7 +4,7 @@ import ./overruns { Overrun }
 import ./patches { Patch, middle_by_area }
 import ./reports { Report }
 import ./storm { Storm }
-import ./units { Period, Span, miles_text }
+import ./units { Block, Period, Span, miles_text }
 
 // Returns one or more sentences.
 pub fn explain(storm: Storm, lanes: [LaneHistory], patch: Patch) -> List<Text> {
@@ -16,7 +16,7 @@ pub fn explain(storm: Storm, lanes: [LaneHistory], patch: Patch) -> List<Text> {
   wait = wait_behind(typical, history)
   var sentences: List<Text> = [describe_wait(storm, span, wait)]
 
-  misses = history.misses.filter(miss => would_have_helped(miss, patch, history))
+  misses = misses_behind(patch, history)
   raised = misses.filter(miss => miss.link == :blade_up).map(miss => reported_up(miss))
   if longest_run(raised) is some(miss) {
     sentences.push("Plow {miss.first.plow} had its blade up {describe_miss(storm, miss)}.")
@@ -55,12 +55,34 @@ fn times_plowed(history: LaneHistory, span: Span, period: Period) -> Int {
   counts.min() else panic("both lanes cover the same road")
 }
 
-fn would_have_helped(miss: Miss, patch: Patch, history: LaneHistory) -> Bool {
+// The misses that crossed one of the patch's stretches while its snow was piling up.
+fn misses_behind(patch: Patch, history: LaneHistory) -> List<Miss> {
+  waits = patch.overruns.map(overrun => Block {
+    span: overrun.block.span,
+    period: wait_behind(overrun, history),
+  })
+
+  var bounds = patch.bounds
+  for wait in waits { bounds = bounds.hull(wait) }
+
+  by_stretch = waits.chunks_by(wait => wait.span)
+  history.misses.filter(miss => crosses(miss, bounds) and crosses_any(miss, by_stretch))
+}
+
+fn crosses(miss: Miss, block: Block) -> Bool {
+  miss.first.time < block.period.end
+    and block.period.start < miss.last.time
+    and miss.span().overlaps(block.span)
+}
+
+// The stretches have to be in order of milepost, and each one's waits in order of time.
+fn crosses_any(miss: Miss, by_stretch: [[Block]]) -> Bool {
   span = miss.span()
-  span.overlaps(patch.bounds.span) and patch.overruns.any(overrun => {
-    span.overlaps(overrun.block.span)
-      and miss.first.time < overrun.block.period.end
-      and miss.last.time > wait_behind(overrun, history).start
+  first = by_stretch.partition_point(waits => waits[0].span.high <= span.low)
+  end = by_stretch.partition_point(waits => waits[0].span.low < span.high)
+  by_stretch[first..end].any(waits => {
+    next = waits.partition_point(wait => wait.period.end <= miss.first.time)
+    waits.get(next) is some(wait) and crosses(miss, wait)
   })
 }
 

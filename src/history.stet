@@ -3,7 +3,7 @@ import ./order { in_travel_order }
 import ./passes { Pass, find_passes, has_all_plowing, never_overlap }
 import ./reports { GapLimits, Link, Report, link }
 import ./storm { Route, Section, Storm }
-import ./stretch { Stretch }
+import ./stretch { Stretch, stretches_of }
 import ./units { Lane, Milepost, Span, per_mile }
 
 // A plow takes about 12 seconds over this, so one time of clearing is right for all of it.
@@ -114,7 +114,7 @@ fn lane_history(route: Route, lane: Lane, all_passes: [Pass], all_misses: [Miss]
   }
 
   spans = cut_route(route, ends)
-  stretches = spans.map(span => Stretch(lane, span, passes))
+  stretches = stretches_of(lane, spans, passes)
   prove stretches.map(stretch => stretch.span) == spans
   LaneHistory { lane, passes, misses, stretches }
 }

@@ -8,7 +8,8 @@ import ./units { Block, Lane }
 // In thousandths of a mile, times seconds.
 pub type Area = Int where it > 0
 
-// Overruns that touch each other, on road of one priority. `worst` is the furthest over its limit.
+// Overruns that touch each other, on road of one priority. They're in order of stretch, and then of
+// time. `worst` is the furthest over its limit.
 pub data Patch {
   lane: Lane,
   priority: Priority,

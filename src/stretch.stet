@@ -33,28 +33,110 @@ pub spec fn Stretch.is_cleared_by(self, passes: [Pass]) -> Bool {
   }
 }
 
-pub fn Stretch.new(lane: Lane, span: Span, passes: [Pass]) -> Stretch {
-  claim result.lane == lane and result.span == span
-  claim result.is_cleared_by(passes)
-  claim result.clearings.size == passes.count(pass => pass.traveled(lane, span))
-  claim every clearing in result.clearings {
-    any pass in passes { accounts_for(pass, lane, span, clearing.time) }
+// Makes a stretch of each span.
+pub fn stretches_of(lane: Lane, spans: [Span], passes: [Pass]) -> List<Stretch> {
+  proved require every i in 1..spans.size { spans[i - 1].high <= spans[i].low }
+  claim result.size == spans.size
+  claim every i, stretch in result { stretch.lane == lane and stretch.span == spans[i] }
+  claim every stretch in result { stretch.is_cleared_by(passes) }
+  claim every stretch in result {
+    stretch.clearings.size == passes.count(pass => pass.traveled(lane, stretch.span))
   }
 
-  var clearings = List<Clearing>()
+  claim every stretch in result {
+    every clearing in stretch.clearings {
+      any pass in passes { accounts_for(pass, lane, stretch.span, clearing.time) }
+    }
+  }
+
+  var cleared = List.filled(spans.size, List<Clearing>())
   for at, pass in passes {
-    invariant every clearing: Clearing {
-      clearings.count_of(clearing)
-        == passes[..at].count(done => is_made_by(clearing, done, lane, span))
+    invariant every i in 0..spans.size { are_made_by(cleared[i], passes[..at], lane, spans[i]) }
+
+    // A messy log has many short passes and many short stretches, so a pass visits only its own.
+    (first, end) = spans_along(pass, spans)
+    prove every i in 0..spans.size {
+      if not (first <= i < end) { are_made_by(cleared[i], passes[..at + 1], lane, spans[i]) }
+    } by {
+      if not (first <= i < end) { adds_nothing(cleared[i], passes, at, lane, spans[i]) }
     }
 
-    if pass.clears(lane, span) is some(time) {
-      clearings.push(Clearing { time, plow: pass.start().plow })
+    for next in first..end {
+      invariant every i in 0..spans.size {
+        are_made_by(cleared[i], passes[..if next <= i < end { at } else { at + 1 }], lane, spans[i])
+      }
+
+      if pass.clears(lane, spans[next]) is some(time) {
+        clearing = Clearing { time, plow: pass.start().plow }
+        proof adds_one(cleared[next], clearing, passes, at, lane, spans[next])
+        cleared[next].push(clearing)
+      } else {
+        proof adds_nothing(cleared[next], passes, at, lane, spans[next])
+      }
     }
   }
 
-  clearings.sort_by(clearing => clearing.time)
-  Stretch { lane, span, clearings }
+  var stretches = List<Stretch>()
+  spec unsorted = cleared
+  for at, span in spans {
+    invariant every i in at..spans.size { cleared[i] == unsorted[i] }
+    invariant every stretch in stretches {
+      are_made_by(stretch.clearings, passes, lane, stretch.span)
+    }
+
+    var clearings = replace(edit cleared[at], [])
+    clearings.sort_by(clearing => clearing.time)
+    prove are_made_by(clearings, passes, lane, span)
+    stretches.push(Stretch { lane, span, clearings })
+  }
+
+  stretches
+}
+
+// Whether `clearings` has one for each of `passes` that drove `span`, in any order, and no others.
+spec fn are_made_by(clearings: [Clearing], passes: [Pass], lane: Lane, span: Span) -> Bool {
+  opaque
+  clearings.size == passes.count(pass => pass.traveled(lane, span))
+    and clearings.all(each => passes.any(pass => accounts_for(pass, lane, span, each.time)))
+    and every clearing: Clearing {
+      clearings.count_of(clearing) == passes.count(pass => is_made_by(clearing, pass, lane, span))
+    }
+}
+
+proof fn adds_nothing(clearings: [Clearing], passes: [Pass], at: Int, lane: Lane, span: Span) {
+  require 0 <= at < passes.size, not passes[at].traveled(lane, span)
+  require are_made_by(clearings, passes[..at], lane, span)
+  claim are_made_by(clearings, passes[..at + 1], lane, span)
+}
+
+proof fn adds_one(
+  clearings: [Clearing],
+  added: Clearing,
+  passes: [Pass],
+  at: Int,
+  lane: Lane,
+  span: Span,
+) {
+  require 0 <= at < passes.size, accounts_for(passes[at], lane, span, added.time)
+  require every other: Clearing {
+    is_made_by(other, passes[at], lane, span) == (other == added)
+  }
+
+  require are_made_by(clearings, passes[..at], lane, span)
+  claim are_made_by(clearings + [added], passes[..at + 1], lane, span)
+}
+
+// The positions of the spans between a pass's ends, as the first and the one after the last.
+fn spans_along(pass: Pass, spans: [Span]) -> (Size, Size) {
+  proved require every i in 1..spans.size { spans[i - 1].high <= spans[i].low }
+  claim result.0 <= result.1 <= spans.size
+  claim every i, span in spans {
+    if pass.traveled(pass.reports[0].lane, span) { result.0 <= i < result.1 }
+  }
+
+  (from, to) = (pass.start().milepost, pass.finish().milepost)
+  first = spans.partition_point(span => span.high <= min(from, to))
+  (first, spans.partition_point(span => span.low < max(from, to)))
 }
 
 // The latest clearing up to `time`. Every road is bare at 0, when the storm begins.

@@ -10,7 +10,7 @@ fn plowed_at_seconds(times: [Int], lane: Lane = northbound) -> Stretch {
     log.push(Report { ..report(0, 100, plow: "{index}"), time })
   }
 
-  Stretch(lane, Span { low: 0, high: 100 }, find_passes(log, usual_limits))
+  stretches_of(lane, [Span { low: 0, high: 100 }], find_passes(log, usual_limits))[0]
 }
 
 fn plowed_at(minutes: [Int], lane: Lane = northbound) -> Stretch {
