@@ -55,12 +55,6 @@ pub fn stretches_of(lane: Lane, spans: [Span], passes: [Pass]) -> List<Stretch> 
 
     // A messy log has many short passes and many short stretches, so a pass visits only its own.
     (first, end) = spans_along(pass, spans)
-    prove every i in 0..spans.size {
-      if not (first <= i < end) { are_made_by(cleared[i], passes[..at + 1], lane, spans[i]) }
-    } by {
-      if not (first <= i < end) { adds_nothing(cleared[i], passes, at, lane, spans[i]) }
-    }
-
     for next in first..end {
       invariant every i in 0..spans.size {
         are_made_by(cleared[i], passes[..if next <= i < end { at } else { at + 1 }], lane, spans[i])
@@ -77,16 +71,13 @@ pub fn stretches_of(lane: Lane, spans: [Span], passes: [Pass]) -> List<Stretch> 
   }
 
   var stretches = List<Stretch>()
-  spec unsorted = cleared
   for at, span in spans {
-    invariant every i in at..spans.size { cleared[i] == unsorted[i] }
     invariant every stretch in stretches {
       are_made_by(stretch.clearings, passes, lane, stretch.span)
     }
 
     var clearings = replace(edit cleared[at], [])
     clearings.sort_by(clearing => clearing.time)
-    prove are_made_by(clearings, passes, lane, span)
     stretches.push(Stretch { lane, span, clearings })
   }
 
@@ -257,6 +248,7 @@ pub fn Stretch.deeper_than(self, snowfall: Snowfall, mm: Int) -> List<Period> {
   waits = @waits(snowfall.end())
   var periods = List<Period>()
   for at, wait in waits {
+    // All that's been found was too deep, and all that was too deep so far has been found.
     invariant every period in periods {
       0 <= period.start
         and period.end <= snowfall.end()
