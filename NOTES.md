@@ -16,6 +16,13 @@ The spec is silent on these. Each says what the program does today.
   priority number, where 1 is the most important.
 - **Is a missing hour of snowfall a dry hour?** No. It's refused, since a dead gauge would otherwise
   look like a clear road.
+- **Should a sliver that's never plowed speak for its patch?** It does. If plows always turn 0.001
+  mile short of a road's end, that sliver joins every wait into one patch, and gives it the whole
+  storm's depth. The size and the explanation are still those of the whole patch.
+- **Should a panel draw "Blade up" from a report that says down to one that says up?** It does, to
+  show why that road wasn't cleared. So the line can be longer than the explanation says.
+- **Is a row that's there twice one report?** No, it's a plow standing still. The same road is
+  cleared, but in more stretches, and a log that's all there twice charts several times slower.
 
 ## Rules that must always hold
 1. A pass clears only the stretch and direction that the plow traveled with its blade down.
@@ -42,7 +49,7 @@ The spec is silent on these. Each says what the program does today.
   typical stretch, and the longest raised blade and gap in the reports that fed it.
 - A wait is told only within the storm's hours, even if the reports show passes outside them.
 - An explanation names a raised blade only over reports in a row that all say up, which may be just
-  one. A panel draws "Blade up" between any two reports of which either says up.
+  one.
 - An explanation says how often all of that stretch was cleared in the other direction during the
   wait, if that was twice or more.
 - An explanation's times drop their seconds. One outside the storm's hours has its date and year.
