@@ -3,22 +3,6 @@
 ## Open questions
 The spec is silent on these. Each says what the program does today.
 
-- **How far apart is too far?** More than 10 minutes, more than 5 miles, or farther than a plow
-  could drive at 80 mph in the time between. Each is an option.
-- **Where did the blade move, between a report that says down and one that says up?** Nobody knows,
-  so that road isn't cleared. The chart may show snow that was plowed, rather than the reverse.
-- **How much of an hour's snow fell after a pass in that hour?** The snow is taken to fall evenly,
-  and is split to the nearest millimeter. A half stays on the road.
-- **Does a millimeter that lands in the very second of a clearing count?** It's never part of a
-  depth. It is part of the `snow_after_mm` of the clearing before, so that no snow is lost between
-  rows. That figure is then 1 mm more than the stretch's depth ever was.
-- **How do size and priority combine?** A patch's score is its mile-hours divided by its road's
-  priority number, where 1 is the most important.
-- **Is a missing hour of snowfall a dry hour?** No. It's refused, since a dead gauge would otherwise
-  look like a clear road.
-- **Should a sliver that's never plowed speak for its patch?** It does. If plows always turn 0.001
-  mile short of a road's end, that sliver joins every wait into one patch, and gives it the whole
-  storm's depth. The size and the explanation are still those of the whole patch.
 - **Should a panel draw "Blade up" from a report that says down to one that says up?** It does, to
   show why that road wasn't cleared. So the line can be longer than the explanation says.
 - **Is a row that's there twice one report?** No, it's a plow standing still. The same road is
@@ -34,16 +18,27 @@ The spec is silent on these. Each says what the program does today.
 
 ## Other rules
 - Every road is bare when the first hour begins. A pass leaves 0 mm, and snow doesn't melt or drift.
+- An hour's snow is taken to fall evenly, and is split to the nearest millimeter. A half stays on
+  the road.
+- A millimeter that lands in the very second of a clearing is never part of a depth. It is part of
+  the `snow_after_mm` of the clearing before, so that no snow is lost between rows. That figure is
+  then 1 mm more than the stretch's depth ever was.
 - Every route has two directions, of one lane each.
 - Stretches end at each tenth of a mile, at the ends of sections, and wherever a pass began or ended.
 - A stretch is cleared when the plow leaves it, at a steady speed between reports, rounded up to
   the second.
+- Reports are too far apart at more than 10 minutes, more than 5 miles, or farther than a plow could
+  drive at 80 mph in the time between. Each is an option.
+- The road between a report that says down and one that says up isn't cleared, since nobody knows
+  where the blade moved. The chart may show snow that was plowed, rather than the reverse.
 - Standing still, backing up, turning around or changing routes ends a pass.
 - One plow's reports with the same time, to the fraction of a second, are taken a lane at a time,
   in the direction of travel. The lane that it was already in comes first. The file's order decides
   the rest, such as between two reports from one place.
 - A depth equal to the allowed depth isn't over it.
 - A patch is connected road and time, in one direction. It's split where the priority changes.
+- A sliver that's never plowed joins the waits beside it into one patch, and can give it its depth.
+- A patch's score is its mile-hours divided by its road's priority number.
 - Patches with equal scores rank by priority, then size, and then in the chart's order.
 - A patch's depth is where it was furthest over its limit. Its explanation gives the wait at a
   typical stretch, and the longest raised blade and gap in the reports that fed it.
@@ -57,6 +52,7 @@ The spec is silent on these. Each says what the program does today.
   and listed.
 - Names are matched exactly. An unknown route or district is refused, and so are overlapping
   sections and a repeated hour.
+- A missing hour of snowfall is refused, since a dead gauge would otherwise look like a clear road.
 - A report may be beyond its route's ends or outside the storm's hours, and only the charted part
   of its pass counts. Reports outside the hours are counted in a note on standard error.
 - Times with UTC offsets are all shown at the offset of the first row of snowfall.
