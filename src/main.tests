@@ -125,6 +125,105 @@ test "newest first, a fraction of a second says when the blade rose" with scenar
   })
 }
 
+// One route of 0.2 mile, an hour of heavy snow, and these reports from 8 January.
+fn write_short_storm(reports: [Str]) {
+  rows: List<Text> = reports.map(report => "2027-01-08 {report}\n")
+  write_file("roads", "{roads.lines()[0]}\nCR 1,north,0,0.2,Hill,1,25\n")
+  write_file("snow", "{snow.lines()[0]}\n2027-01-08 00:00,Hill,60\n")
+  write_file("plows", "{plows.lines()[0]}\n{rows.join("")}")
+}
+
+test "a repeated row isn't a stop, however it's written" with scenarios {
+  repeat = each("00:31,7,CR 1,0.05,north,down", "00:31:00.000, 7,CR 1,0.050,NB,Down")
+  stdout = clearings_header
+    + "CR 1,northbound,0,0.1,2027-01-08 00:32:00,7,28\n"
+    + "CR 1,northbound,0.1,0.2,2027-01-08 00:34:00,7,26\n"
+  with_tool(() => {
+    write_short_storm([
+      "00:30,7,CR 1,0,north,down",
+      "00:31,7,CR 1,0.05,north,down",
+      repeat,
+      "00:34,7,CR 1,0.2,north,down",
+    ])
+    expect run_with("--show clearings") == CommandResult { stdout }
+  })
+}
+
+test "the title and the note about the hours don't count repeated rows" with scenarios {
+  stdout = """
+    route,direction,from_mile,to_mile,2027-01-08 01:00:00
+    CR 1,northbound,0,0.1,28
+    CR 1,northbound,0.1,0.2,26
+    CR 1,southbound,0,0.1,60
+    CR 1,southbound,0.1,0.2,60
+
+    """
+  stderr = "snowroads: note: plow reports outside the snowfall's hours: 1 of 4\n"
+  with_tool(() => {
+    write_short_storm([
+      "00:30,7,CR 1,0,north,down",
+      "00:31,7,CR 1,0.05,north,down",
+      "00:34,7,CR 1,0.2,north,down",
+      "00:30,7,CR 1,0,north,down",
+      "00:31:00,7,CR 1,0.050,north,down",
+      "00:34,7,CR 1,0.2,north,down",
+      "02:00,7,CR 1,0.2,south,up",
+      "02:00,7,CR 1,0.2,south,up",
+    ])
+    expect run_with("--show depths") == CommandResult { stdout, stderr }
+    expect run_with("").stdout.contains(" · 4 plow reports · ")
+  })
+}
+
+test "a later report from one place is a stop, and another plow's isn't a repeat" with scenarios {
+  stdout = clearings_header
+    + "CR 1,northbound,0,0.05,2027-01-08 00:31:00,7,0\n"
+    + "CR 1,northbound,0,0.05,2027-01-08 00:31:00,8,29\n"
+    + "CR 1,northbound,0.05,0.1,2027-01-08 00:32:00,8,0\n"
+    + "CR 1,northbound,0.05,0.1,2027-01-08 00:32:20,7,28\n"
+    + "CR 1,northbound,0.1,0.2,2027-01-08 00:34:00,7,0\n"
+    + "CR 1,northbound,0.1,0.2,2027-01-08 00:34:00,8,26\n"
+  with_tool(() => {
+    write_short_storm([
+      "00:30,7,CR 1,0,north,down",
+      "00:31,7,CR 1,0.05,north,down",
+      "00:31:30,7,CR 1,0.05,north,down",
+      "00:34,7,CR 1,0.2,north,down",
+      "00:30,8,CR 1,0,north,down",
+      "00:34,8,CR 1,0.2,north,down",
+    ])
+    expect run_with("--show clearings") == CommandResult { stdout }
+  })
+}
+
+test "up, down, up from one time and place is three reports" with scenarios {
+  with_tool(() => {
+    write_short_storm([
+      "00:30,7,CR 1,0,north,down",
+      "00:31,7,CR 1,0.1,north,up",
+      "00:31,7,CR 1,0.1,north,down",
+      "00:31,7,CR 1,0.1,north,up",
+      "00:34,7,CR 1,0.2,north,down",
+    ])
+    expect run_with("--show clearings") == CommandResult { stdout: clearings_header }
+    expect run_with("").stdout.contains(" · 5 plow reports · ")
+  })
+}
+
+test "a report isn't a repeat if anything in it differs" with scenarios {
+  other = each(
+    "00:31:00.001,7,CR 1,0.05,north,down",
+    "00:31,8,CR 1,0.05,north,down",
+    "00:31,7,CR 1,0.051,north,down",
+    "00:31,7,CR 1,0.05,south,down",
+    "00:31,7,CR 1,0.05,north,up",
+  )
+  with_tool(() => {
+    write_short_storm(["00:31,7,CR 1,0.05,north,down", other])
+    expect run_with("").stdout.contains(" · 2 plow reports · ")
+  })
+}
+
 test "each kind of failure has its own exit code" with scenarios {
   with_tool(() => {
     expect run_command("roads plows snow") == refused(1, "plows: there's no column named hour")
