@@ -99,7 +99,13 @@ fn wander(edit rng: random.Rng, plow: Str, routes: Int, storm_end: Int) -> List<
 
     if rng.below(10) == 0 { lane.route = rng.below(routes) }
     is_up = rng.below(if is_up { 2 } else { 8 }) == 0
-    log.push(Report { plow, time, lane, milepost, blade: if is_up { :up } else { :down } })
+    report = Report { plow, time, lane, milepost, blade: if is_up { :up } else { :down } }
+    log.push(report)
+
+    // Some rows are there again, and a few of those disagree about the blade.
+    while rng.below(6) == 0 {
+      log.push(Report { ..report, blade: if rng.below(3) == 0 { :up } else { report.blade } })
+    }
   }
 
   log

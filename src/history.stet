@@ -65,6 +65,10 @@ pub fn reconstruct(storm: Storm, limits: GapLimits) -> List<LaneHistory> {
   }
 
   claim every history in result { history.has_own_passes(storm.reports, limits) }
+  claim every history in result {
+    every pass in history.passes { pass.is_whole(storm.reports, limits) }
+  }
+
   claim every history in result { history.follows_passes() }
   claim every history in result {
     tile(history.spans(), storm.routes[history.lane.route].sections)

@@ -2,7 +2,7 @@
 import server/scenarios { CommandResult, read_file, run_command, write_file }
 import ./counties { Seed, drawn_storm, tight_limits }
 import ./fixtures { usual_limits }
-import ./replay { date_and_time, heading_of, mile }
+import ./replay { date_and_time, heading_of, logs_of, mile }
 
 const roads = """
   route,heading,from_mile,to_mile,district,priority,allowed_mm
@@ -268,7 +268,7 @@ fn write_storm(storm: Storm) {
 }
 
 // Other tests compare these same calls with the model.
-test "a drawn storm's files give the storm's chart and tables" (seed: Seed) with scenarios {
+test "a drawn storm's files give the storm's chart, tables and counts" (seed: Seed) with scenarios {
   set_time_limit(120s)
   storm = drawn_storm(seed)
   lanes = reconstruct(storm, tight_limits)
@@ -279,11 +279,16 @@ test "a drawn storm's files give the storm's chart and tables" (seed: Seed) with
     ("depths", tables.depths(storm, lanes)),
     ("clearings", tables.clearings(storm, lanes)),
   ]
+  counted = logs_of(storm).flat_map(log => log)
+  strays = counted.count(report => report.time < 0 or report.time > storm.hours * 3600)
+  note = "snowroads: note: plow reports outside the snowfall's hours: {strays} of {counted.size}\n"
+  expect views[0].1.contains(" · {counted.size} plow report")
+
   with_tool(() => {
     write_storm(storm)
     for (view, output) in views {
       result = run_with("--show {view} --max-gap-minutes 5 --max-gap-miles 0.2")
-      expect (result.exit_code, result.stdout) == (0, output)
+      expect result == CommandResult { stdout: output, stderr: if strays > 0 { note } else { "" } }
     }
   })
 }

@@ -60,6 +60,30 @@ pub spec fn has_all_plowing(
   }
 }
 
+// Whether the plow sent these three reports in a row, and plowed all the way through them.
+pub spec fn plows_through(
+  first: Report,
+  middle: Report,
+  last: Report,
+  reports: [Report],
+  limits: GapLimits,
+) -> Bool {
+  shows_plowing(first, middle, limits)
+    and shows_plowing(middle, last, limits)
+    and are_in_a_row(first, middle, reports)
+    and are_in_a_row(middle, last, reports)
+}
+
+// Whether `pass` doesn't end, or begin, at a report that the plow just plowed through.
+pub spec fn Pass.is_whole(self, reports: [Report], limits: GapLimits) -> Bool {
+  every before in reports {
+    every after in reports {
+      not plows_through(before, @reports[0], after, reports, limits)
+        and not plows_through(before, @reports[@reports.size - 1], after, reports, limits)
+    }
+  }
+}
+
 // Whether no plow is on two of these passes at once, as it would be if one were listed twice.
 pub spec fn never_overlap(passes: [Pass]) -> Bool {
   every j in 0..passes.size {

@@ -46,10 +46,15 @@ pub data Buried { lane: Lane, priority: Int, area: Int, spells: List<Spell> }
 // The strips are in the chart's order, and the worst patch is first.
 pub data Replay { legs: List<Leg>, strips: List<Strip>, patches: List<Buried> }
 
+// Each plow's reports that count, in the order that it sent them.
+pub fn logs_of(storm: Storm) -> List<List<Report>> {
+  Set.of(storm.reports.map(report => report.plow))
+    .map(plow => as_driven(storm.reports.filter(report => report.plow == plow)))
+}
+
 pub fn replay(storm: Storm) -> Replay {
   var legs = List<Leg>(), strips = List<Strip>()
-  for plow in Set.of(storm.reports.map(report => report.plow)) {
-    log = as_driven(storm.reports.filter(report => report.plow == plow))
+  for log in logs_of(storm) {
     for i in 1..log.size { legs.push(Leg { from: log[i - 1], to: log[i] }) }
   }
 
@@ -75,7 +80,8 @@ pub fn replay(storm: Storm) -> Replay {
 }
 
 // Follows one plow. Of its earliest reports, it takes the one furthest back in the lane that it's
-// in, or if there's none, in the lane that the file has first.
+// in, or if there's none, in the lane that the file has first. It skips one that says the same as
+// the one before.
 fn as_driven(take left: List<Report>) -> List<Report> {
   var log = List<Report>()
   while left.map(report => report.time).min() is some(time) {
@@ -89,7 +95,8 @@ fn as_driven(take left: List<Report>) -> List<Report> {
           -report.milepost
         })
       else panic("the lane is a report's")
-    log.push(left.remove(left.find(next) else panic("it's one of those left")))
+    report = left.remove(left.find(next) else panic("it's one of those left"))
+    if log.last() != report { log.push(report) }
   }
 
   log

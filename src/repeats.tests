@@ -1,0 +1,41 @@
+// Gives a drawn storm's rows more than once. What's right is what they say when they're given once.
+import random
+import ./chart/page { draw_chart }
+import ./counties { Seed, drawn_storm, tight_limits }
+import ./history { reconstruct }
+import ./patches { ranked_patches }
+import ./storm { Storm }
+import ./tables
+
+// The three tables, and then the chart.
+fn outputs(storm: Storm) -> List<Text> {
+  lanes = reconstruct(storm, tight_limits)
+  ranked = ranked_patches(storm, lanes)
+  [
+    tables.clearings(storm, lanes),
+    tables.depths(storm, lanes),
+    tables.ranking(storm, lanes, ranked),
+    draw_chart(storm, tight_limits, lanes, ranked),
+  ]
+}
+
+test "giving any rows again at once changes nothing" (seed: Seed) {
+  set_time_limit(120s)
+  storm = drawn_storm(seed)
+  var rng = random.new(seed)
+  reports = storm.reports.flat_map(report => List.filled(rng.between(1, 3), report))
+  expect outputs(Storm { ..storm, reports }) == outputs(storm)
+}
+
+// Up and down from one time and place, given twice, are four reports.
+fn without_count(output: Str) -> Text {
+  output.lines().filter(line => not line.contains(" plow report")).join("\n")
+}
+
+test "giving the whole log twice changes nothing but the count of reports" (seed: Seed) {
+  set_time_limit(120s)
+  storm = drawn_storm(seed)
+  twice = Storm { ..storm, reports: storm.reports + storm.reports }
+  expect outputs(twice).map(text => without_count(text))
+    == outputs(storm).map(text => without_count(text))
+}
