@@ -5,8 +5,6 @@ The spec is silent on these. Each says what the program does today.
 
 - **Should a panel draw "Blade up" from a report that says down to one that says up?** It does, to
   show why that road wasn't cleared. So the line can be longer than the explanation says.
-- **Is a row that's there twice one report?** No, it's a plow standing still. The same road is
-  cleared, but in more stretches, and a log that's all there twice charts several times slower.
 
 ## Rules that must always hold
 1. A pass clears only the stretch and direction that the plow traveled with its blade down.
@@ -15,6 +13,8 @@ The spec is silent on these. Each says what the program does today.
 4. A road is outlined wherever and whenever it was deeper than allowed, and nowhere else.
 5. A patch never ranks below one that's smaller and on a road that matters no more.
 6. Each sentence of an explanation is true of the plows' reports.
+7. Giving any row twice in a row, or the whole log twice, changes no clearing, depth, patch or
+   explanation.
 
 ## Other rules
 - Every road is bare when the first hour begins. A pass leaves 0 mm, and snow doesn't melt or drift.
@@ -35,6 +35,10 @@ The spec is silent on these. Each says what the program does today.
 - One plow's reports with the same time, to the fraction of a second, are taken a lane at a time,
   in the direction of travel. The lane that it was already in comes first. The file's order decides
   the rest, such as between two reports from one place.
+- Once a plow's reports are in order, one with the same time (to the fraction of a second), route,
+  direction, milepost and blade as the one just before it doesn't count, even in the title or the
+  note about the hours. A later report from the same place is a stop. Up, down, up from one time and
+  place is three reports, so up and down from one time and place are four in a log given twice.
 - A depth equal to the allowed depth isn't over it.
 - A patch is connected road and time, in one direction. It's split where the priority changes.
 - A sliver that's never plowed joins the waits beside it into one patch, and can give it its depth.

@@ -44,7 +44,8 @@ began, and `snow_mm` is a whole number from 0 to 1,000.
 Give seconds if plows report more than once a minute, since two reports in the same second are never
 joined. A plow's reports with the same time are put in order by their lanes and mileposts. Where
 those can't tell, as when it reports its blade down and up from one place, the earlier row is taken
-to be the earlier report.
+to be the earlier report. A report that says the same as the one just before it doesn't count, so
+exports may overlap.
 
 If the files use different clocks, or the clocks changed during the storm, give every time a UTC
 offset, as in `2027-01-07 19:30-06:00`.
@@ -55,11 +56,13 @@ or the text and pictures that are made from those numbers.
 
 **Passes**
 - Each plow's reports are put in order of time, and those that share a time and a lane in the
-  direction of travel. None is lost, and those from one time and place keep the file's order.
+  direction of travel. Those from one time and place keep the file's order. A report is left out
+  just when it says the same as the one before it.
 - Two reports in a row are joined exactly when they show one plow moving forward in one direction
   of one route, with its blade down at both, within all three limits.
 - A pass is made of the plow's own reports, and skips none that came between them.
-- Each direction of each route gets all of its own passes, once each, and no others. This last step
+- Each direction of each route gets all of its own passes, once each, and no others. None is cut
+  short at a report that the plow plowed through, however often its row is given. This last step
   of the proof leaves out two reports if one of them shares its time with a report from another
   lane, or with a different report from the same place.
 
@@ -93,6 +96,7 @@ storms have only a few fixed cases.
 - Reading the files and the options, and passing them to the proved code.
 - Cutting stretches at each tenth of a mile, and the order of a plow's lanes when it reports from
   several at one time.
+- That repeating rows, or the whole log, changes no table or picture, and the counts of reports.
 - Joining pieces into patches, and the order of patches that tie on everything.
 - Every figure in the three CSV tables.
 - The chart. Its SVG is read back, and each panel's shades and outlines are compared with the

@@ -1,6 +1,6 @@
 // Reconstructs when every stretch of every lane was cleared.
-import ./order { in_travel_order }
-import ./passes { Pass, find_passes, has_all_plowing, never_overlap }
+import ./order { log_of }
+import ./passes { Pass, find_passes, has_all_plowing, never_overlap, order_and_repeats_dont_matter }
 import ./reports { GapLimits, Link, Report, link }
 import ./storm { Route, Section, Storm }
 import ./stretch { Stretch, stretches_of }
@@ -24,10 +24,11 @@ pub data LaneHistory {
   stretches: List<Stretch>,
 }
 
-// Whether the lane has all the passes that the reports show in it, once each, and no others.
+// Whether the lane has all the passes that the reports show in it, whole, once each, and no others.
 pub spec fn LaneHistory.has_own_passes(self, reports: [Report], limits: GapLimits) -> Bool {
   opaque
   @passes.all(pass => pass.start().lane == @lane and pass.is_shown_by(reports, limits))
+    and @passes.all(pass => pass.is_whole(reports, limits))
     and has_all_plowing(@passes, @lane, reports, limits)
     and never_overlap(@passes)
 }
@@ -65,19 +66,15 @@ pub fn reconstruct(storm: Storm, limits: GapLimits) -> List<LaneHistory> {
   }
 
   claim every history in result { history.has_own_passes(storm.reports, limits) }
-  claim every history in result {
-    every pass in history.passes { pass.is_whole(storm.reports, limits) }
-  }
-
   claim every history in result { history.follows_passes() }
   claim every history in result {
     tile(history.spans(), storm.routes[history.lane.route].sections)
   }
 
-  log = in_travel_order(storm.reports)
+  log = log_of(storm.reports)
   all_passes = find_passes(log, limits)
   all_misses = find_misses(log, limits)
-  prove every lane: Lane { has_all_plowing(all_passes, lane, storm.reports, limits) }
+  proof order_and_repeats_dont_matter(all_passes, log, storm.reports, limits)
 
   var lanes = List<LaneHistory>()
   for index, route in storm.routes {
@@ -99,7 +96,10 @@ proof fn keeps_own_passes(
   limits: GapLimits,
 ) {
   require history.passes == all_passes.filter(pass => pass.start().lane == history.lane)
-  require every pass in all_passes { pass.is_shown_by(reports, limits) }
+  require every pass in all_passes {
+    pass.is_shown_by(reports, limits) and pass.is_whole(reports, limits)
+  }
+
   require has_all_plowing(all_passes, history.lane, reports, limits), never_overlap(all_passes)
   claim history.has_own_passes(reports, limits)
 }

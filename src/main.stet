@@ -8,6 +8,7 @@ import ./input/plows_file { read_plows }
 import ./input/roads_file { read_roads }
 import ./input/rows { Invalid }
 import ./input/snowfall_file { read_snowfall }
+import ./order { log_of }
 import ./patches { ranked_patches }
 import ./reports { GapLimits, Mph }
 import ./storm { Storm }
@@ -61,10 +62,11 @@ fn refuse_to_overwrite_input(options: Options) {
 
 // Reports from the wrong day would otherwise just look like roads that nobody plowed.
 fn warn_of_stray_reports(storm: Storm) {
-  strays = storm.reports.count(report => not (0 <= report.time <= storm.end()))
+  strays = log_of(storm.reports.filter(report => not (0 <= report.time <= storm.end()))).size
   if strays > 0 {
+    total = log_of(storm.reports).size
     io.print_error(
-      "snowroads: note: plow reports outside the snowfall's hours: {strays} of {storm.reports.size}"
+      "snowroads: note: plow reports outside the snowfall's hours: {strays} of {total}"
     )
   }
 }

@@ -1,4 +1,4 @@
-// Puts each plow's reports in the order in which it sent them, whatever the order of the rows.
+// Finds what each plow sent, and in what order, however the rows are ordered or repeated.
 import ./reports { Report }
 import ./units { Lane, Second }
 
@@ -25,7 +25,23 @@ pub spec fn is_in_travel_order(log: [Report]) -> Bool {
   }
 }
 
-pub fn in_travel_order(reports: [Report]) -> List<Report> {
+pub spec fn has_no_repeats(log: [Report]) -> Bool {
+  every i in 1..log.size { log[i - 1] != log[i] }
+}
+
+// The reports that count, in order. One that says the same as the one just before it doesn't.
+pub fn log_of(reports: [Report]) -> List<Report> {
+  claim is_in_travel_order(result) and has_no_repeats(result)
+  claim every report in reports { result.has(report) }
+  claim every report in result { reports.has(report) }
+  claim result == in_travel_order(reports).deduped()
+
+  var log = in_travel_order(reports)
+  log.dedup()
+  log
+}
+
+fn in_travel_order(reports: [Report]) -> List<Report> {
   claim is_permutation(result, reports)
   claim is_in_travel_order(result)
 

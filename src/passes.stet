@@ -1,5 +1,5 @@
 // Joins reports into passes, and finds when a pass cleared a piece of road.
-import ./order { comes_before, is_in_travel_order }
+import ./order { comes_before, has_no_repeats, is_in_travel_order }
 import ./reports { GapLimits, Report, link, shows_plowing }
 import ./units { Lane, Milepost, Second, Span }
 
@@ -76,6 +76,7 @@ pub spec fn plows_through(
 
 // Whether `pass` doesn't end, or begin, at a report that the plow just plowed through.
 pub spec fn Pass.is_whole(self, reports: [Report], limits: GapLimits) -> Bool {
+  opaque
   every before in reports {
     every after in reports {
       not plows_through(before, @reports[0], after, reports, limits)
@@ -96,10 +97,11 @@ pub spec fn never_overlap(passes: [Pass]) -> Bool {
 }
 
 pub fn find_passes(log: [Report], limits: GapLimits) -> List<Pass> {
-  proved require is_in_travel_order(log)
+  proved require is_in_travel_order(log), has_no_repeats(log)
   claim every pass in result { pass.limits == limits and is_run_of(pass.reports, log) }
   claim every pass in result { pass.skips_none_of(log) }
   claim never_overlap(result)
+  claim every pass in result { pass.is_whole(log, limits) }
 
   // No plowing is left out.
   claim every i in 1..log.size {
@@ -108,6 +110,8 @@ pub fn find_passes(log: [Report], limits: GapLimits) -> List<Pass> {
 
   var passes = List<Pass>(), first = 0
   for last in 0..log.size {
+    invariant every pass in passes { pass.is_whole(log, limits) }
+    invariant if 0 < first < log.size { not shows_plowing(log[first - 1], log[first], limits) }
     invariant every i in 1..min(first + 1, log.size) {
       if shows_plowing(log[i - 1], log[i], limits) { has_both(passes, log[i - 1], log[i]) }
     }
@@ -126,6 +130,7 @@ pub fn find_passes(log: [Report], limits: GapLimits) -> List<Pass> {
         if log[k].plow == log[last].plow { log[last].time <= log[k].time }
       }
 
+      proof is_whole_between_breaks(pass, log, first, last, limits)
       passes.push(pass)
     }
 
@@ -133,6 +138,73 @@ pub fn find_passes(log: [Report], limits: GapLimits) -> List<Pass> {
   }
 
   passes
+}
+
+proof fn is_whole_between_breaks(
+  pass: Pass,
+  log: [Report],
+  first: Int,
+  last: Int,
+  limits: GapLimits,
+) {
+  require is_in_travel_order(log), has_no_repeats(log), 0 <= first < last < log.size
+  require pass.reports[0] == log[first], pass.reports[pass.reports.size - 1] == log[last]
+  require first == 0 or not shows_plowing(log[first - 1], log[first], limits)
+  require last + 1 == log.size or not shows_plowing(log[last], log[last + 1], limits)
+  claim pass.is_whole(log, limits)
+
+  prove every i in 0..log.size {
+    not (shows_plowing(log[i], log[first], limits) and are_in_a_row(log[i], log[first], log))
+  } by {
+    are_neighbors(log, i, first, limits)
+  }
+
+  prove every i in 0..log.size {
+    not (shows_plowing(log[last], log[i], limits) and are_in_a_row(log[last], log[i], log))
+  } by {
+    are_neighbors(log, last, i, limits)
+  }
+}
+
+proof fn are_neighbors(log: [Report], i: Int, j: Int, limits: GapLimits) {
+  require is_in_travel_order(log), has_no_repeats(log), 0 <= i < log.size, 0 <= j < log.size
+  claim if shows_plowing(log[i], log[j], limits) and are_in_a_row(log[i], log[j], log) {
+    i < j and log[i + 1] == log[j] and log[j - 1] == log[i]
+  }
+}
+
+// What `find_passes` claims of a log holds of the rows that it came from.
+pub proof fn order_and_repeats_dont_matter(
+  passes: [Pass],
+  log: [Report],
+  rows: [Report],
+  limits: GapLimits,
+) {
+  require is_in_travel_order(log), has_no_repeats(log)
+  require every row in rows { log.has(row) }
+  require every report in log { rows.has(report) }
+  require every pass in passes { pass.is_whole(log, limits) }
+  require every i in 1..log.size {
+    if shows_plowing(log[i - 1], log[i], limits) { has_both(passes, log[i - 1], log[i]) }
+  }
+
+  claim every pass in passes { pass.is_whole(rows, limits) }
+  claim every lane: Lane { has_all_plowing(passes, lane, rows, limits) }
+
+  prove every pass in passes { pass.is_whole(rows, limits) } by {
+    unfold pass.is_whole(log, limits)
+    unfold pass.is_whole(rows, limits)
+  }
+
+  prove every i in 0..log.size {
+    every j in 0..log.size {
+      if shows_plowing(log[i], log[j], limits) and are_in_a_row(log[i], log[j], rows) {
+        has_both(passes, log[i], log[j])
+      }
+    }
+  } by {
+    are_neighbors(log, i, j, limits)
+  }
 }
 
 pub fn Pass.start(self) -> read Report {

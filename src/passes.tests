@@ -1,9 +1,7 @@
 import ./fixtures { northbound, report, southbound, usual_limits }
-import ./order { in_travel_order }
+import ./order { log_of }
 
-fn passes_of(reports: [Report]) -> List<Pass> {
-  find_passes(in_travel_order(reports), usual_limits)
-}
+fn passes_of(reports: [Report]) -> List<Pass> { find_passes(log_of(reports), usual_limits) }
 
 fn ends_of(reports: [Report]) -> List<(Int, Int)> {
   passes_of(reports).map(pass => (pass.start().milepost, pass.finish().milepost))

@@ -3,7 +3,7 @@ import ./units { Lane, Milepost, Second, per_hour, per_mile }
 
 pub type Blade = up | down
 
-// `nanos` is the fraction of a second after `time`. It only puts reports in order.
+// `nanos` is the fraction of a second after `time`. It only orders reports, and tells them apart.
 pub data Report {
   plow: Text,
   time: Second,

@@ -3,7 +3,7 @@ import random
 import ./counties { Seed, tight_limits }
 import ./fixtures { northbound, section, stamp_of }
 import ./input/plows_file { read_plows }
-import ./order { in_travel_order }
+import ./order { log_of }
 import ./passes { find_passes }
 import ./replay { Leg, date_and_time, mile }
 import ./reports { Report }
@@ -77,7 +77,7 @@ test "rows in any order give the passes that the plow drove" (seed: Seed, precis
     ["0", "1"].map(name => Route { name, heading: :north, sections: [section(0, 10_000)] })
   text = "time,plow,route,milepost,direction,blade\n{rows.join("")}"
   reports = read_plows(text, stamp_of("2027-01-07 23:00"), routes)
-  passes = find_passes(in_travel_order(reports), tight_limits)
+  passes = find_passes(log_of(reports), tight_limits)
   expect passes.flat_map(pass => plowing_in(pass.reports))
     == plowing_in(trip.map(logged => logged.report))
 }

@@ -31,6 +31,7 @@ pub fn Route.span(self) -> Span {
 
 pub data District { name: Text, snowfall: Snowfall }
 
+// `reports` has the file's rows, repeats and all. `order.log_of` gives those that count.
 pub data Storm {
   start: Stamp,
   hours: Size,

@@ -52,6 +52,13 @@ for mess in repeats jumps; do
   test "$taken" -lt 12000 || { echo "$mess: $taken ms"; exit 1; }
 done
 
+# A log that's all there twice gives the same chart.
+write_storm 40 ""
+{ cat plows; sed 1d plows; } > twice
+"$PROGRAM" roads snow plows --out once.svg
+"$PROGRAM" roads snow twice --out twice.svg
+cmp once.svg twice.svg
+
 # The same driving should take about as long on one route as on 40 short ones. Any work that grows
 # with the square of a route's length is 40 times as much there.
 for mess in repeats stops blades jumps; do

@@ -2,6 +2,7 @@
 import markup
 import unicode
 import ../history { LaneHistory, history_of }
+import ../order { log_of }
 import ../patches { Patch }
 import ../reports { GapLimits }
 import ../storm { Storm }
@@ -63,7 +64,7 @@ fn title(storm: Storm, ranked: [Patch]) -> Band {
     "{ranked.size.with_noun("patch", "patches")} deeper than allowed"
   }
 
-  summary = "{hours} · {storm.reports.size.with_noun("plow report")} · {verdict}"
+  summary = "{hours} · {log_of(storm.reports).size.with_noun("plow report")} · {verdict}"
   content: Html = """
     <text class='title' x='{margin}' y='54'>Snow left on the roads</text>
     <text class='quiet' x='{margin}' y='78'>{summary}</text>
