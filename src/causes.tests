@@ -29,8 +29,14 @@ test "a wait says nothing of the time before or after the storm, when a plow may
 }
 
 test "a sliver that's never plowed doesn't speak for its patch" {
-  expect explanations([report(79, 1), report(80, 100)])
-    == ["No known pass at mile 0.001-0.1 from the storm's start to Fri 01:20."]
+  expect explanations([report(79, 1), report(80, 100)]) == [
+    "No known pass at mile 0.001-0.1 from the storm's start to Fri 01:20. "
+      + "That stretch reached 80 mm. The 120 mm was at mile 0-0.001.",
+  ]
+}
+
+test "of two slivers that are as deep for as long, the lower one is named" {
+  expect explanations([report(79, 1), report(80, 99)])[0].ends_with("120 mm was at mile 0-0.001.")
 }
 
 test "a run with the blade up is named as a whole" {

@@ -224,6 +224,66 @@ test "a report isn't a repeat if anything in it differs" with scenarios {
   })
 }
 
+// The rows of the table of patches.
+fn patch_rows(sections: [Str], hours: [Str], reports: [Str]) -> List<Text> {
+  write_file("roads", "{roads.lines()[0]}\n{sections.map(row => "CR 1,north,{row}\n").join("")}")
+  write_file("snow", "{snow.lines()[0]}\n{hours.map(row => "2027-01-08 {row}\n").join("")}")
+  write_file("plows", "{plows.lines()[0]}\n{reports.map(row => "2027-01-08 {row}\n").join("")}")
+  run_with("--show patches").stdout.lines()[1..].map(line => "{line}")
+}
+
+test "a patch that has its depth from a sliver says so, in the table and on the chart"
+    with scenarios {
+  hours: List<Text> = List.filled_by(8, hour => "0{hour}:00,Hill,30")
+  var reports = List<Text>()
+  for hour in 1..8 {
+    reports.extend(["0{hour}:00,7,CR 1,0,north,down", "0{hour}:02,7,CR 1,0.999,north,down"])
+  }
+
+  why = "No known pass at mile 0.9-0.999 from Fri 02:02 to Fri 03:02. "
+    + "That stretch reached 30 mm. The 240 mm was at mile 0.999-1."
+  with_tool(() => {
+    expect patch_rows(["0,1,Hill,1,20"], hours, reports) == [
+      "1,CR 1,southbound,0,1,2027-01-08 00:41:01,2027-01-08 08:00:00,240,20,7.32,1,7.32,"
+        + "No known pass at mile 0.4-0.5 during the storm. "
+        + "The other direction was plowed 7 times meanwhile.",
+      "2,CR 1,northbound,0,1,2027-01-08 00:41:01,2027-01-08 08:00:00,240,20,2.53,1,2.53,{why}",
+    ]
+    expect run_with("").stdout.contains(why)
+  })
+}
+
+test "the two depths come before a raised blade" with scenarios {
+  sections = ["0,0.3,Hill,1,40", "0.3,0.4,Hill,1,10"]
+  reports = [
+    "00:57,7,CR 1,0,north,down",
+    "00:59,7,CR 1,0.3,north,down",
+    "01:00,7,CR 1,0.35,north,up",
+    "01:01,7,CR 1,0.4,north,up",
+  ]
+  with_tool(() => {
+    expect patch_rows(sections, ["00:00,Hill,60", "01:00,Hill,60"], reports) == [
+      "1,CR 1,southbound,0,0.4,2027-01-08 00:10:31,2027-01-08 02:00:00,120,10,0.58,1,0.58,"
+        + "No known pass at mile 0.2-0.3 during the storm.",
+      "2,CR 1,northbound,0,0.4,2027-01-08 00:10:31,2027-01-08 02:00:00,120,10,0.38,1,0.38,"
+        + "No known pass at mile 0.1-0.2 from Fri 00:58 to the storm's end. "
+        + "That stretch reached 62 mm. The 120 mm was at mile 0.3-0.4. "
+        + "Plow 7 had its blade up between mile 0.35 (Fri 01:00) and mile 0.4 (Fri 01:01).",
+    ]
+  })
+}
+
+test "the stretch that's named may be deeper than its patch's depth" with scenarios {
+  sections = ["0,0.5,Hill,1,50", "0.5,0.55,Vale,1,5"]
+  rest = "0,0.55,2027-01-08 00:11:01,2027-01-08 01:00:00,30,5,0.12,1,0.12,"
+    + "No known pass at mile 0.3-0.4 during the storm. "
+    + "That stretch reached 60 mm. The 30 mm was at mile 0.5-0.55."
+  with_tool(() => {
+    expect patch_rows(sections, ["00:00,Hill,60", "00:00,Vale,30"], [])
+      == ["1,CR 1,northbound,{rest}", "2,CR 1,southbound,{rest}"]
+  })
+}
+
 test "each kind of failure has its own exit code" with scenarios {
   with_tool(() => {
     expect run_command("roads plows snow") == refused(1, "plows: there's no column named hour")
