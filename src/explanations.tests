@@ -3,8 +3,9 @@ import ./causes { explain }
 import ./counties { Seed, drawn_flurry, drawn_storm, tight_limits }
 import ./history { reconstruct }
 import ./patches { ranked_patches }
-import ./replay { Buried, Leg, Replay, Spell, date_and_time, mile, replay, weekday_and_time }
+import ./replay { Buried, Leg, Replay, Spell, Strip, date_and_time, mile, replay, weekday_and_time }
 import ./reports { Report }
+import ./units { Lane }
 
 // What a sentence about one patch is checked against.
 data Facts { model: Replay, patch: Buried, storm_end: Int }
@@ -37,6 +38,18 @@ fn Facts.wait_sentence(self, spell: Spell) -> Text {
   if end == @storm_end { when = "from {@clock(start)} to the storm's end" }
   if start == 0 and end == @storm_end { when = "during the storm" }
   "No known pass at mile {mile(strip.low)}-{mile(strip.high)} {when}."
+}
+
+// The sentences about depth, or none if this spell's wait reached just the patch's.
+fn Facts.depth_sentences(self, spell: Spell) -> List<Text> {
+  depths = @model.strips[spell.strip].depths
+  reached = depths[@bare_at(spell)..=spell.end].max() else panic("a wait has a second")
+  worst = @model.worst(@patch)
+  if reached == worst.depth { return [] }
+  [
+    "That stretch reached {reached} mm.",
+    "The {worst.depth} mm was at mile {mile(worst.low)}-{mile(worst.high)}.",
+  ]
 }
 
 // Whether at most half of the patch was too deep for longer than this, and at most half for less.
@@ -127,8 +140,12 @@ test "every sentence is true of the reports, and no cause is left out" (seed: Se
     facts = Facts { model, patch: model.patches[index], storm_end: storm.hours * 3600 }
     var said = explain(storm, lanes, patch)
     wait = said.remove(0)
+    var depths = List<Text>()
+    while said.first() is some(next) and next.contains(" mm") { depths.push(said.remove(0)) }
     spells = facts.patch.spells.filter(
-      spell => facts.wait_sentence(spell) == wait and facts.is_typical(spell)
+      spell => facts.wait_sentence(spell) == wait
+        and facts.depth_sentences(spell) == depths
+        and facts.is_typical(spell)
     )
     expect not spells.is_empty()
 
@@ -166,7 +183,15 @@ fn rules_out(words: Str, time: Int, storm_end: Int) -> Bool {
   }
 }
 
-// This goes by what the words mean, and not by how they were chosen.
+// The stretch that a sentence names, as in "mile 0-0.1".
+fn strip_named(sentence: Str, lane: Lane, strips: [Strip]) -> read Strip {
+  miles =
+    (sentence.cut_text(" at mile ").1 else panic("it has a place")).trim_suffix(".").cut(' ').0
+  strips.first_where(each => each.lane == lane and "{mile(each.low)}-{mile(each.high)}" == miles)
+    else panic("a place is a stretch")
+}
+
+// These two go by what the words mean, and not by how they were chosen.
 test "no explanation denies a pass that the reports show, at any time" (seed: Seed) {
   set_time_limit(120s)
   storm = drawn_flurry(seed)
@@ -174,11 +199,34 @@ test "no explanation denies a pass that the reports show, at any time" (seed: Se
   lanes = reconstruct(storm, tight_limits)
   for patch in ranked_patches(storm, lanes) {
     sentence = explain(storm, lanes, patch)[0]
-    (miles, some(words)) = sentence.trim_prefix("No known pass at mile ").trim_suffix(".").cut(' ')
+    (_, some(words)) = sentence.trim_prefix("No known pass at mile ").trim_suffix(".").cut(' ')
       else panic("a wait has a place and a time")
-    strip = strips.first_where(
-      each => each.lane == patch.lane and "{mile(each.low)}-{mile(each.high)}" == miles
-    ) else panic("a wait is at a stretch")
+    strip = strip_named(sentence, patch.lane, strips)
     expect strip.cleared.filter(clearing => rules_out(words, clearing.0, storm.end())) == []
+  }
+}
+
+test "each stretch that's named reached the depth that a reader would give it" (seed: Seed) {
+  set_time_limit(120s)
+  storm = drawn_storm(seed)
+  strips = replay(storm).strips
+  lanes = reconstruct(storm, tight_limits)
+  for patch in ranked_patches(storm, lanes) {
+    said = explain(storm, lanes, patch)
+
+    // Unless told otherwise, a reader takes the patch's depth to be that of the stretch.
+    var depths: List<(Text, Int)> = [(said[0], patch.worst.peak_mm)]
+    for sentence in said {
+      mm = sentence.cut_text(" mm").0.cut_last(' ').1?.to_int() else continue
+      if sentence.starts_with("That stretch") {
+        depths[0].1 = mm
+      } else {
+        depths.push((sentence, mm))
+      }
+    }
+
+    for (sentence, mm) in depths {
+      expect strip_named(sentence, patch.lane, strips).depths.has(mm)
+    }
   }
 }

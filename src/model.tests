@@ -62,11 +62,10 @@ test "each patch has the model's rank, miles, times, worst depth, size and score
   expect rows.size == model.patches.size
   for index, patch in model.patches {
     (low, high, start, end) = model.bounds(patch)
-    (depth, allowed) = (ranked[index].worst.peak_mm, ranked[index].worst.section.allowed_mm)
-    expect model.worst(patch).has((depth, allowed))
+    worst = model.worst(patch)
     expect rows[index].cut_last(',').0
       == "{index + 1},{place(storm, patch.lane, low, high)},"
-        + "{date_and_time(start)},{date_and_time(end)},{depth},{allowed},"
+        + "{date_and_time(start)},{date_and_time(end)},{worst.depth},{worst.allowed},"
         + "{mile_hours(patch.area)},{patch.priority},{mile_hours(patch.area, patch.priority)}"
   }
 }

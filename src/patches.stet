@@ -170,6 +170,17 @@ spec fn just_holds(bounds: Block, overruns: [Overrun]) -> Bool {
     and overruns.any(each => each.block.period.end == bounds.period.end)
 }
 
+// Whether `one` was further over its limit, or else over it for longer, or else at a lower
+// milepost.
+spec fn is_worse(one: Overrun, other: Overrun) -> Bool {
+  further = (one.peak_mm - one.section.allowed_mm) - (other.peak_mm - other.section.allowed_mm)
+  longer = (one.block.period.end - one.block.period.start)
+    - (other.block.period.end - other.block.period.start)
+  if further != 0 { return further > 0 }
+  if longer != 0 { return longer > 0 }
+  one.block.span.low < other.block.span.low
+}
+
 fn patch_of(lane: Lane, overruns: [Overrun]) -> Patch {
   claim result.lane == lane and result.overruns == overruns
   claim result.area == overruns.sum(
@@ -177,10 +188,7 @@ fn patch_of(lane: Lane, overruns: [Overrun]) -> Patch {
       * (each.block.period.end - each.block.period.start)
   )
   claim overruns.has(result.worst) and result.priority == result.worst.section.priority
-  claim every other in overruns {
-    other.peak_mm - other.section.allowed_mm
-      <= result.worst.peak_mm - result.worst.section.allowed_mm
-  }
+  claim every other in overruns { not is_worse(other, result.worst) }
 
   claim just_holds(result.bounds, overruns)
 

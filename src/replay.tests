@@ -202,15 +202,23 @@ pub fn Replay.bounds(self, patch: Buried) -> (Int, Int, Int, Int) {
   (low, high, start, end)
 }
 
-// The depth and the allowed depth, at each place where the patch was furthest over its limit.
-pub fn Replay.worst(self, patch: Buried) -> List<(Int, Int)> {
-  peaks: List<(Int, Int)> = patch.spells.map(spell => {
+pub data Peak { depth: Int, allowed: Int, seconds: Int, low: Int, high: Int }
+
+// Where the patch was furthest over its limit, then over it for longest, and then lowest.
+pub fn Replay.worst(self, patch: Buried) -> Peak {
+  var peaks = patch.spells.map(spell => {
     strip = @strips[spell.strip]
-    peak = strip.depths[spell.start..spell.end].max() else panic("a spell has a second")
-    (peak, strip.section.allowed_mm)
+    Peak {
+      depth: strip.depths[spell.start..spell.end].max() else panic("a spell has a second"),
+      allowed: strip.section.allowed_mm,
+      seconds: spell.end - spell.start,
+      low: strip.low,
+      high: strip.high,
+    }
   })
 
-  peaks.filter(peak => peaks.all(other => other.0 - other.1 <= peak.0 - peak.1))
+  peaks.sort_by(peak => (peak.allowed - peak.depth, -peak.seconds, peak.low))
+  peaks[0]
 }
 
 // The rest word things as the output does.

@@ -296,7 +296,8 @@ test "the chart lists each patch with the model's figures and its own explanatio
       "{storm.routes[patch.lane.route].name} {heading_of(storm, patch.lane)}, mile {mile(low)}-{mile(high)}",
       "{weekday_and_time(start)} to {until}",
     ]
-    expect model.worst(patch).any(worst => cells[3] == "{worst.0} / {worst.1} mm")
+    worst = model.worst(patch)
+    expect cells[3] == "{worst.depth} / {worst.allowed} mm"
     expect cells[4..7]
       == [mile_hours(patch.area), "{patch.priority}", mile_hours(patch.area, patch.priority)]
     expect cells[7..].join(" ") == explain(storm, lanes, ranked[index]).join(" ")
