@@ -15,6 +15,7 @@ The spec is silent on these. Each says what the program does today.
 6. Each sentence of an explanation is true of the plows' reports.
 7. Giving any row twice in a row, or the whole log twice, changes no clearing, depth, patch or
    explanation.
+8. Each depth in an explanation is one that the named stretch really reached.
 
 ## Other rules
 - Every road is bare when the first hour begins. A pass leaves 0 mm, and snow doesn't melt or drift.
@@ -44,8 +45,11 @@ The spec is silent on these. Each says what the program does today.
 - A sliver that's never plowed joins the waits beside it into one patch, and can give it its depth.
 - A patch's score is its mile-hours divided by its road's priority number.
 - Patches with equal scores rank by priority, then size, and then in the chart's order.
-- A patch's depth is where it was furthest over its limit. Its explanation gives the wait at a
-  typical stretch, and the longest raised blade and gap in the reports that fed it.
+- A patch's depth is that of the stretch that was furthest over its limit, then over it for longest
+  in that wait, and then at the lowest milepost.
+- An explanation gives the wait at a typical stretch, and the longest raised blade and gap in the
+  reports that fed the patch. If the greatest depth of that wait isn't the patch's, two sentences
+  follow the first: "That stretch reached 30 mm. The 240 mm was at mile 0.999-1."
 - A wait is told only within the storm's hours, even if the reports show passes outside them.
 - An explanation names a raised blade only over reports in a row that all say up, which may be just
   one.

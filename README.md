@@ -3,7 +3,8 @@
 `snowroads` combines hourly snowfall with plow reports, and draws an SVG chart of the snow on each
 direction of every route, by milepost and time. It outlines the patches that were deeper than the
 road allows, ranks them by size and priority, and says what the reports show about each: a long
-wait, a raised blade, a gap in the reports, or plowing in the other direction only.
+wait, a raised blade, a gap in the reports, or plowing in the other direction only. If the
+stretch that it names didn't have the patch's depth, it says which did.
 
     stet build
     tmp/main example/roads.csv example/snowfall.csv example/plows.csv --out tmp/storm.svg
@@ -82,8 +83,8 @@ or the text and pictures that are made from those numbers.
 **Patches**
 - The patches hold every stretch and second that was deeper than allowed, and no others.
 - Given a patch's pieces, its size is their sum, its miles and times just enclose them, and its
-  depth is where it was furthest over its limit. Which pieces make one patch, and that none is
-  counted twice, is only tested.
+  depth is where it was furthest over its limit. Ties go to the piece that was over for longest, and
+  then to the lowest. Which pieces make one patch, and that none is counted twice, is only tested.
 - A score is the size divided by the priority. Ranking loses no patch and puts higher scores first,
   with ties by priority and then size. No patch is below a smaller one on a road that matters no
   more.
@@ -102,7 +103,8 @@ storms have only a few fixed cases.
 - The chart. Its SVG is read back, and each panel's shades and outlines are compared with the
   model's to a tenth of a pixel. So are its tracks and its list of patches. The legend, labels and
   patch numbers are checked too, but no test looks at it in a browser.
-- The explanations. Each sentence has to be true of the reports, and no cause may be left out.
+- The explanations. Each sentence has to be true of the reports, each depth has to be one that its
+  stretch reached, and no cause may be left out.
 - Speed. test/large.sh runs a county of 800 miles and 105,000 reports, and test/messy.sh times logs
   with repeated rows, stops, raised blades and jumps.
 

@@ -16,6 +16,13 @@ pub fn explain(storm: Storm, lanes: [LaneHistory], patch: Patch) -> List<Text> {
   wait = wait_behind(typical, history)
   var sentences: List<Text> = [describe_wait(storm, span, wait)]
 
+  // An overrun lasts to the end of its wait, so its peak is the wait's.
+  worst = patch.worst
+  if typical.peak_mm != worst.peak_mm {
+    sentences.push("That stretch reached {typical.peak_mm} mm.")
+    sentences.push("The {worst.peak_mm} mm was at {describe_span(worst.block.span)}.")
+  }
+
   misses = misses_behind(patch, history)
   raised = misses.filter(miss => miss.link == :blade_up).map(miss => reported_up(miss))
   if longest_run(raised) is some(miss) {
@@ -120,8 +127,10 @@ fn describe_wait(storm: Storm, span: Span, wait: Period) -> Text {
     (false, false) => "during the storm"
   }
 
-  "No known pass at mile {miles_text(span.low)}-{miles_text(span.high)} {when}."
+  "No known pass at {describe_span(span)} {when}."
 }
+
+fn describe_span(span: Span) -> Text { "mile {miles_text(span.low)}-{miles_text(span.high)}" }
 
 fn describe_miss(storm: Storm, miss: Miss) -> Text {
   if miss.first == miss.last { return "at {describe_report(storm, miss.first)}" }

@@ -192,9 +192,12 @@ fn patch_of(lane: Lane, overruns: [Overrun]) -> Patch {
 
   claim just_holds(result.bounds, overruns)
 
-  // Of those that are equally deep, the worst is the one that was too deep for longest.
   worst = overruns.max_by(
-    overrun => (overrun.peak_mm - overrun.section.allowed_mm, overrun.block.period.seconds())
+    overrun => (
+      overrun.peak_mm - overrun.section.allowed_mm,
+      overrun.block.period.seconds(),
+      -overrun.block.span.low,
+    )
   ) else panic("a patch has an overrun")
   var bounds = worst.block
   for overrun in overruns { bounds = bounds.hull(overrun.block) }
