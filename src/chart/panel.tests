@@ -29,3 +29,13 @@ test "travel with the blade up isn't drawn as a pass" {
   expect northbound_panel([report(39, 0, :up), report(40, 100, :up)])
     .contains("<path class='pass' d=''/><path class='raised' d='M3510 1200l90 -1200'/>")
 }
+
+test "the blade is drawn as up only between two reports that say so" {
+  log = [report(0, 0), report(3, 1000, :up), report(6, 2000, :up), report(9, 3000)]
+  storm = storm_of([60], [section(0, 3000)], log)
+  frame = Frame { road: storm.routes[0].span(), storm_end: storm.end() }
+  svg = panel(storm, reconstruct(storm, usual_limits)[0], [], frame, 0, 0).xml()
+  expect svg.contains("<path class='raised' d='M270 800l270 -400'/>")
+  expect svg.contains("<path class='moved' d='M0 1200l270 -400M540 400l270 -400'/>")
+  expect svg.contains("<path class='pass' d=''/>")
+}
