@@ -41,6 +41,7 @@ pub spec fn shows_plowing(first: Report, second: Report, limits: GapLimits) -> B
 
 pub fn link(first: Report, second: Report, limits: GapLimits) -> Link {
   claim (result == :plowed) == shows_plowing(first, second, limits)
+  claim if result == :blade_up { first.blade == :up and second.blade == :up }
 
   distance = first.distance_to(second.milepost)
   seconds = second.time - first.time

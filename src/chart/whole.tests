@@ -190,27 +190,32 @@ fn in_order(lines: [Line]) -> List<Line> {
   lines.sorted_by(line => (line.x1, line.y1, line.x2, line.y2))
 }
 
-test "a panel has a line for each leg that was plowed or raised, and only dots for a gap" (
-  seed: Seed,
-) {
+// The class of the line that the legend has just before this label.
+fn class_called(label: Str, bands: [List<Tag>]) -> Text? {
+  band = band_titled(bands, "Depth in mm")
+  x = (try band.first_where(tag => tag.text == label)).number("x") * 10
+  band
+    .last_where(tag => tag.name == "path" and x - 100 < lines_of(tag.get("d"))[0].x2 < x)
+    ?.get("class")
+}
+
+test "each leg has the legend's line for what its reports say, and a gap only dots" (seed: Seed) {
   set_time_limit(120s)
   storm = drawn_storm(seed)
-  legs = replay(storm).legs
-  for panel in panels_of(storm, read_chart(storm)) {
-    var plowed = List<Line>(), raised = List<Line>(), dots = List<(Int, Int)>()
-    for leg in legs.filter(each => each.drives(panel.lane)) {
-      line = panel.line_of(leg)
-      if leg.plows(panel.lane) {
-        plowed.push(line)
-      } else if leg.is_too_long() {
-        dots.extend([(line.x1, line.y1), (line.x2, line.y2)])
-      } else {
-        raised.push(line)
-      }
+  (all_legs, bands) = (replay(storm).legs, read_chart(storm))
+  for panel in panels_of(storm, bands) {
+    legs = all_legs.filter(leg => leg.drives(panel.lane))
+    for (label, ends_up) in [("Blade down", 0), ("Blade up", 2), ("Blade moved", 1)] {
+      wanted = legs.filter(
+        leg => not leg.is_too_long()
+          and [leg.from.blade, leg.to.blade].count(blade => blade == :up) == ends_up
+      )
+      class = class_called(label, bands) else panic("the legend has {label}")
+      expect in_order(panel.track(class)) == in_order(wanted.map(leg => panel.line_of(leg)))
     }
 
-    expect in_order(panel.track("pass")) == in_order(plowed)
-    expect in_order(panel.track("raised")) == in_order(raised)
+    gaps = legs.filter(leg => leg.is_too_long()).map(leg => panel.line_of(leg))
+    dots = gaps.flat_map(line => [(line.x1, line.y1), (line.x2, line.y2)])
     circles = panel.tags.filter(tag => tag.has_class("gap"))
     expect circles.map(tag => (tag.number("cx"), tag.number("cy"))).sorted() == dots.sorted()
   }
