@@ -1,10 +1,7 @@
 # Notes
 
 ## Open questions
-The spec is silent on these. Each says what the program does today.
-
-- **Should a panel draw "Blade up" from a report that says down to one that says up?** It does, to
-  show why that road wasn't cleared. So the line can be longer than the explanation says.
+None.
 
 ## Rules that must always hold
 1. A pass clears only the stretch and direction that the plow traveled with its blade down.
@@ -16,6 +13,7 @@ The spec is silent on these. Each says what the program does today.
 7. Giving any row twice in a row, or the whole log twice, changes no clearing, depth, patch or
    explanation.
 8. Each depth in an explanation is one that the named stretch really reached.
+9. The chart never shows "Blade up" on a leg where either report says down.
 
 ## Other rules
 - Every road is bare when the first hour begins. A pass leaves 0 mm, and snow doesn't melt or drift.
@@ -56,6 +54,8 @@ The spec is silent on these. Each says what the program does today.
 - An explanation says how often all of that stretch was cleared in the other direction during the
   wait, if that was twice or more.
 - An explanation's times drop their seconds. One outside the storm's hours has its date and year.
+- A panel draws "Blade up" between two reports that both say up, and "Blade moved" where one says up
+  and the other down. Reports that are too far apart get only dots, whatever their blades.
 - A patch's number is left off its panel if it would cover a worse patch's. It's still outlined
   and listed.
 - Names are matched exactly. An unknown route or district is refused, and so are overlapping

@@ -61,6 +61,8 @@ or the text and pictures that are made from those numbers.
   just when it says the same as the one before it.
 - Two reports in a row are joined exactly when they show one plow moving forward in one direction
   of one route, with its blade down at both, within all three limits.
+- A leg counts as driven with the blade up only if both of its reports say up, and as one where the
+  blade moved only if they differ. Drawing those legs is only tested.
 - A pass is made of the plow's own reports, and skips none that came between them.
 - Each direction of each route gets all of its own passes, once each, and no others. None is cut
   short at a report that the plow plowed through, however often its row is given. This last step

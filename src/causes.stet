@@ -24,7 +24,8 @@ pub fn explain(storm: Storm, lanes: [LaneHistory], patch: Patch) -> List<Text> {
   }
 
   misses = misses_behind(patch, history)
-  raised = misses.filter(miss => miss.link == :blade_up).map(miss => reported_up(miss))
+  raised =
+    misses.filter(miss => miss.link is :blade_up | :blade_moved).map(miss => reported_up(miss))
   if longest_run(raised) is some(miss) {
     sentences.push("Plow {miss.first.plow} had its blade up {describe_miss(storm, miss)}.")
   }

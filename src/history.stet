@@ -153,7 +153,7 @@ fn find_misses(log: [Report], limits: GapLimits) -> List<Miss> {
   var misses = List<Miss>()
   for i in 1..log.size {
     kind = link(log[i - 1], log[i], limits)
-    if kind is :blade_up | :too_far_apart {
+    if kind is :blade_up | :blade_moved | :too_far_apart {
       misses.push(Miss { first: log[i - 1], last: log[i], link: kind })
     }
   }

@@ -22,6 +22,7 @@ pub type Link =
   | no_travel  // They don't show one plow moving forward in one lane.
   | too_far_apart
   | blade_up
+  | blade_moved  // One says up and the other down.
   | plowed
 
 // The rule in the spec's words, for claims. It shares no code with `link`.
@@ -42,6 +43,7 @@ pub spec fn shows_plowing(first: Report, second: Report, limits: GapLimits) -> B
 pub fn link(first: Report, second: Report, limits: GapLimits) -> Link {
   claim (result == :plowed) == shows_plowing(first, second, limits)
   claim if result == :blade_up { first.blade == :up and second.blade == :up }
+  claim if result == :blade_moved { first.blade != second.blade }
 
   distance = first.distance_to(second.milepost)
   seconds = second.time - first.time
@@ -49,7 +51,8 @@ pub fn link(first: Report, second: Report, limits: GapLimits) -> Link {
 
   is_too_fast = distance * per_hour > limits.mph * per_mile * seconds
   if seconds > limits.seconds or distance > limits.distance or is_too_fast { return :too_far_apart }
-  if first.blade == :up or second.blade == :up { :blade_up } else { :plowed }
+  if first.blade != second.blade { return :blade_moved }
+  if first.blade == :up { :blade_up } else { :plowed }
 }
 
 // How far ahead of the plow a milepost is. It's negative for one behind it.

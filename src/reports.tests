@@ -12,8 +12,9 @@ test "reports at each limit are joined, and those just past it aren't" {
 }
 
 test "the blade has to be down at both reports" {
-  expect link_from_mile_one(report(2, 2000, :up)) == :blade_up
-  expect link(report(0, 1000, :up), report(2, 2000), usual_limits) == :blade_up
+  expect link_from_mile_one(report(2, 2000, :up)) == :blade_moved
+  expect link(report(0, 1000, :up), report(2, 2000), usual_limits) == :blade_moved
+  expect link(report(0, 1000, :up), report(2, 2000, :up), usual_limits) == :blade_up
 }
 
 test "standing, backing, turning, another route and another plow aren't travel" {

@@ -86,14 +86,16 @@ fn legend() -> Band {
     <text x='80' y='34'>Depth in mm</text>{swatches}
     <g transform='scale(.1)'>
     <path class='pass' d='M6500 290h260'/>
-    <path class='raised' d='M7800 290h260'/>
-    <circle class='gap' cx='8950' cy='290' r='40'/><circle class='gap' cx='9150' cy='290' r='40'/>
-    <path class='patch' d='M10800 220h260v140h-260z'/>
+    <path class='rim' d='M7750 290h260'/><path class='moved' d='M7750 290h260'/>
+    <path class='raised' d='M9080 290h260'/>
+    <circle class='gap' cx='10190' cy='290' r='40'/><circle class='gap' cx='10390' cy='290' r='40'/>
+    <path class='patch' d='M11950 220h260v140h-260z'/>
     </g>
     <text x='684' y='34'>Blade down</text>
-    <text x='814' y='34'>Blade up</text>
-    <text x='927' y='34'>Reports too far apart</text>
-    <text x='1114' y='34'>Deeper than allowed</text>
+    <text x='809' y='34'>Blade moved</text>
+    <text x='942' y='34'>Blade up</text>
+    <text x='1051' y='34'>Reports too far apart</text>
+    <text x='1229' y='34'>Deeper than allowed</text>
     """
   Band { height: 56, content }
 }

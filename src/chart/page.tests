@@ -1,6 +1,7 @@
 import ../fixtures { report, section, stamp_of, storm_of, usual_limits }
 import ../history { reconstruct }
 import ../patches { ranked_patches }
+import ./svg_reader { lines_of, tags_of }
 
 fn chart_of(storm: Storm) -> Text {
   lanes = reconstruct(storm, usual_limits)
@@ -17,6 +18,22 @@ test "a name can't add markup to the chart" {
 
 test "a storm with no patches says so" {
   expect chart_of(storm_of([0], [section(0, 1)], [])).contains("no road was deeper than allowed")
+}
+
+test "the legend's labels are clear of the next mark, and within the margin" {
+  tags = tags_of(legend().content.xml())
+  marks = tags.filter(tag => tag.name == "path").map(tag => lines_of(tag.get("d"))[0].x1 / 10)
+    + tags.filter(tag => tag.name == "circle").map(tag => (tag.number("cx") - tag.number("r")) / 10)
+  labels = tags.filter(tag => tag.name == "text" and tag.number("x") > 620)
+  expect labels.map(label => label.text)
+    == ["Blade down", "Blade moved", "Blade up", "Reports too far apart", "Deeper than allowed"]
+
+  // These words average at most 6.8 pixels to a letter.
+  for label in labels {
+    x = label.number("x")
+    next = marks.filter(mark => mark > x).min() else page_width - margin
+    expect x + 68 * label.text.size / 10 <= next
+  }
 }
 
 test "each hour with snow gets a bar above each direction" {

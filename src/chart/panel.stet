@@ -72,13 +72,16 @@ fn shading(storm: Storm, history: LaneHistory, frame: Frame) -> List<Html> {
 fn position(report: Report) -> Corner { Corner { time: report.time, milepost: report.milepost } }
 
 // Reports that are too far apart get a dot each. A line between them would look like a pass.
+// A moved blade is pale beads with dark rims, which show on every shade.
 fn tracks(history: LaneHistory, frame: Frame) -> Html {
   plowed = history.passes.map(pass => frame.path(pass.reports.map(position))).join("")
-  var raised = "", dots = List<Html>()
+  var raised = "", moved = "", dots = List<Html>()
   for miss in history.misses {
     ends = [position(miss.first), position(miss.last)]
     if miss.link == :blade_up {
       raised.add(frame.path(ends))
+    } else if miss.link == :blade_moved {
+      moved.add(frame.path(ends))
     } else {
       for end in ends {
         dots.push(
@@ -88,7 +91,10 @@ fn tracks(history: LaneHistory, frame: Frame) -> Html {
     }
   }
 
-  "<path class='pass' d='{plowed}'/><path class='raised' d='{raised}'/>{dots}"
+  """
+    <path class='pass' d='{plowed}'/><path class='raised' d='{raised}'/>
+    <path class='rim' d='{moved}'/><path class='moved' d='{moved}'/>{dots}
+    """
 }
 
 fn patch_outlines(history: LaneHistory, ranked: [Patch], frame: Frame) -> List<Html> {

@@ -25,6 +25,12 @@ test "no line joins reports that are too far apart" {
   expect svg.count("class='gap'") == 2
 }
 
+test "reports that are too far apart get only dots, even if the blade moved" {
+  svg = northbound_panel([report(10, 0), report(40, 100, :up)])
+  expect svg.contains("<path class='raised' d=''/>") and svg.contains("<path class='moved' d=''/>")
+  expect svg.count("class='gap'") == 2
+}
+
 test "travel with the blade up isn't drawn as a pass" {
   expect northbound_panel([report(39, 0, :up), report(40, 100, :up)])
     .contains("<path class='pass' d=''/><path class='raised' d='M3510 1200l90 -1200'/>")

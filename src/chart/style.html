@@ -20,6 +20,8 @@ path { fill-rule: evenodd }
 .grid { fill: none; stroke: #1d2733; stroke-opacity: .1; stroke-width: 8 }
 .pass { fill: none; stroke: #1d2733; stroke-width: 9 }
 .raised { fill: none; stroke: #ffb400; stroke-width: 26; stroke-dasharray: 45 30 }
+.moved { fill: none; stroke: #ff9df6; stroke-width: 26; stroke-dasharray: 1 49; stroke-linecap: round }
+.rim { fill: none; stroke: #6d0b66; stroke-width: 42; stroke-dasharray: 1 49; stroke-linecap: round }
 .gap { fill: #ffd24d; stroke: #1d2733; stroke-width: 12 }
 .patch { fill: none; stroke: #e02d1b; stroke-width: 20; pointer-events: all;
   stroke-linejoin: round; stroke-linecap: round }

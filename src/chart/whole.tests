@@ -214,6 +214,8 @@ test "each leg has the legend's line for what its reports say, and a gap only do
       expect in_order(panel.track(class)) == in_order(wanted.map(leg => panel.line_of(leg)))
     }
 
+    expect panel.track("rim") == panel.track("moved")
+
     gaps = legs.filter(leg => leg.is_too_long()).map(leg => panel.line_of(leg))
     dots = gaps.flat_map(line => [(line.x1, line.y1), (line.x2, line.y2)])
     circles = panel.tags.filter(tag => tag.has_class("gap"))
