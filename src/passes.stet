@@ -110,7 +110,6 @@ pub fn find_passes(log: [Report], limits: GapLimits) -> List<Pass> {
 
   var passes = List<Pass>(), first = 0
   for last in 0..log.size {
-    invariant every pass in passes { pass.is_whole(log, limits) }
     invariant if 0 < first < log.size { not shows_plowing(log[first - 1], log[first], limits) }
     invariant every i in 1..min(first + 1, log.size) {
       if shows_plowing(log[i - 1], log[i], limits) { has_both(passes, log[i - 1], log[i]) }
@@ -125,7 +124,6 @@ pub fn find_passes(log: [Report], limits: GapLimits) -> List<Pass> {
     if last + 1 < log.size and link(log[last], log[last + 1], limits) == :plowed { continue }
     if first < last {
       pass = Pass { reports: copy log[first..last + 1], limits }
-      prove pass.start().plow == log[last].plow and pass.finish().time == log[last].time
       prove every k in last..log.size {
         if log[k].plow == log[last].plow { log[last].time <= log[k].time }
       }
@@ -153,12 +151,14 @@ proof fn is_whole_between_breaks(
   require last + 1 == log.size or not shows_plowing(log[last], log[last + 1], limits)
   claim pass.is_whole(log, limits)
 
+  // Nothing plows into the first report.
   prove every i in 0..log.size {
     not (shows_plowing(log[i], log[first], limits) and are_in_a_row(log[i], log[first], log))
   } by {
     are_neighbors(log, i, first, limits)
   }
 
+  // Nothing plows on from the last.
   prove every i in 0..log.size {
     not (shows_plowing(log[last], log[i], limits) and are_in_a_row(log[last], log[i], log))
   } by {
@@ -166,6 +166,7 @@ proof fn is_whole_between_breaks(
   }
 }
 
+// With no repeat to come between them, two reports in a row are side by side in the log.
 proof fn are_neighbors(log: [Report], i: Int, j: Int, limits: GapLimits) {
   require is_in_travel_order(log), has_no_repeats(log), 0 <= i < log.size, 0 <= j < log.size
   claim if shows_plowing(log[i], log[j], limits) and are_in_a_row(log[i], log[j], log) {
@@ -194,16 +195,6 @@ pub proof fn order_and_repeats_dont_matter(
   prove every pass in passes { pass.is_whole(rows, limits) } by {
     unfold pass.is_whole(log, limits)
     unfold pass.is_whole(rows, limits)
-  }
-
-  prove every i in 0..log.size {
-    every j in 0..log.size {
-      if shows_plowing(log[i], log[j], limits) and are_in_a_row(log[i], log[j], rows) {
-        has_both(passes, log[i], log[j])
-      }
-    }
-  } by {
-    are_neighbors(log, i, j, limits)
   }
 }
 
