@@ -50,7 +50,8 @@ None.
   follow the first: "That stretch reached 30 mm. The 240 mm was at mile 0.999-1."
 - A wait is told only within the storm's hours, even if the reports show passes outside them.
 - An explanation names a raised blade only over reports in a row that all say up, which may be just
-  one.
+  one. Up, down, up from one time and place doesn't break such a run, since no road lies between
+  them.
 - An explanation says how often all of that stretch was cleared in the other direction during the
   wait, if that was twice or more.
 - An explanation's times drop their seconds. One outside the storm's hours has its date and year.

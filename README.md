@@ -99,7 +99,8 @@ storms have only a few fixed cases.
 - Reading the files and the options, and passing them to the proved code.
 - Cutting stretches at each tenth of a mile, and the order of a plow's lanes when it reports from
   several at one time.
-- That repeating rows, or the whole log, changes no table or picture, and the counts of reports.
+- That repeating rows, or the whole log, changes no table or panel.
+- The counts of reports, in the title and in the note about the snowfall's hours.
 - Joining pieces into patches, and the order of patches that tie on everything.
 - Every figure in the three CSV tables.
 - The chart. Its SVG is read back, and each panel's shades and outlines are compared with the

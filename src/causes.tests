@@ -52,6 +52,18 @@ test "a blade is never said to be up where a report says down" {
   ]
 }
 
+test "up, down, up from one time and place doesn't break a run with the blade up" {
+  log = [
+    report(5, 0, :up),
+    report(6, 50, :up),
+    report(6, 50),
+    report(6, 50, :up),
+    report(7, 100, :up),
+  ]
+  expect explanations(log)
+    == ["{unplowed} Plow 7 had its blade up between mile 0 (Fri 00:05) and mile 0.1 (Fri 00:07)."]
+}
+
 test "a silence is named" {
   expect explanations([report(5, 0), report(30, 900)]) == [
     "{unplowed} Plow 7's reports are too far apart "
