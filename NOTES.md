@@ -8,12 +8,17 @@ None.
 2. Reports that are too far apart are never joined into an assumed pass.
 3. A stretch's depth is exactly the snowfall since its last clearing, in whole millimeters.
 4. A road is outlined wherever and whenever it was deeper than allowed, and nowhere else.
-5. A patch never ranks below one that's smaller and on a road that matters no more.
+5. Among the patches, and among the spots, nothing ranks below something smaller on a road that
+   matters no more.
 6. Each sentence of an explanation is true of the plows' reports.
-7. Giving any row twice in a row, or the whole log twice, changes no clearing, depth, patch or
-   explanation.
+7. Giving any row twice in a row, or the whole log twice, changes no clearing, depth, patch, spot
+   or explanation.
 8. Each depth in an explanation is one that the named stretch really reached.
 9. The chart never shows "Blade up" on a leg where either report says down.
+10. Every stretch and second that was deeper than allowed is in exactly one patch or one spot, and
+    nothing else is in either.
+11. Without `--spot-miles` there are no spots, and no table or chart has any trace of them.
+12. If there are only spots, nothing says that every road stayed within its limit.
 
 ## Other rules
 - Every road is bare when the first hour begins. A pass leaves 0 mm, and snow doesn't melt or drift.
@@ -40,7 +45,8 @@ None.
   place is three reports, so up and down from one time and place are four in a log given twice.
 - A depth equal to the allowed depth isn't over it.
 - A patch is connected road and time, in one direction. It's split where the priority changes.
-- A sliver that's never plowed joins the waits beside it into one patch, and can give it its depth.
+- A sliver that's never plowed joins the waits beside it into one patch, and can give it its depth,
+  unless `--spot-miles` makes it a spot.
 - A patch's score is its mile-hours divided by its road's priority number.
 - Patches with equal scores rank by priority, then size, and then in the chart's order.
 - A patch's depth is that of the stretch that was furthest over its limit, then over it for longest
@@ -59,6 +65,23 @@ None.
   and the other down. Reports that are too far apart get only dots, whatever their blades.
 - A patch's number is left off its panel if it would cover a worse patch's. It's still outlined
   and listed.
+- A stretch's wait runs from a clearing, or the storm's start, to its next clearing, or the storm's
+  end. Another stretch's clearing is inside it if it came more than 15 minutes after the wait began
+  and more than 15 minutes before it ended. So a wait of 30 minutes or less is never a spot's.
+- A wait's shared road is its stretch and the adjoining road in that direction. Each way, it stops
+  before the first stretch with a clearing inside the wait, or at the route's end or a gap between
+  sections. It crosses changes of district, priority and allowed depth.
+- A wait is a spot's if its shared road is shorter than `--spot-miles`, and a clearing stops it on at
+  least one side. A clearing across a gap doesn't. All of that wait's time over the limit goes to a
+  spot.
+- Spots are joined, split, measured, scored, ranked and explained by the rules for patches. A spot
+  never joins a patch, or links two. Joined up, a spot may be longer than `--spot-miles`.
+- A spot's explanation ends with the earliest clearing inside the wait that it names, of the one or
+  two stretches that stopped the shared road. Ties go to the first in the table of clearings.
+- With `--spot-miles`, the legend has "Short spot" and the footnote gives the length, even if there
+  are no spots. The title counts both kinds, unless there are none of either.
+- Spots are outlined but not numbered on the panels. They're listed last, as S1, S2 and so on, and
+  the list is left out if it's empty. A full bar there stands for the top spot's score.
 - Names are matched exactly. An unknown route or district is refused, and so are overlapping
   sections and a repeated hour.
 - A missing hour of snowfall is refused, since a dead gauge would otherwise look like a clear road.
