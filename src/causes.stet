@@ -47,9 +47,7 @@ pub fn explain(storm: Storm, lanes: [LaneHistory], patch: Patch) -> List<Text> {
 
 // The whole time that an overrun's snow was piling up.
 fn wait_behind(overrun: Overrun, history: LaneHistory) -> Period {
-  period = overrun.block.period
-  start = history.stretches[overrun.stretch].last_clearing(period.start)?.time else 0
-  Period { start, end: period.end }
+  history.stretches[overrun.stretch].wait_behind(overrun.block.period)
 }
 
 // How often all of `span` was cleared. That may take two passes, if a plow stopped partway along

@@ -1,12 +1,12 @@
 import ./fixtures { report, section, southbound, storm_of, usual_limits }
 import ./history { reconstruct }
-import ./patches { ranked_patches }
+import ./patches { ranking_of }
 
 // Explains each northbound patch, worst first.
 fn explanations(log: [Report]) -> List<Text> {
   storm = storm_of([60, 60], [section(0, 100)], log)
   lanes = reconstruct(storm, usual_limits)
-  ranked_patches(storm, lanes[..1]).map(patch => explain(storm, lanes, patch).join(" "))
+  ranking_of(storm, lanes[..1]).patches.map(patch => explain(storm, lanes, patch).join(" "))
 }
 
 const unplowed = "No known pass at mile 0-0.1 during the storm."

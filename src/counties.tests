@@ -3,6 +3,7 @@ import random
 import ./fixtures { stamp_of }
 import ./reports { GapLimits, Report }
 import ./snowfall { HourlyMm, Snowfall }
+import ./spots { SpotLength }
 import ./storm { Compass, District, Route, Section, Storm }
 import ./units { Lane, Span }
 
@@ -60,6 +61,14 @@ pub fn drawn_flurry(seed: Seed) -> Storm {
     }),
   }
 }
+
+// Many of these are just the length of some shared roads, or just above it.
+pub fn drawn_spot_length(seed: Seed) -> SpotLength {
+  [2, 50, 51, 100, 101, 150, 200, 201, 300, 450, 2000][seed % 11]
+}
+
+// For trying a storm without spots, and then with them.
+pub fn spot_lengths(seed: Seed) -> List<SpotLength?> { [none, drawn_spot_length(seed)] }
 
 fn drawn_mm(edit rng: random.Rng) -> HourlyMm {
   rng.between(0, pick(edit rng, [0, 1, 40, 40, 40, 40, 150, 1000]))

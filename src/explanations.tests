@@ -2,7 +2,7 @@
 import ./causes { explain }
 import ./counties { Seed, drawn_flurry, drawn_storm, tight_limits }
 import ./history { reconstruct }
-import ./patches { ranked_patches }
+import ./patches { ranking_of }
 import ./replay { Buried, Leg, Replay, Spell, Strip, date_and_time, mile, replay, weekday_and_time }
 import ./reports { Report }
 import ./units { Lane }
@@ -136,7 +136,7 @@ test "every sentence is true of the reports, and no cause is left out" (seed: Se
   storm = drawn_storm(seed)
   model = replay(storm)
   lanes = reconstruct(storm, tight_limits)
-  for index, patch in ranked_patches(storm, lanes) {
+  for index, patch in ranking_of(storm, lanes).patches {
     facts = Facts { model, patch: model.patches[index], storm_end: storm.hours * 3600 }
     var said = explain(storm, lanes, patch)
     wait = said.remove(0)
@@ -197,7 +197,7 @@ test "no explanation denies a pass that the reports show, at any time" (seed: Se
   storm = drawn_flurry(seed)
   strips = replay(storm).strips
   lanes = reconstruct(storm, tight_limits)
-  for patch in ranked_patches(storm, lanes) {
+  for patch in ranking_of(storm, lanes).patches {
     sentence = explain(storm, lanes, patch)[0]
     (_, some(words)) = sentence.trim_prefix("No known pass at mile ").trim_suffix(".").cut(' ')
       else panic("a wait has a place and a time")
@@ -211,7 +211,7 @@ test "each stretch that's named reached the depth that a reader would give it" (
   storm = drawn_storm(seed)
   strips = replay(storm).strips
   lanes = reconstruct(storm, tight_limits)
-  for patch in ranked_patches(storm, lanes) {
+  for patch in ranking_of(storm, lanes).patches {
     said = explain(storm, lanes, patch)
 
     // Unless told otherwise, a reader takes the patch's depth to be that of the stretch.

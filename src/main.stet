@@ -9,7 +9,7 @@ import ./input/roads_file { read_roads }
 import ./input/rows { Invalid }
 import ./input/snowfall_file { read_snowfall }
 import ./order { log_of }
-import ./patches { ranked_patches }
+import ./patches { ranking_of }
 import ./reports { GapLimits, Mph }
 import ./storm { Storm }
 import ./tables
@@ -84,8 +84,8 @@ fn run(options: Options) {
 
   lanes = reconstruct(storm, limits)
   output = match options.show {
-    :chart => draw_chart(storm, limits, lanes, ranked_patches(storm, lanes))
-    :patches => tables.ranking(storm, lanes, ranked_patches(storm, lanes))
+    :chart => draw_chart(storm, limits, lanes, ranking_of(storm, lanes).patches)
+    :patches => tables.ranking(storm, lanes, ranking_of(storm, lanes).patches)
     :depths => tables.depths(storm, lanes)
     :clearings => tables.clearings(storm, lanes)
   }

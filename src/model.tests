@@ -1,7 +1,7 @@
-// Compares the depths, the patches and their tables with the model's, on drawn storms.
-import ./counties { Seed, drawn_storm, tight_limits }
+// Compares the depths, the patches, the spots and their tables with the model's, on drawn storms.
+import ./counties { Seed, drawn_spot_length, drawn_storm, spot_lengths, tight_limits }
 import ./history { reconstruct }
-import ./patches { ranked_patches }
+import ./patches { ranking_of }
 import ./replay { date_and_time, heading_of, mile, mile_hours, replay }
 import ./storm { Storm }
 import ./tables
@@ -50,22 +50,49 @@ test "the tables of depths and clearings are the model's" (seed: Seed) {
   expect rows_of(tables.clearings(storm, lanes)) == clearings
 }
 
-test "each patch has the model's rank, miles, times, worst depth, size and score" (seed: Seed) {
+test "each patch and spot has the model's rank, miles, times, depth, size and score" (seed: Seed) {
   set_time_limit(120s)
   storm = drawn_storm(seed)
-  model = replay(storm)
   lanes = reconstruct(storm, tight_limits)
-  ranked = ranked_patches(storm, lanes)
-  expect ranked.map(patch => Int(patch.area)) == model.patches.map(patch => patch.area)
+  for spot_length in spot_lengths(seed) {
+    model = replay(storm, spot_length)
+    ranking = ranking_of(storm, lanes, spot_length)
+    for (ranked, wanted) in [(ranking.patches, model.patches), (ranking.spots, model.spots)] {
+      expect ranked.map(patch => Int(patch.area)) == wanted.map(patch => patch.area)
 
-  rows = rows_of(tables.ranking(storm, lanes, ranked))
-  expect rows.size == model.patches.size
-  for index, patch in model.patches {
-    (low, high, start, end) = model.bounds(patch)
-    worst = model.worst(patch)
-    expect rows[index].cut_last(',').0
-      == "{index + 1},{place(storm, patch.lane, low, high)},"
-        + "{date_and_time(start)},{date_and_time(end)},{worst.depth},{worst.allowed},"
-        + "{mile_hours(patch.area)},{patch.priority},{mile_hours(patch.area, patch.priority)}"
+      rows = rows_of(tables.ranking(storm, lanes, ranked))
+      expect rows.size == wanted.size
+      for index, patch in wanted {
+        (low, high, start, end) = model.bounds(patch)
+        worst = model.worst(patch)
+        expect rows[index].cut_last(',').0
+          == "{index + 1},{place(storm, patch.lane, low, high)},"
+            + "{date_and_time(start)},{date_and_time(end)},{worst.depth},{worst.allowed},"
+            + "{mile_hours(patch.area)},{patch.priority},{mile_hours(patch.area, patch.priority)}"
+      }
+    }
+  }
+}
+
+// This goes by the depths alone, and not by what makes a spot.
+test "each second that's too deep is in just one patch or spot, and no other is" (seed: Seed) {
+  set_time_limit(120s)
+  storm = drawn_storm(seed)
+  ranking = ranking_of(storm, reconstruct(storm, tight_limits), drawn_spot_length(seed))
+  for strip in replay(storm).strips {
+    var counts = List.filled(storm.end(), 0)
+    for patch in ranking.patches + ranking.spots {
+      for overrun in patch.overruns {
+        (span, period) = (overrun.block.span, overrun.block.period)
+        if patch.lane != strip.lane or span.high <= strip.low or strip.high <= span.low { continue }
+        for time in period.start..period.end { counts[time] += 1 }
+      }
+    }
+
+    expect counts == strip.depths[..storm.end()].map(depth => if depth > strip.section.allowed_mm {
+      1
+    } else {
+      0
+    })
   }
 }

@@ -1,13 +1,15 @@
 // Finds when each stretch was deeper than its section allows.
 import ./history { LaneHistory }
 import ./snowfall { Snowfall }
+import ./spots { Nearby, SpotLength, nearby_clearing }
 import ./storm { Section, Storm }
 import ./stretch { Stretch }
 import ./units { Block, Span }
 
 // One stretch, from when it got too deep until it was cleared or the storm ended. `stretch` is a
-// position in its lane's history.
-pub data Overrun { stretch: Size, section: Section, block: Block, peak_mm: Int }
+// position in its lane's history. It goes to a spot if it has a `nearby` clearing, or else to a
+// patch.
+pub data Overrun { stretch: Size, section: Section, block: Block, peak_mm: Int, nearby: Nearby? }
 
 // Whether the stretch was too deep all through this overrun, and at its deepest had `peak_mm`.
 pub spec fn Overrun.is_true_of(
@@ -43,7 +45,7 @@ pub spec fn Overrun.has(self, span: Span, time: Int) -> Bool {
 }
 
 // In order of stretch, and then of time.
-pub fn overruns_in(storm: Storm, history: LaneHistory) -> List<Overrun> {
+pub fn overruns_in(storm: Storm, history: LaneHistory, spot_length: SpotLength?) -> List<Overrun> {
   claim every overrun in result { overrun.is_true_in(storm, history) }
   claim every stretch in history.stretches {
     every time in 0..storm.end() {
@@ -65,7 +67,13 @@ pub fn overruns_in(storm: Storm, history: LaneHistory) -> List<Overrun> {
     }
 
     overruns.append(
-      overruns_on(stretch, index, storm.section_of(stretch), storm.snowfall_on(stretch))
+      overruns_on(
+        history.stretches,
+        index,
+        storm.section_of(stretch),
+        storm.snowfall_on(stretch),
+        spot_length,
+      )
     )
   }
 
@@ -73,25 +81,32 @@ pub fn overruns_in(storm: Storm, history: LaneHistory) -> List<Overrun> {
 }
 
 fn overruns_on(
-  stretch: Stretch,
+  stretches: [Stretch],
   index: Size,
   section: Section,
   snowfall: Snowfall,
+  spot_length: SpotLength?,
 ) -> List<Overrun> {
   claim every overrun in result {
-    overrun.stretch == index and overrun.is_true_of(stretch, section, snowfall)
+    overrun.stretch == index and overrun.is_true_of(stretches[index], section, snowfall)
   }
 
   claim every time in 0..snowfall.end() {
-    if stretch.snow_since_clearing(snowfall, time) > section.allowed_mm {
-      any overrun in result { overrun.has(stretch.span, time) }
+    if stretches[index].snow_since_clearing(snowfall, time) > section.allowed_mm {
+      any overrun in result { overrun.has(stretches[index].span, time) }
     }
   }
 
+  stretch = stretches[index]
   stretch.deeper_than(snowfall, section.allowed_mm).map(period => Overrun {
     stretch: index,
     section,
     block: Block { span: stretch.span, period },
     peak_mm: stretch.depth_at(snowfall, period.end - 1),
+    nearby: if spot_length is some(length) {
+      nearby_clearing(stretches, index, stretch.wait_behind(period), length)
+    } else {
+      none
+    },
   })
 }

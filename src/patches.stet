@@ -1,7 +1,8 @@
-// Finds the patches of road and time that were deeper than allowed, and ranks them.
+// Finds the patches and spots of road and time that were deeper than allowed, and ranks them.
 import graph { UnionFind }
 import ./history { LaneHistory }
 import ./overruns { Overrun, is_too_deep, overruns_in }
+import ./spots { SpotLength }
 import ./storm { Priority, Storm }
 import ./units { Block, Lane }
 
@@ -9,7 +10,7 @@ import ./units { Block, Lane }
 pub type Area = Int where it > 0
 
 // Overruns that touch each other, on road of one priority. They're in order of stretch, and then of
-// time. `worst` is the furthest over its limit.
+// time. `worst` is the furthest over its limit. A spot is one of these too.
 pub data Patch {
   lane: Lane,
   priority: Priority,
@@ -37,33 +38,27 @@ pub fn middle_by_area(overruns: [Overrun]) -> Overrun {
   panic("a patch has an overrun")
 }
 
-// Returns the worst patch first.
-pub fn ranked_patches(storm: Storm, lanes: [LaneHistory]) -> List<Patch> {
-  claim every history in lanes { miss_nothing(result, storm, history) }
-  claim every patch in result {
+// Each list has its worst first. There are spots only if there's a `spot_length`.
+pub data Ranking { patches: List<Patch>, spots: List<Patch>, spot_length: SpotLength? }
+
+pub fn ranking_of(storm: Storm, lanes: [LaneHistory], spot_length: SpotLength? = none) -> Ranking {
+  claim every history in lanes { miss_nothing(result.patches + result.spots, storm, history) }
+  claim every patch in result.patches + result.spots {
     any history in lanes { patch.is_true_in(storm, history) }
   }
 
-  claim every i in 1..result.size { result[i - 1].score() >= result[i].score() }
-
-  var patches = List<Patch>()
-  for at, history in lanes {
-    invariant every done in lanes[..at] { miss_nothing(patches, storm, done) }
-    invariant every patch in patches {
-      any done in lanes { patch.is_true_in(storm, done) }
-    }
-
-    patches.append(patches_in(storm, history))
+  claim every list in [result.patches, result.spots] {
+    every i in 1..list.size { list[i - 1].score() >= list[i].score() }
   }
 
-  spec unranked = patches
-  ranked = rank(patches)
-  proof permutation_all(
-    ranked,
-    unranked,
-    patch => lanes.any(history => patch.is_true_in(storm, history)),
-  )
-  ranked
+  var patches = List<Patch>(), spots = List<Patch>()
+  for history in lanes {
+    overruns = overruns_in(storm, history, spot_length)
+    patches.append(join(history.lane, overruns.filter(overrun => overrun.nearby is none)))
+    spots.append(join(history.lane, overruns.filter(overrun => overrun.nearby is not none)))
+  }
+
+  Ranking { patches: rank(patches), spots: rank(spots), spot_length }
 }
 
 // Patches that tie on everything keep their order, which is by route, direction and milepost.
@@ -110,11 +105,8 @@ pub spec fn Patch.is_true_in(self, storm: Storm, history: LaneHistory) -> Bool {
   @lane == history.lane and every overrun in @overruns { overrun.is_true_in(storm, history) }
 }
 
-fn patches_in(storm: Storm, history: LaneHistory) -> List<Patch> {
-  claim miss_nothing(result, storm, history)
-  claim every patch in result { patch.is_true_in(storm, history) }
-
-  connected_groups(overruns_in(storm, history)).map(group => patch_of(history.lane, group))
+fn join(lane: Lane, overruns: [Overrun]) -> List<Patch> {
+  connected_groups(overruns).map(group => patch_of(lane, group))
 }
 
 // Gathers the overruns that are one patch. They have to be in order of stretch.

@@ -4,9 +4,13 @@ import ./reports { Report }
 import ./storm { Section }
 
 // With 60 mm an hour, a millimeter lands 31 seconds into each minute.
-fn northbound_patches(sections: [Section], log: [Report]) -> List<Patch> {
+fn northbound_ranking(sections: [Section], log: [Report], spot_length: SpotLength?) -> Ranking {
   storm = storm_of([60, 60], sections, log)
-  ranked_patches(storm, reconstruct(storm, usual_limits)[..1])
+  ranking_of(storm, reconstruct(storm, usual_limits)[..1], spot_length)
+}
+
+fn northbound_patches(sections: [Section], log: [Report]) -> List<Patch> {
+  northbound_ranking(sections, log, none).patches
 }
 
 fn mileposts(patches: [Patch]) -> List<(Int, Int)> {
@@ -44,4 +48,20 @@ test "a patch crosses a change of allowed depth, but not of priority, or a gap i
 test "a patch on a priority 2 road has to be more than twice the size to rank higher" {
   sections = [section(0, 2000, 2), section(3000, 4000, 1), section(5000, 7001, 2)]
   expect mileposts(northbound_patches(sections, [])) == [(5000, 7001), (3000, 4000), (0, 2000)]
+}
+
+test "a spot doesn't link the patches beside it, in road or in time" {
+  log = [report(39, 0), report(40, 100), report(39, 101, plow: "8"), report(40, 300, plow: "8")]
+  expect mileposts(northbound_patches([section(0, 300)], log)) == [(0, 300)]
+
+  ranking = northbound_ranking([section(0, 300)], log, 2)
+  expect mileposts(ranking.patches) == [(101, 300), (0, 100), (101, 300), (0, 100)]
+  expect mileposts(ranking.spots) == [(100, 101)]
+}
+
+test "a stretch can be in a spot for one wait, and in a patch for the next" {
+  log = [report(19, 0), report(20, 100), report(59, 0), report(60, 200)]
+  ranking = northbound_ranking([section(0, 200, allowed_mm: 50)], log, 500)
+  expect ranking.spots.map(spot => (spot.bounds.span.low, spot.bounds.period.end)) == [(100, 3600)]
+  expect mileposts(ranking.patches) == [(0, 200)]
 }

@@ -3,14 +3,14 @@ import random
 import ./chart/page { draw_chart }
 import ./counties { Seed, drawn_storm, tight_limits }
 import ./history { reconstruct }
-import ./patches { ranked_patches }
+import ./patches { ranking_of }
 import ./storm { Storm }
 import ./tables
 
 // The three tables, and then the chart.
 fn outputs(storm: Storm) -> List<Text> {
   lanes = reconstruct(storm, tight_limits)
-  ranked = ranked_patches(storm, lanes)
+  ranked = ranking_of(storm, lanes).patches
   [
     tables.clearings(storm, lanes),
     tables.depths(storm, lanes),

@@ -38,13 +38,13 @@ pub data Strip {
   fallen: List<Int>,
 }
 
-// The seconds in a row that one strip spent in a patch.
+// The seconds in a row that one strip spent in a patch or a spot.
 pub data Spell { strip: Size, start: Int, end: Int }
 
 pub data Buried { lane: Lane, priority: Int, area: Int, spells: List<Spell> }
 
-// The strips are in the chart's order, and the worst patch is first.
-pub data Replay { legs: List<Leg>, strips: List<Strip>, patches: List<Buried> }
+// The strips are in the chart's order, and the worst patch and the worst spot are first.
+pub data Replay { legs: List<Leg>, strips: List<Strip>, patches: List<Buried>, spots: List<Buried> }
 
 // Each plow's reports that count, in the order that it sent them.
 pub fn logs_of(storm: Storm) -> List<List<Report>> {
@@ -52,7 +52,7 @@ pub fn logs_of(storm: Storm) -> List<List<Report>> {
     .map(plow => as_driven(storm.reports.filter(report => report.plow == plow)))
 }
 
-pub fn replay(storm: Storm) -> Replay {
+pub fn replay(storm: Storm, spot_length: Int? = none) -> Replay {
   var legs = List<Leg>(), strips = List<Strip>()
   for log in logs_of(storm) {
     for i in 1..log.size { legs.push(Leg { from: log[i - 1], to: log[i] }) }
@@ -74,9 +74,58 @@ pub fn replay(storm: Storm) -> Replay {
     }
   }
 
-  patches =
-    flood(strips).sorted_by(patch => (-(patch.area / patch.priority), patch.priority, -patch.area))
-  Replay { legs, strips, patches }
+  in_spots = List.filled_by(strips.size, row => seconds_in_spots(strips, row, spot_length))
+  in_patches = in_spots.map(seconds => seconds.map(is_in_spot => not is_in_spot))
+  Replay {
+    legs,
+    strips,
+    patches: worst_first(flood(strips, in_patches)),
+    spots: worst_first(flood(strips, in_spots)),
+  }
+}
+
+fn worst_first(patches: [Buried]) -> List<Buried> {
+  patches.sorted_by(patch => (-(patch.area / patch.priority), patch.priority, -patch.area))
+}
+
+// The strip's clearings that are inside the wait from `start` to `end`.
+pub fn Strip.inside(self, start: Int, end: Int) -> List<(Int, Text)> {
+  @cleared.filter(clearing => clearing.0 - start > 900 and end - clearing.0 > 900)
+}
+
+// The length of a wait's whole shared road, and the strips that stopped it, in the chart's order.
+pub fn shared_road(strips: [Strip], row: Int, start: Int, end: Int) -> (Int, List<Int>) {
+  var length = strips[row].high - strips[row].low, stoppers = List<Int>()
+  for step in [-1, 1] {
+    var here = row
+    while strips.get(here + step) is some(next)
+        and next.lane == strips[here].lane
+        and (next.low == strips[here].high or next.high == strips[here].low) {
+      here += step
+      if not next.inside(start, end).is_empty() {
+        stoppers.push(here)
+        break
+      }
+
+      length += next.high - next.low
+    }
+  }
+
+  (length, stoppers)
+}
+
+// For each second of the storm, whether this strip was in a wait that's a spot's.
+fn seconds_in_spots(strips: [Strip], row: Int, spot_length: Int?) -> List<Bool> {
+  storm_end = strips[row].depths.size - 1
+  limit = spot_length else return List.filled(storm_end, false)
+  times = strips[row].cleared.map(clearing => clearing.0).filter(time => 0 < time < storm_end)
+  var seconds = List<Bool>()
+  for end in times + [storm_end] {
+    (length, stoppers) = shared_road(strips, row, seconds.size, end)
+    seconds.grow_to(end, length < limit and not stoppers.is_empty())
+  }
+
+  seconds
 }
 
 // Follows one plow. Of its earliest reports, it takes the one furthest back in the lane that it's
@@ -156,10 +205,14 @@ fn are_joined(lower: Strip, higher: Strip) -> Bool {
     and lower.section.priority == higher.section.priority
 }
 
-// Erases each patch by a flood fill, a spell at a time.
-fn flood(strips: [Strip]) -> List<Buried> {
-  var too_deep = strips.map(
-    strip => strip.depths[..strip.depths.size - 1].map(depth => depth > strip.section.allowed_mm)
+// Erases each patch by a flood fill, a spell at a time. It sees only the `wanted` seconds.
+fn flood(strips: [Strip], wanted: [List<Bool>]) -> List<Buried> {
+  var too_deep = List.filled_by(
+    strips.size,
+    row => List.filled_by(
+      wanted[row].size,
+      time => wanted[row][time] and strips[row].depths[time] > strips[row].section.allowed_mm,
+    ),
   )
   var patches = List<Buried>()
   for first, strip in strips {

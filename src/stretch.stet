@@ -154,6 +154,11 @@ pub fn Stretch.last_clearing(self, time: Second) -> read Clearing? {
   @clearings[done - 1]
 }
 
+// The whole time that the snow of `period` was piling up.
+pub fn Stretch.wait_behind(self, period: Period) -> Period {
+  Period { start: @last_clearing(period.start)?.time else 0, end: period.end }
+}
+
 // The depth in millimeters.
 pub fn Stretch.depth_at(self, snowfall: Snowfall, time: Second) -> Int {
   require time >= 0

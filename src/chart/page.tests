@@ -1,11 +1,11 @@
 import ../fixtures { report, section, stamp_of, storm_of, usual_limits }
 import ../history { reconstruct }
-import ../patches { ranked_patches }
+import ../patches { ranking_of }
 import ./svg_reader { lines_of, tags_of }
 
 fn chart_of(storm: Storm) -> Text {
   lanes = reconstruct(storm, usual_limits)
-  draw_chart(storm, usual_limits, lanes, ranked_patches(storm, lanes))
+  draw_chart(storm, usual_limits, lanes, ranking_of(storm, lanes).patches)
 }
 
 test "a name can't add markup to the chart" {

@@ -1,13 +1,13 @@
 import ../fixtures { report, section, storm_of, usual_limits }
 import ../history { reconstruct }
-import ../patches { ranked_patches }
+import ../patches { ranking_of }
 
 // The storm lasts an hour, so x is 1.5 times the seconds. y is 1200 at mile 0, and 0 at mile 0.1.
 fn northbound_panel(log: [Report]) -> Text {
   storm = storm_of([60], [section(0, 100)], log)
   lanes = reconstruct(storm, usual_limits)
   frame = Frame { road: storm.routes[0].span(), storm_end: storm.end() }
-  panel(storm, lanes[0], ranked_patches(storm, lanes), frame, 0, 0).xml()
+  panel(storm, lanes[0], ranking_of(storm, lanes).patches, frame, 0, 0).xml()
 }
 
 test "a shade begins when its depth is reached, and an outline when the limit is passed" {

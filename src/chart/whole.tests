@@ -1,7 +1,7 @@
 // Reads whole charts of drawn storms as a dispatcher would, and compares them with the model.
 import ../counties { Seed, drawn_storm, tight_limits }
 import ../history { reconstruct }
-import ../patches { ranked_patches }
+import ../patches { ranking_of }
 import ../replay {
   Leg, Replay, date_and_time, heading_of, mile, mile_hours, replay, weekday_and_time,
 }
@@ -13,7 +13,7 @@ import ./svg_reader { Line, Tag, bands_of, filled_at, lines_of }
 
 fn read_chart(storm: Storm) -> List<List<Tag>> {
   lanes = reconstruct(storm, tight_limits)
-  svg = draw_chart(storm, tight_limits, lanes, ranked_patches(storm, lanes))
+  svg = draw_chart(storm, tight_limits, lanes, ranking_of(storm, lanes).patches)
   expect svg.contains("path \{ fill-rule: evenodd }")
   bands_of(svg)
 }
@@ -288,7 +288,7 @@ test "the chart lists each patch with the model's figures and its own explanatio
   storm = drawn_storm(seed)
   model = replay(storm)
   lanes = reconstruct(storm, tight_limits)
-  ranked = ranked_patches(storm, lanes)
+  ranked = ranking_of(storm, lanes).patches
   rows = read_chart(storm)
     .filter(band => band[0].text.ends_with(" patches"))
     .flat_map(band => band.split_where(tag => tag.has_class("rule"))[1..].map(row => copy row))
