@@ -1,4 +1,4 @@
-// Says why a patch stayed buried, using only what the reports show.
+// Says why a patch or a spot stayed buried, using only what the reports show.
 import ./history { LaneHistory, Miss, history_of }
 import ./overruns { Overrun }
 import ./patches { Patch, middle_by_area }
@@ -40,6 +40,14 @@ pub fn explain(storm: Storm, lanes: [LaneHistory], patch: Patch) -> List<Text> {
   count = times_plowed(history_of(lanes, patch.lane.reversed()), span, wait)
   if count > 1 {
     sentences.push("The other direction was plowed {count} times meanwhile.")
+  }
+
+  if typical.nearby is some(nearby) {
+    stretch = history.stretches[nearby.stretch]
+    clearing = stretch.clearings[nearby.clearing]
+    sentences.push(
+      "Plow {clearing.plow} cleared nearby {describe_span(stretch.span)} at {storm.clock(clearing.time)}."
+    )
   }
 
   sentences

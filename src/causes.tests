@@ -103,6 +103,19 @@ test "a trip the other way counts if the plow paused, but not if it gave up" {
     == ["{unplowed} The other direction was plowed 2 times meanwhile."]
 }
 
+test "a spot's last sentence is about the wait that its first one names" {
+  // The spot has all of the road, but the clearing at 00:20 only stops the wait at mile 0.1-0.2.
+  log = [report(19, 0), report(20, 100), report(59, 100, plow: "8"), report(60, 200, plow: "8")]
+  storm = storm_of([60, 60], [section(0, 500)], log)
+  lanes = reconstruct(storm, usual_limits)
+  expect ranking_of(storm, lanes[..1], 500).spots.map(spot => explain(storm, lanes, spot)) == [
+    [
+      "No known pass at mile 0.2-0.3 during the storm.",
+      "Plow 8 cleared nearby mile 0.1-0.2 at Fri 01:00.",
+    ],
+  ]
+}
+
 test "a storm of more than six days is told by dates" {
   expect storm_of(List.filled(144, 0), [section(0, 100)], []).clock(60) == "Fri 00:01"
   expect storm_of(List.filled(145, 0), [section(0, 100)], []).clock(60) == "8 Jan 00:01"

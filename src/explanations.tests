@@ -1,14 +1,17 @@
 // Reads each explanation of a drawn storm, and checks every sentence against the plows' reports.
 import ./causes { explain }
-import ./counties { Seed, drawn_flurry, drawn_storm, tight_limits }
-import ./history { reconstruct }
-import ./patches { ranking_of }
-import ./replay { Buried, Leg, Replay, Spell, Strip, date_and_time, mile, replay, weekday_and_time }
+import ./counties { Seed, drawn_flurry, drawn_spot_length, drawn_storm, spot_lengths, tight_limits }
+import ./history { LaneHistory, reconstruct }
+import ./patches { Patch, ranking_of }
+import ./replay {
+  Buried, Leg, Replay, Spell, Strip, date_and_time, mile, replay, shared_road, weekday_and_time,
+}
 import ./reports { Report }
+import ./storm { Storm }
 import ./units { Lane }
 
-// What a sentence about one patch is checked against.
-data Facts { model: Replay, patch: Buried, storm_end: Int }
+// What a sentence about one patch or spot is checked against.
+data Facts { model: Replay, patch: Buried, is_spot: Bool, storm_end: Int }
 
 fn Facts.clock(self, time: Int) -> Text {
   if 0 <= time <= @storm_end { return weekday_and_time(time) }
@@ -80,6 +83,25 @@ fn Facts.other_way_sentence(self, spell: Spell) -> Text? {
   if count < 2 { none } else { "The other direction was plowed {count} times meanwhile." }
 }
 
+// The sentence that ends a spot's explanation.
+fn Facts.nearby_sentence(self, spell: Spell) -> Text? {
+  if not @is_spot { return none }
+  var rows = List<(Int, Text)>()
+  for row in shared_road(@model.strips, spell.strip, @bare_at(spell), spell.end).1 {
+    strip = @model.strips[row]
+    for (time, plow) in strip.inside(@bare_at(spell), spell.end) {
+      rows.push(
+        (
+          time,
+          "Plow {plow} cleared nearby mile {mile(strip.low)}-{mile(strip.high)} at {@clock(time)}.",
+        )
+      )
+    }
+  }
+
+  rows.sorted_by(row => row.0)[0].1
+}
+
 // The legs that drove over the patch's road, in its direction, while its snow was piling up.
 fn Facts.legs_over_patch(self) -> List<Leg> {
   @model.legs.filter(
@@ -131,31 +153,44 @@ fn Facts.gap_sentences(self) -> List<Text> {
   )
 }
 
+fn Facts.expect_true_and_complete(self, take said: List<Text>) {
+  wait = said.remove(0)
+  nearby = if @is_spot { said.pop() } else { none }
+  var depths = List<Text>()
+  while said.first() is some(next) and next.contains(" mm") { depths.push(said.remove(0)) }
+  spells = @patch.spells.filter(
+    spell => @wait_sentence(spell) == wait
+      and @depth_sentences(spell) == depths
+      and @nearby_sentence(spell) == nearby
+      and @is_typical(spell)
+  )
+  expect not spells.is_empty()
+
+  for true_ones in [@blade_sentences(), @gap_sentences()] {
+    if true_ones.is_empty() { continue }
+    expect said.first() is some(sentence) and true_ones.has(sentence)
+    _ = said.remove(0)
+  }
+
+  expect said.size <= 1 and spells.any(spell => @other_way_sentence(spell) == said.first())
+}
+
 test "every sentence is true of the reports, and no cause is left out" (seed: Seed) {
   set_time_limit(120s)
   storm = drawn_storm(seed)
-  model = replay(storm)
   lanes = reconstruct(storm, tight_limits)
-  for index, patch in ranking_of(storm, lanes).patches {
-    facts = Facts { model, patch: model.patches[index], storm_end: storm.hours * 3600 }
-    var said = explain(storm, lanes, patch)
-    wait = said.remove(0)
-    var depths = List<Text>()
-    while said.first() is some(next) and next.contains(" mm") { depths.push(said.remove(0)) }
-    spells = facts.patch.spells.filter(
-      spell => facts.wait_sentence(spell) == wait
-        and facts.depth_sentences(spell) == depths
-        and facts.is_typical(spell)
-    )
-    expect not spells.is_empty()
-
-    for true_ones in [facts.blade_sentences(), facts.gap_sentences()] {
-      if true_ones.is_empty() { continue }
-      expect said.first() is some(sentence) and true_ones.has(sentence)
-      _ = said.remove(0)
+  for spot_length in spot_lengths(seed) {
+    model = replay(storm, spot_length)
+    ranking = ranking_of(storm, lanes, spot_length)
+    for (ranked, wanted, is_spot) in [
+      (ranking.patches, model.patches, false),
+      (ranking.spots, model.spots, true),
+    ] {
+      for index, patch in ranked {
+        facts = Facts { model, patch: wanted[index], is_spot, storm_end: storm.hours * 3600 }
+        facts.expect_true_and_complete(explain(storm, lanes, patch))
+      }
     }
-
-    expect said.size <= 1 and spells.any(spell => facts.other_way_sentence(spell) == said.first())
   }
 }
 
@@ -191,13 +226,21 @@ fn strip_named(sentence: Str, lane: Lane, strips: [Strip]) -> read Strip {
     else panic("a place is a stretch")
 }
 
-// These two go by what the words mean, and not by how they were chosen.
+// The patches when there are no spots, and then the patches and spots when there may be.
+fn of_every_kind(storm: Storm, lanes: [LaneHistory], seed: Seed) -> List<Patch> {
+  spot_lengths(seed).flat_map(spot_length => {
+    ranking = ranking_of(storm, lanes, spot_length)
+    ranking.patches + ranking.spots
+  })
+}
+
+// These three go by what the words mean, and not by how they were chosen.
 test "no explanation denies a pass that the reports show, at any time" (seed: Seed) {
   set_time_limit(120s)
   storm = drawn_flurry(seed)
   strips = replay(storm).strips
   lanes = reconstruct(storm, tight_limits)
-  for patch in ranking_of(storm, lanes).patches {
+  for patch in of_every_kind(storm, lanes, seed) {
     sentence = explain(storm, lanes, patch)[0]
     (_, some(words)) = sentence.trim_prefix("No known pass at mile ").trim_suffix(".").cut(' ')
       else panic("a wait has a place and a time")
@@ -211,7 +254,7 @@ test "each stretch that's named reached the depth that a reader would give it" (
   storm = drawn_storm(seed)
   strips = replay(storm).strips
   lanes = reconstruct(storm, tight_limits)
-  for patch in ranking_of(storm, lanes).patches {
+  for patch in of_every_kind(storm, lanes, seed) {
     said = explain(storm, lanes, patch)
 
     // Unless told otherwise, a reader takes the patch's depth to be that of the stretch.
@@ -228,5 +271,33 @@ test "each stretch that's named reached the depth that a reader would give it" (
     for (sentence, mm) in depths {
       expect strip_named(sentence, patch.lane, strips).depths.has(mm)
     }
+  }
+}
+
+test "the plow that a spot names did clear road that's nearby, while the spot waited" (seed: Seed) {
+  set_time_limit(120s)
+  storm = drawn_storm(seed)
+  strips = replay(storm).strips
+  lanes = reconstruct(storm, tight_limits)
+  for spot in ranking_of(storm, lanes, drawn_spot_length(seed)).spots {
+    said = explain(storm, lanes, spot)
+    ["Plow", plow, "cleared", "nearby", "mile", miles, "at", day, time] = said[said.size
+          - 1].trim_suffix(".")
+        .words()
+        .list()
+      else panic("a spot ends with a nearby clearing")
+    waiting = strip_named(said[0], spot.lane, strips)
+    cleared = strip_named("It was at mile {miles}.", spot.lane, strips)
+    expect 0
+      <= max(cleared.low - waiting.high, waiting.low - cleared.high)
+      < drawn_spot_length(seed)
+
+    words = said[0].trim_prefix("No known pass at mile ").trim_suffix(".").cut(' ').1
+      else panic("a wait has a time")
+    expect cleared.cleared.any(
+      ((second, name)) => name == plow
+        and weekday_and_time(second) == "{day} {time}"
+        and rules_out(words, second, storm.end())
+    )
   }
 }
