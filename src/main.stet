@@ -84,7 +84,7 @@ fn run(options: Options) {
 
   lanes = reconstruct(storm, limits)
   output = match options.show {
-    :chart => draw_chart(storm, limits, lanes, ranking_of(storm, lanes).patches)
+    :chart => draw_chart(storm, limits, lanes, ranking_of(storm, lanes))
     :patches => tables.ranking(storm, lanes, ranking_of(storm, lanes).patches)
     :depths => tables.depths(storm, lanes)
     :clearings => tables.clearings(storm, lanes)

@@ -332,10 +332,10 @@ test "a drawn storm's files give the storm's chart, tables and counts" (seed: Se
   set_time_limit(120s)
   storm = drawn_storm(seed)
   lanes = reconstruct(storm, tight_limits)
-  ranked = ranking_of(storm, lanes).patches
+  ranking = ranking_of(storm, lanes)
   views: List<(Text, Text)> = [
-    ("chart", draw_chart(storm, tight_limits, lanes, ranked)),
-    ("patches", tables.ranking(storm, lanes, ranked)),
+    ("chart", draw_chart(storm, tight_limits, lanes, ranking)),
+    ("patches", tables.ranking(storm, lanes, ranking.patches)),
     ("depths", tables.depths(storm, lanes)),
     ("clearings", tables.clearings(storm, lanes)),
   ]
@@ -393,5 +393,5 @@ fn chart_of(files: [Text]) -> Text {
   storm.routes = read_roads(files[0], storm.districts)
   storm.reports = read_plows(files[2], storm.start, storm.routes)
   lanes = reconstruct(storm, usual_limits)
-  draw_chart(storm, usual_limits, lanes, ranking_of(storm, lanes).patches)
+  draw_chart(storm, usual_limits, lanes, ranking_of(storm, lanes))
 }

@@ -1,22 +1,26 @@
 // Gives a drawn storm's rows more than once. What's right is what they say when they're given once.
 import random
 import ./chart/page { draw_chart }
-import ./counties { Seed, drawn_storm, tight_limits }
+import ./counties { Seed, drawn_storm, spot_lengths, tight_limits }
 import ./history { reconstruct }
 import ./patches { ranking_of }
 import ./storm { Storm }
 import ./tables
 
-// The three tables, and then the chart.
-fn outputs(storm: Storm) -> List<Text> {
+// The tables and the chart, without spots and with them.
+fn outputs(storm: Storm, seed: Seed) -> List<Text> {
   lanes = reconstruct(storm, tight_limits)
-  ranked = ranking_of(storm, lanes).patches
-  [
-    tables.clearings(storm, lanes),
-    tables.depths(storm, lanes),
-    tables.ranking(storm, lanes, ranked),
-    draw_chart(storm, tight_limits, lanes, ranked),
-  ]
+  var texts: List<Text> = [tables.clearings(storm, lanes), tables.depths(storm, lanes)]
+  for spot_length in spot_lengths(seed) {
+    ranking = ranking_of(storm, lanes, spot_length)
+    texts.extend([
+      tables.ranking(storm, lanes, ranking.patches),
+      tables.ranking(storm, lanes, ranking.spots),
+      draw_chart(storm, tight_limits, lanes, ranking),
+    ])
+  }
+
+  texts
 }
 
 test "giving any rows again at once changes nothing" (seed: Seed) {
@@ -24,7 +28,7 @@ test "giving any rows again at once changes nothing" (seed: Seed) {
   storm = drawn_storm(seed)
   var rng = random.new(seed)
   reports = storm.reports.flat_map(report => List.filled(rng.between(1, 3), report))
-  expect outputs(Storm { ..storm, reports }) == outputs(storm)
+  expect outputs(Storm { ..storm, reports }, seed) == outputs(storm, seed)
 }
 
 // Up and down from one time and place, given twice, are four reports.
@@ -36,6 +40,6 @@ test "giving the whole log twice changes nothing but the count of reports" (seed
   set_time_limit(120s)
   storm = drawn_storm(seed)
   twice = Storm { ..storm, reports: storm.reports + storm.reports }
-  expect outputs(twice).map(text => without_count(text))
-    == outputs(storm).map(text => without_count(text))
+  expect outputs(twice, seed).map(text => without_count(text))
+    == outputs(storm, seed).map(text => without_count(text))
 }

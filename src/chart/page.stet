@@ -3,39 +3,45 @@ import markup
 import unicode
 import ../history { LaneHistory, history_of }
 import ../order { log_of }
-import ../patches { Patch }
+import ../patches { Ranking }
 import ../reports { GapLimits }
+import ../spots { SpotLength }
 import ../storm { Storm }
 import ../units { Direction, Lane, miles_text }
 import ./axes { mile_axis, section_labels, time_axis }
 import ./frame { Band, Frame, margin, page_width, panel_lefts }
-import ./panel { Shade, panel }
+import ./panel { Shade, panel, spot_outline }
 import ./ranking { ranking_band }
 import ./snow_bars { snowfall_band }
 
 const style: Html = embed "style.html"
 
+// This is kept apart so that a chart with no `spot_length` has no trace of spots.
+const spot_style: Html = embed "spot_style.html"
+
 // Any more are listed last, so that they don't push the routes out of sight.
 const patches_on_top = 5
 
-pub fn draw_chart(storm: Storm, limits: GapLimits, lanes: [LaneHistory], ranked: [Patch]) -> Text {
-  var bands: List<Band> = [title(storm, ranked)]
+pub fn draw_chart(storm: Storm, limits: GapLimits, lanes: [LaneHistory], ranking: Ranking) -> Text {
+  ranked = ranking.patches
+  has_spot_length = ranking.spot_length is not none
+  var bands: List<Band> = [title(storm, ranking)]
   if not ranked.is_empty() {
     bands.push(ranking_band(storm, lanes, ranked.first_items(patches_on_top), 1, ranked[0].score()))
   }
 
-  bands.extend([snowfall_band(storm), legend()])
-  for route in 0..storm.routes.size { bands.push(route_band(storm, route, lanes, ranked)) }
+  bands.extend([snowfall_band(storm), legend(has_spot_length)])
+  for route in 0..storm.routes.size { bands.push(route_band(storm, route, lanes, ranking)) }
   if ranked.size > patches_on_top {
     others = ranked[patches_on_top..]
     bands.push(ranking_band(storm, lanes, others, patches_on_top + 1, ranked[0].score()))
   }
 
-  bands.push(footnote(limits))
-  stack(bands)
+  bands.push(footnote(limits, ranking.spot_length))
+  stack(bands, if has_spot_length { "{style}{spot_style}" } else { style })
 }
 
-fn stack(bands: [Band]) -> Text {
+fn stack(bands: [Band], styles: Html) -> Text {
   var groups = List<Html>(), height = 0
   for band in bands {
     groups.push("<g transform='translate(0 {height})'>\n{band.content}</g>\n")
@@ -46,22 +52,25 @@ fn stack(bands: [Band]) -> Text {
     <svg xmlns='http://www.w3.org/2000/svg' width='{page_width}' height='{height}'
       viewBox='0 0 {page_width} {height}'>
     <title>Snow left on the roads</title>
-    {style}<rect width='100%' height='100%' fill='#fbfaf7'/>
+    {styles}<rect width='100%' height='100%' fill='#fbfaf7'/>
     {groups}</svg>
 
     """
   svg.xml()
 }
 
-fn title(storm: Storm, ranked: [Patch]) -> Band {
+fn title(storm: Storm, ranking: Ranking) -> Band {
   pattern = "%a %-d %b %Y, %H:%M"
   var hours =
     "{storm.start.format_after(0, pattern)} to {storm.start.format_after(storm.end(), pattern)}"
   if storm.start.offset_text() != "" { hours.add(" (UTC{storm.start.offset_text()})") }
-  verdict = if ranked.is_empty() {
+  patches = ranking.patches.size.with_noun("patch", "patches")
+  verdict = if ranking.patches.is_empty() and ranking.spots.is_empty() {
     "no road was deeper than allowed"
+  } else if ranking.spot_length is none {
+    "{patches} deeper than allowed"
   } else {
-    "{ranked.size.with_noun("patch", "patches")} deeper than allowed"
+    "{patches} and {ranking.spots.size.with_noun("short spot")} deeper than allowed"
   }
 
   summary = "{hours} · {log_of(storm.reports).size.with_noun("plow report")} · {verdict}"
@@ -72,7 +81,7 @@ fn title(storm: Storm, ranked: [Patch]) -> Band {
   Band { height: 92, content }
 }
 
-fn legend() -> Band {
+fn legend(has_spot_length: Bool) -> Band {
   var swatches = List<Html>()
   for index, shade in Shade.all {
     x = 170 + index * 45
@@ -97,11 +106,18 @@ fn legend() -> Band {
     <text x='1051' y='34'>Reports too far apart</text>
     <text x='1229' y='34'>Deeper than allowed</text>
     """
-  Band { height: 56, content }
+  if not has_spot_length { return Band { height: 56, content } }
+
+  // The first row is full.
+  second_row: Html = """
+    <g transform='scale(.1)'>{spot_outline("M11950 460h260v140h-260z")}</g>
+    <text x='1229' y='58'>Short spot</text>
+    """
+  Band { height: 66, content: "{content}{second_row}" }
 }
 
 // A route's two directions, side by side.
-fn route_band(storm: Storm, index: Size, lanes: [LaneHistory], ranked: [Patch]) -> Band {
+fn route_band(storm: Storm, index: Size, lanes: [LaneHistory], ranking: Ranking) -> Band {
   route = storm.routes[index]
   frame = Frame { road: route.span(), storm_end: storm.end() }
   top = 58
@@ -112,7 +128,7 @@ fn route_band(storm: Storm, index: Size, lanes: [LaneHistory], ranked: [Patch]) 
     lane = Lane { route: index, direction }
     left = panel_lefts[column]
     parts.push("<text x='{left}' y='{top - 10}'>{storm.direction_name(lane)}</text>")
-    parts.push(panel(storm, history_of(lanes, lane), ranked, frame, left, top))
+    parts.push(panel(storm, history_of(lanes, lane), ranking, frame, left, top))
   }
 
   bottom = top + frame.height()
@@ -124,11 +140,16 @@ fn route_band(storm: Storm, index: Size, lanes: [LaneHistory], ranked: [Patch]) 
   Band { height: bottom + 40, content: "{parts}" }
 }
 
-fn footnote(limits: GapLimits) -> Band {
+fn footnote(limits: GapLimits, spot_length: SpotLength?) -> Band {
   content: Html = """
     <text class='tick' x='{margin}' y='26'>Depth is the snowfall since the last pass, with each hour's
     snow spread evenly over the hour. Reports are joined only if the blade was down at both, within
     {limits.seconds / 60} min, {miles_text(limits.distance)} mi and {limits.mph} mph.</text>
     """
-  Band { height: 52, content }
+  length = spot_length else return Band { height: 52, content }
+  second_line: Html = """
+    <text class='tick' x='{margin}' y='42'>A short spot is where less than {miles_text(length)} mi of
+    road waited for a plow while the road beside it was cleared. It may be truly buried.</text>
+    """
+  Band { height: 68, content: "{content}{second_line}" }
 }

@@ -1,11 +1,11 @@
-import ../fixtures { report, section, stamp_of, storm_of, usual_limits }
+import ../fixtures { report, section, southbound, stamp_of, storm_of, usual_limits }
 import ../history { reconstruct }
 import ../patches { ranking_of }
 import ./svg_reader { lines_of, tags_of }
 
-fn chart_of(storm: Storm) -> Text {
+fn chart_of(storm: Storm, spot_length: SpotLength? = none) -> Text {
   lanes = reconstruct(storm, usual_limits)
-  draw_chart(storm, usual_limits, lanes, ranking_of(storm, lanes).patches)
+  draw_chart(storm, usual_limits, lanes, ranking_of(storm, lanes, spot_length))
 }
 
 test "a name can't add markup to the chart" {
@@ -21,7 +21,7 @@ test "a storm with no patches says so" {
 }
 
 test "the legend's labels are clear of the next mark, and within the margin" {
-  tags = tags_of(legend().content.xml())
+  tags = tags_of(legend(false).content.xml())
   marks = tags.filter(tag => tag.name == "path").map(tag => lines_of(tag.get("d"))[0].x1 / 10)
     + tags.filter(tag => tag.name == "circle").map(tag => (tag.number("cx") - tag.number("r")) / 10)
   labels = tags.filter(tag => tag.name == "text" and tag.number("x") > 620)
@@ -34,6 +34,57 @@ test "the legend's labels are clear of the next mark, and within the margin" {
     next = marks.filter(mark => mark > x).min() else page_width - margin
     expect x + 68 * label.text.size / 10 <= next
   }
+}
+
+test "the legend's spot is drawn as a panel's is, in a row of its own, and within the margin" {
+  band = legend(true)
+  first_row = tags_of(legend(false).content.xml())
+  tags = tags_of(band.content.xml())
+  expect tags[..first_row.size] == first_row
+
+  added = tags[first_row.size..]
+  [casing, mark] = added.filter(tag => tag.name == "path") else panic("a spot has two lines")
+  [label] = added.filter(tag => tag.name == "text") else panic("there's one more label")
+  expect (casing.get("class"), mark.get("class"), label.text) == ("casing", "spot", "Short spot")
+
+  // The first row's marks reach down to 37 pixels, and its depths end at 620 across.
+  for line in lines_of(mark.get("d")) {
+    expect 620 < line.x1 / 10 < label.number("x") and 40 < line.y1 / 10 < band.height
+  }
+
+  expect label.number("x") + 68 * label.text.size / 10 <= page_width - margin
+}
+
+// Both directions are plowed at half past, but northbound only as far as `reach`.
+fn plowed_to(reach: Int, mm: Int = 40) -> Storm {
+  storm_of(
+    [mm],
+    [section(0, 200)],
+    [
+      report(29, 0),
+      report(30, reach),
+      report(29, 200, lane: southbound, plow: "8"),
+      report(30, 0, lane: southbound, plow: "8"),
+    ],
+  )
+}
+
+test "the title counts patches and spots separately, and never overlooks a spot" {
+  expect chart_of(plowed_to(100)).contains(" · 1 patch deeper than allowed<")
+  expect chart_of(plowed_to(100), 100).contains(" · 1 patch and 0 short spots deeper than allowed<")
+  expect chart_of(plowed_to(100, 60), 101)
+    .contains(" · 4 patches and 1 short spot deeper than allowed<")
+  expect chart_of(plowed_to(200), 101).contains(" · no road was deeper than allowed<")
+
+  only_spots = chart_of(plowed_to(100), 101)
+  expect only_spots.contains(" · 0 patches and 1 short spot deeper than allowed<")
+  expect not only_spots.contains("no road")
+}
+
+test "the footnote gives the length, and without one the chart has no trace of spots" {
+  expect chart_of(plowed_to(200), 250).contains("A short spot is where less than 0.25 mi of")
+  expect chart_of(plowed_to(200), 250).contains(".spot \{")
+  expect not chart_of(plowed_to(100)).lower_ascii().contains("spot")
 }
 
 test "each hour with snow gets a bar above each direction" {

@@ -1,7 +1,7 @@
-// Draws one direction of one route: its depths, its plows' tracks and its patches.
+// Draws one direction of one route: its depths, its plows' tracks, its patches and its spots.
 import markup
 import ../history { LaneHistory }
-import ../patches { Patch, middle_by_area }
+import ../patches { Patch, Ranking, middle_by_area }
 import ../reports { Report }
 import ../storm { Storm }
 import ../units { Block }
@@ -27,12 +27,14 @@ pub table Shade | from_mm: Int | color: Str {
 pub fn panel(
   storm: Storm,
   history: LaneHistory,
-  ranked: [Patch],
+  ranking: Ranking,
   frame: Frame,
   left: Int,
   top: Int,
 ) -> Html {
   height = frame.height()
+  outlines =
+    patch_outlines(history, ranking.patches, frame) + spot_outlines(history, ranking.spots, frame)
   grid = grid_times(storm).map(time => "M{frame.x(time)} 0v{height * 10}").join("")
 
   // The inner svg clips the tracks that run past the storm's hours or the route's ends.
@@ -40,8 +42,8 @@ pub fn panel(
     <svg x='{left}' y='{top}' width='{panel_width}' height='{height}'><g transform='scale(.1)'>
     <rect class='uncharted' width='{panel_width * 10}' height='{height * 10}'/>
     {shading(storm, history, frame)}<path class='grid' d='{grid}'/>
-    {patch_outlines(history, ranked, frame)}{tracks(history, frame)}</g>
-    {badges(history, ranked, frame)}</svg>
+    {outlines}{tracks(history, frame)}</g>
+    {badges(history, ranking.patches, frame)}</svg>
     <rect class='border' x='{left}' y='{top}' width='{panel_width}' height='{height}'/>
 
     """
@@ -107,6 +109,21 @@ fn patch_outlines(history: LaneHistory, ranked: [Patch], frame: Frame) -> List<H
   }
 
   outlines
+}
+
+fn spot_outlines(history: LaneHistory, spots: [Patch], frame: Frame) -> List<Html> {
+  var outlines = List<Html>()
+  for spot in spots {
+    if spot.lane != history.lane { continue }
+    outlines.push(spot_outline(region(spot.overruns.map(overrun => overrun.block), frame)))
+  }
+
+  outlines
+}
+
+// Pale dashes in a dark casing show on every shade, and a patch's line shows between them.
+pub fn spot_outline(path: Str) -> Html {
+  "<path class='casing' d='{path}'/><path class='spot' d='{path}'/>\n"
 }
 
 // Numbers the patches, worst first. A badge that would cover an earlier one is left out.

@@ -7,7 +7,7 @@ fn northbound_panel(log: [Report]) -> Text {
   storm = storm_of([60], [section(0, 100)], log)
   lanes = reconstruct(storm, usual_limits)
   frame = Frame { road: storm.routes[0].span(), storm_end: storm.end() }
-  panel(storm, lanes[0], ranking_of(storm, lanes).patches, frame, 0, 0).xml()
+  panel(storm, lanes[0], ranking_of(storm, lanes), frame, 0, 0).xml()
 }
 
 test "a shade begins when its depth is reached, and an outline when the limit is passed" {
@@ -40,7 +40,7 @@ test "the blade is drawn as up only between two reports that say so" {
   log = [report(0, 0), report(3, 1000, :up), report(6, 2000, :up), report(9, 3000)]
   storm = storm_of([60], [section(0, 3000)], log)
   frame = Frame { road: storm.routes[0].span(), storm_end: storm.end() }
-  svg = panel(storm, reconstruct(storm, usual_limits)[0], [], frame, 0, 0).xml()
+  svg = panel(storm, reconstruct(storm, usual_limits)[0], ranking_of(storm, []), frame, 0, 0).xml()
   expect svg.contains("<path class='raised' d='M270 800l270 -400'/>")
   expect svg.contains("<path class='moved' d='M0 1200l270 -400M540 400l270 -400'/>")
   expect svg.contains("<path class='pass' d=''/>")

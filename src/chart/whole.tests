@@ -1,19 +1,20 @@
 // Reads whole charts of drawn storms as a dispatcher would, and compares them with the model.
-import ../counties { Seed, drawn_storm, tight_limits }
+import ../counties { Seed, drawn_spot_length, drawn_storm, spot_lengths, tight_limits }
 import ../history { reconstruct }
 import ../patches { ranking_of }
 import ../replay {
-  Leg, Replay, date_and_time, heading_of, mile, mile_hours, replay, weekday_and_time,
+  Buried, Leg, Replay, date_and_time, heading_of, mile, mile_hours, replay, weekday_and_time,
 }
+import ../spots { SpotLength }
 import ../storm { Storm }
 import ../units { Direction, Lane, Miles, Span }
 import ../causes { explain }
 import ./page { draw_chart }
 import ./svg_reader { Line, Tag, bands_of, filled_at, lines_of }
 
-fn read_chart(storm: Storm) -> List<List<Tag>> {
+fn read_chart(storm: Storm, spot_length: SpotLength? = none) -> List<List<Tag>> {
   lanes = reconstruct(storm, tight_limits)
-  svg = draw_chart(storm, tight_limits, lanes, ranking_of(storm, lanes).patches)
+  svg = draw_chart(storm, tight_limits, lanes, ranking_of(storm, lanes, spot_length))
   expect svg.contains("path \{ fill-rule: evenodd }")
   bands_of(svg)
 }
@@ -145,32 +146,63 @@ test "every point of every panel has the legend's color for its depth" (seed: Se
   }
 }
 
-test "each patch is outlined under its rank, just where the road was too deep" (seed: Seed) {
-  set_time_limit(120s)
-  storm = drawn_storm(seed)
-  model = replay(storm)
+// Expects each of `ranked` to be outlined by the shape that has its rank, and nothing else to be.
+fn Panel.expect_outlines(self, model: Replay, ranked: [Buried], shapes: [(Int, Tag)]) {
   var ranks: List<List<Int?>> = model.strips.map(strip => List.filled(strip.depths.size, none))
-  for index, patch in model.patches {
+  for index, patch in ranked {
     for spell in patch.spells {
       for time in spell.start..spell.end { ranks[spell.strip][time] = index + 1 }
     }
   }
 
-  for panel in panels_of(storm, read_chart(storm)) {
-    var shapes = List<(Int, Tag)>()
-    for at, tag in panel.tags {
-      if not tag.has_class("patch") { continue }
-      rank = panel.tags[at + 1].text.trim_prefix("Patch ").to_int() else panic("it has a title")
-      shapes.push((rank, tag))
-    }
+  expect shapes.size == ranked.count(patch => patch.lane == @lane)
 
-    expect shapes.size == model.patches.count(patch => patch.lane == panel.lane)
+  // An outline that strayed into another patch would be painted over in only one of these.
+  @expect_picture(model, shapes, (strip, time) => ranks[strip][time])
+  @expect_picture(model, shapes.reversed(), (strip, time) => ranks[strip][time])
+}
 
-    // An outline that strayed into another patch would be painted over in only one of these.
-    for order in [shapes, shapes.reversed()] {
-      panel.expect_picture(model, order, (strip, time) => ranks[strip][time])
+test "each patch is outlined under its rank, just where the road was too deep" (seed: Seed) {
+  set_time_limit(120s)
+  storm = drawn_storm(seed)
+  for spot_length in spot_lengths(seed) {
+    model = replay(storm, spot_length)
+    for panel in panels_of(storm, read_chart(storm, spot_length)) {
+      var shapes = List<(Int, Tag)>()
+      for at, tag in panel.tags {
+        if not tag.has_class("patch") { continue }
+        rank = panel.tags[at + 1].text.trim_prefix("Patch ").to_int() else panic("it has a title")
+        shapes.push((rank, tag))
+      }
+
+      panel.expect_outlines(model, model.patches, shapes)
     }
   }
+}
+
+test "each spot is outlined in its own line, and no shade or track changes" (seed: Seed) {
+  set_time_limit(120s)
+  storm = drawn_storm(seed)
+  model = replay(storm, drawn_spot_length(seed))
+  without_spots = panels_of(storm, read_chart(storm))
+  for index, panel in panels_of(storm, read_chart(storm, drawn_spot_length(seed))) {
+    // They have no numbers, but are drawn worst first.
+    var shapes = List<(Int, Tag)>()
+    for tag in panel.tags {
+      if tag.has_class("spot") { shapes.push((shapes.size + 1, tag)) }
+    }
+
+    panel.expect_outlines(model, model.spots.filter(spot => spot.lane == panel.lane), shapes)
+    expect panel.track("casing") == panel.track("spot")
+    expect panel.shades_and_tracks() == without_spots[index].shades_and_tracks()
+  }
+}
+
+fn Panel.shades_and_tracks(self) -> List<Tag> {
+  @tags.filter(
+    tag => tag.name is "path" | "circle"
+      and not ["patch", "spot", "casing"].any(class => tag.has_class(class))
+  )
 }
 
 fn Panel.line_of(self, leg: Leg) -> Line {
@@ -261,24 +293,27 @@ test "each hour, milepost and section is labeled where the panels have it" (seed
   }
 }
 
-test "a patch's number is on it, or just before it" (seed: Seed) {
+test "a patch's number is on it, or just before it, and nothing else is numbered" (seed: Seed) {
   set_time_limit(120s)
   storm = drawn_storm(seed)
-  model = replay(storm)
-  for panel in panels_of(storm, read_chart(storm)) {
-    badges = panel.tags.filter(tag => tag.has_class("rank"))
-    worst = model.patches.find_where(patch => patch.lane == panel.lane)
-    expect badges.first()?.text.to_int() == worst.map(index => index + 1)
+  for spot_length in spot_lengths(seed) {
+    model = replay(storm, spot_length)
+    for panel in panels_of(storm, read_chart(storm, spot_length)) {
+      badges = panel.tags.filter(tag => tag.name == "text")
+      worst = model.patches.find_where(patch => patch.lane == panel.lane)
+      expect badges.first()?.text.to_int() == worst.map(index => index + 1)
 
-    // In pixels, a badge moves by at most its own size to stay off a small patch and in the panel.
-    for badge in badges {
-      patch = model.patches[(badge.text.to_int() else panic("a badge has a rank")) - 1]
-      (x, y) = (badge.number("x"), middle_of(badge))
-      expect patch.lane == panel.lane and patch.spells.any(spell => {
-        strip = model.strips[spell.strip]
-        panel.x(spell.start) / 10 - 16 <= x <= panel.x(spell.end) / 10 + 16
-          and panel.y(strip.high) / 10 - 12 <= y <= panel.y(strip.low) / 10 + 12
-      })
+      // In pixels, a badge moves by at most its size to stay off a small patch and in the panel.
+      for badge in badges {
+        expect badge.has_class("rank")
+        patch = model.patches[(badge.text.to_int() else panic("a badge has a rank")) - 1]
+        (x, y) = (badge.number("x"), middle_of(badge))
+        expect patch.lane == panel.lane and patch.spells.any(spell => {
+          strip = model.strips[spell.strip]
+          panel.x(spell.start) / 10 - 16 <= x <= panel.x(spell.end) / 10 + 16
+            and panel.y(strip.high) / 10 - 12 <= y <= panel.y(strip.low) / 10 + 12
+        })
+      }
     }
   }
 }
