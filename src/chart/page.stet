@@ -11,7 +11,7 @@ import ../units { Direction, Lane, miles_text }
 import ./axes { mile_axis, section_labels, time_axis }
 import ./frame { Band, Frame, margin, page_width, panel_lefts }
 import ./panel { Shade, panel, spot_outline }
-import ./ranking { ranking_band }
+import ./ranking { ranking_band, spots_band }
 import ./snow_bars { snowfall_band }
 
 const style: Html = embed "style.html"
@@ -37,6 +37,7 @@ pub fn draw_chart(storm: Storm, limits: GapLimits, lanes: [LaneHistory], ranking
     bands.push(ranking_band(storm, lanes, others, patches_on_top + 1, ranked[0].score()))
   }
 
+  if not ranking.spots.is_empty() { bands.push(spots_band(storm, lanes, ranking.spots)) }
   bands.push(footnote(limits, ranking.spot_length))
   stack(bands, if has_spot_length { "{style}{spot_style}" } else { style })
 }

@@ -81,6 +81,18 @@ test "the title counts patches and spots separately, and never overlooks a spot"
   expect not only_spots.contains("no road")
 }
 
+test "the spots are the last list, which is left out if it's empty" {
+  expect not chart_of(plowed_to(100), 100).contains("Short spots")
+
+  // The spot is far larger than any patch, and there are more patches than fit on top.
+  var storm = plowed_to(100, 51)
+  storm.routes[0].sections.extend([section(300, 301), section(400, 401)])
+  tags = tags_of(chart_of(storm, 101))
+  expect tags.filter(tag => tag.has_class("heading")).map(tag => tag.text).last_items(2)
+    == ["The other patches", "Short spots"]
+  expect tags.last_where(tag => tag.has_class("score"))?.number("width") == 138
+}
+
 test "the footnote gives the length, and without one the chart has no trace of spots" {
   expect chart_of(plowed_to(200), 250).contains("A short spot is where less than 0.25 mi of")
   expect chart_of(plowed_to(200), 250).contains(".spot \{")

@@ -131,11 +131,12 @@ fn badges(history: LaneHistory, ranked: [Patch], frame: Frame) -> List<Html> {
   var marks = List<Html>(), taken = List<(Int, Int)>()
   for index, patch in ranked {
     if patch.lane != history.lane { continue }
-    width = badge_width(index + 1)
+    rank = "{index + 1}"
+    width = badge_width(rank)
     (x, y) = badge_center(patch, frame, width)
     if taken.any(other => (other.0 - x).abs() < width and (other.1 - y).abs() < 20) { continue }
     taken.push((x, y))
-    marks.push(badge(index + 1, x, y))
+    marks.push(badge(rank, x, y))
   }
 
   marks

@@ -1,4 +1,4 @@
-// The table of patches.
+// The tables of patches and of spots.
 import markup
 import unicode
 import unicode/wrapping
@@ -15,7 +15,7 @@ const characters_per_line = 205.0
 const bar_left = 1222
 
 // A patch's rank, centered on a point. The table and the panels use the same mark.
-pub fn badge(rank: Int, x: Int, y: Int) -> Html {
+pub fn badge(rank: Str, x: Int, y: Int) -> Html {
   width = badge_width(rank)
   """
     <rect class='badge' x='{x - width / 2}' y='{y - 10}' width='{width}' height='20' rx='10'/>
@@ -23,7 +23,7 @@ pub fn badge(rank: Int, x: Int, y: Int) -> Html {
     """
 }
 
-pub fn badge_width(rank: Int) -> Int { 14 + 6 * "{rank}".size }
+pub fn badge_width(rank: Str) -> Int { 14 + 6 * rank.size }
 
 // Lists `patches`, of which the first has `first_rank`. A full bar stands for `top_score`.
 pub fn ranking_band(
@@ -34,6 +34,26 @@ pub fn ranking_band(
   top_score: Int,
 ) -> Band {
   heading = if first_rank == 1 { "The worst patches" } else { "The other patches" }
+  list_band(storm, lanes, heading, "", patches, first_rank, top_score)
+}
+
+// The spots' bars have a scale of their own, so they also have a color of their own.
+pub fn spots_band(storm: Storm, lanes: [LaneHistory], spots: [Patch]) -> Band {
+  require not spots.is_empty()
+
+  band = list_band(storm, lanes, "Short spots", "S", spots, 1, spots[0].score())
+  Band { ..band, content: "<g class='spots'>{band.content}</g>" }
+}
+
+fn list_band(
+  storm: Storm,
+  lanes: [LaneHistory],
+  heading: Str,
+  rank_prefix: Str,
+  patches: [Patch],
+  first_rank: Int,
+  top_score: Int,
+) -> Band {
   header: Html = """
     <text class='heading' x='{margin}' y='26'>{heading}</text>
     <text class='tick' x='{text_left}' y='48'>Where, and why</text>
@@ -46,7 +66,7 @@ pub fn ranking_band(
   var parts: List<Html> = [header], top = 56
   for index, patch in patches {
     parts.push("<path class='rule' d='M{margin} {top}H{page_width - margin}'/>")
-    parts.push(badge(first_rank + index, margin + 16, top + 16))
+    parts.push(badge("{rank_prefix}{first_rank + index}", margin + 16, top + 16))
     parts.push(figures(storm, patch, top_score, top + 20))
     top += 29
 

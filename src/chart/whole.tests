@@ -318,31 +318,48 @@ test "a patch's number is on it, or just before it, and nothing else is numbered
   }
 }
 
-test "the chart lists each patch with the model's figures and its own explanation" (seed: Seed) {
+// The cells of each row, in the lists whose headings end with `words`.
+fn rows_listed(bands: [List<Tag>], words: Str) -> List<List<Text>> {
+  bands
+    .filter(band => band.any(tag => tag.has_class("heading") and tag.text.ends_with(words)))
+    .flat_map(band => band.split_where(tag => tag.has_class("rule"))[1..].map(row => copy row))
+    .map(row => row.filter(tag => tag.name == "text").map(tag => tag.text))
+}
+
+// The cells between a row's rank and its explanation.
+fn figures_of(storm: Storm, model: Replay, patch: Buried) -> List<Text> {
+  (low, high, start, end) = model.bounds(patch)
+  until = if end == storm.end() { "the chart's end" } else { weekday_and_time(end) }
+  worst = model.worst(patch)
+  [
+    "{storm.routes[patch.lane.route].name} {heading_of(storm, patch.lane)}, mile {mile(low)}-{mile(high)}",
+    "{weekday_and_time(start)} to {until}",
+    "{worst.depth} / {worst.allowed} mm",
+    mile_hours(patch.area),
+    "{patch.priority}",
+    mile_hours(patch.area, patch.priority),
+  ]
+}
+
+test "each patch and spot is listed with the model's figures and its own explanation" (seed: Seed) {
   set_time_limit(120s)
   storm = drawn_storm(seed)
-  model = replay(storm)
   lanes = reconstruct(storm, tight_limits)
-  ranked = ranking_of(storm, lanes).patches
-  rows = read_chart(storm)
-    .filter(band => band[0].text.ends_with(" patches"))
-    .flat_map(band => band.split_where(tag => tag.has_class("rule"))[1..].map(row => copy row))
-  expect rows.size == model.patches.size
-
-  for index, patch in model.patches {
-    (low, high, start, end) = model.bounds(patch)
-    until = if end == storm.end() { "the chart's end" } else { weekday_and_time(end) }
-    cells = rows[index].filter(tag => tag.name == "text").map(tag => tag.text)
-    expect cells[..3] == [
-      "{index + 1}",
-      "{storm.routes[patch.lane.route].name} {heading_of(storm, patch.lane)}, mile {mile(low)}-{mile(high)}",
-      "{weekday_and_time(start)} to {until}",
-    ]
-    worst = model.worst(patch)
-    expect cells[3] == "{worst.depth} / {worst.allowed} mm"
-    expect cells[4..7]
-      == [mile_hours(patch.area), "{patch.priority}", mile_hours(patch.area, patch.priority)]
-    expect cells[7..].join(" ") == explain(storm, lanes, ranked[index]).join(" ")
+  for spot_length in spot_lengths(seed) {
+    (model, bands) = (replay(storm, spot_length), read_chart(storm, spot_length))
+    ranking = ranking_of(storm, lanes, spot_length)
+    for (words, prefix, ranked, wanted) in [
+      (" patches", "", ranking.patches, model.patches),
+      ("Short spots", "S", ranking.spots, model.spots),
+    ] {
+      rows = rows_listed(bands, words)
+      expect rows.size == wanted.size
+      for index, cells in rows {
+        expect cells[0] == "{prefix}{index + 1}"
+        expect cells[1..7] == figures_of(storm, model, wanted[index])
+        expect cells[7..].join(" ") == explain(storm, lanes, ranked[index]).join(" ")
+      }
+    }
   }
 }
 
