@@ -14,13 +14,27 @@ stretch that it names didn't have the patch's depth, it says which did.
 |-|-|
 | `--show chart` | Makes the SVG. This is the default. |
 | `--show patches` | Makes a CSV of the ranked patches. |
+| `--show spots` | Makes a CSV of the ranked short spots, with the same columns. It needs `--spot-miles`. |
 | `--show depths` | Makes a CSV of each stretch's depth at the end of each hour. |
 | `--show clearings` | Makes a CSV of each clearing, with the snow that fell until the next. |
 | `--out FILE` | Saves the result instead of printing it. |
+| `--spot-miles N` | Ranks missed spots shorter than N miles apart from the patches. N is more than 0 and at most 2, with up to three decimals. |
 | `--max-gap-minutes 10`, `--max-gap-miles 5`, `--max-mph 80` | Reports beyond any of these are never joined. |
 
 It exits with 1 for a mistake in the data, 2 for a wrong option or an unreadable file, and 3 if it
 can't write the result.
+
+## Short spots
+Plows turn between reports, so a road's last few yards are never known to be cleared. That sliver
+joins separate waits into one patch, and gives it the whole storm's snow. With `--spot-miles N`, a
+wait goes to a *spot* instead if less than N miles of road shared it, and a plow cleared the road
+beside it meanwhile. NOTES.md has the exact rule. The chart outlines spots in green dashes and lists
+them last, and the patches are worked out from what's left.
+
+For N, try the distance that a plow drives between reports: 0.5 for a report each minute at 30 mph.
+
+**A spot may be truly buried,** like a bridge that a plow skipped. No pass is assumed there, and its
+depth is the same as ever, so read the list of spots too.
 
 ## Input
 Each file is a CSV with a header. Rows and columns may be in any order, and other columns are ignored.

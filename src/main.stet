@@ -11,13 +11,15 @@ import ./input/snowfall_file { read_snowfall }
 import ./order { log_of }
 import ./patches { ranking_of }
 import ./reports { GapLimits, Mph }
+import ./spots { SpotLength }
 import ./storm { Storm }
 import ./tables
 import ./units { Miles }
 
-type View = chart | patches | depths | clearings
+type View = chart | patches | spots | depths | clearings
 type GapMinutes = Int where 1 <= it <= 1_000_000
 type GapMiles = Miles where 0 < it <= 10_000
+type SpotMiles = Miles where 0 < it <= 2
 
 // Charts the snow left on each road, from hourly snowfall and plow reports.
 data Options {
@@ -29,7 +31,8 @@ data Options {
   max_gap_minutes: GapMinutes = 10,  // never join reports more minutes apart than this
   max_gap_miles: GapMiles = 5,  // never join reports more miles apart than this
   max_mph: Mph = 80,  // never join reports that imply a higher speed than this
-}
+  spot_miles: SpotMiles?,  // rank missed spots shorter than this apart from the patches
+} where show != :spots or spot_miles is not none, "--show spots needs --spot-miles"
 
 Options is cli.Cli {
   roads as "ROADS", snowfall as "SNOWFALL", plows as "PLOWS", out as "-o --out", show as "--show"
@@ -83,9 +86,11 @@ fn run(options: Options) {
   }
 
   lanes = reconstruct(storm, limits)
+  spot_length: SpotLength? = options.spot_miles?.units
   output = match options.show {
-    :chart => draw_chart(storm, limits, lanes, ranking_of(storm, lanes))
-    :patches => tables.ranking(storm, lanes, ranking_of(storm, lanes).patches)
+    :chart => draw_chart(storm, limits, lanes, ranking_of(storm, lanes, spot_length))
+    :patches => tables.ranking(storm, lanes, ranking_of(storm, lanes, spot_length).patches)
+    :spots => tables.ranking(storm, lanes, ranking_of(storm, lanes, spot_length).spots)
     :depths => tables.depths(storm, lanes)
     :clearings => tables.clearings(storm, lanes)
   }

@@ -58,7 +58,7 @@ pub fn clearings(storm: Storm, lanes: [LaneHistory]) -> Text {
   writer.take_text()
 }
 
-// A row for each patch, worst first.
+// A row for each patch or spot, worst first.
 pub fn ranking(storm: Storm, lanes: [LaneHistory], ranked: [Patch]) -> Text {
   columns: List<Text> = [
     "start", "end", "depth_mm", "allowed_mm", "mile_hours", "priority", "score", "why",
