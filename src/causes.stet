@@ -80,7 +80,7 @@ fn misses_behind(patch: Patch, history: LaneHistory) -> List<Miss> {
   for wait in waits { bounds = bounds.hull(wait) }
 
   by_stretch = waits.chunks_by(wait => wait.span)
-  history.misses.filter(miss => crosses(miss, bounds) and crosses_any(miss, by_stretch))
+  history.misses_in(bounds).filter(miss => crosses_any(miss, by_stretch))
 }
 
 fn crosses(miss: Miss, block: Block) -> Bool {

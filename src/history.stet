@@ -4,7 +4,7 @@ import ./passes { Pass, find_passes, has_all_plowing, never_overlap, order_and_r
 import ./reports { GapLimits, Link, Report, link }
 import ./storm { Route, Section, Storm }
 import ./stretch { Stretch, stretches_of }
-import ./units { Lane, Milepost, Span, per_mile }
+import ./units { Block, Lane, Milepost, Period, Span, per_mile }
 
 // A plow takes about 12 seconds over this, so one time of clearing is right for all of it.
 const longest_stretch = per_mile / 10
@@ -16,12 +16,42 @@ pub fn Miss.span(self) -> Span {
   Span { low: min(@first.milepost, @last.milepost), high: max(@first.milepost, @last.milepost) }
 }
 
-// The stretches are in order of milepost.
+// The road that a miss drove, from its first second through its last.
+fn Miss.block(self) -> Block {
+  Block { span: @span(), period: Period { start: @first.time, end: @last.time + 1 } }
+}
+
+// Misses that are close in the log are mostly close in road and time, so a search can skip a batch.
+const batch_size = 32
+
+fn batch_bounds(misses: [Miss]) -> List<Block> {
+  misses.chunks(batch_size).map(batch => {
+    var bounds = batch[0].block()
+    for miss in batch { bounds = bounds.hull(miss.block()) }
+    bounds
+  })
+}
+
+// The stretches are in order of milepost. `miss_bounds` encloses each batch of misses.
 pub data LaneHistory {
   lane: Lane,
   passes: List<Pass>,
   misses: List<Miss>,
+  miss_bounds: List<Block>,
   stretches: List<Stretch>,
+}
+
+// The misses that were on some of the block's road during some of its time, in the log's order.
+pub fn LaneHistory.misses_in(self, block: Block) -> List<Miss> {
+  var found = List<Miss>()
+  for index, bounds in @miss_bounds {
+    if not bounds.overlaps(block) { continue }
+    for miss in @misses[index * batch_size..].first_items(batch_size) {
+      if miss.block().overlaps(block) { found.push(miss) }
+    }
+  }
+
+  found
 }
 
 // Whether the lane has all the passes that the reports show in it, whole, once each, and no others.
@@ -120,7 +150,7 @@ fn lane_history(route: Route, lane: Lane, all_passes: [Pass], all_misses: [Miss]
   spans = cut_route(route, ends)
   stretches = stretches_of(lane, spans, passes)
   prove stretches.map(stretch => stretch.span) == spans
-  LaneHistory { lane, passes, misses, stretches }
+  LaneHistory { lane, passes, misses, miss_bounds: batch_bounds(misses), stretches }
 }
 
 fn cut_route(route: Route, pass_ends: [Milepost]) -> List<Span> {

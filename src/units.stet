@@ -46,6 +46,10 @@ pub data Block { span: Span, period: Period }
 // In thousandths of a mile, times seconds.
 pub fn Block.area(self) -> Int { @span.length() * @period.seconds() }
 
+pub fn Block.overlaps(self, other: Block) -> Bool {
+  @span.overlaps(other.span) and @period.overlaps(other.period)
+}
+
 // The smallest block that holds both.
 pub fn Block.hull(self, other: Block) -> Block {
   Block {

@@ -41,7 +41,7 @@ write_storm() {
 
 # Prints the processor time of one run in milliseconds, which other work hardly changes.
 milliseconds() {
-  ("$PROGRAM" roads snow plows --show "$1" --out result && times > times) || exit 1
+  ("$PROGRAM" roads snow plows --show "$@" --out result && times > times) || exit 1
   awk -F '[ms ]+' 'NR == 2 { printf "%d\n", (($1 + $3) * 60 + $2 + $4) * 1000 }' times
 }
 
@@ -62,11 +62,11 @@ cmp once.svg twice.svg
 # The same driving should take about as long on one route as on 40 short ones. Any work that grows
 # with the square of a route's length is 40 times as much there.
 for mess in repeats stops blades jumps; do
-  for view in patches chart; do
+  for view in patches chart "chart --spot-miles 2"; do
     write_storm 40 "$mess"
-    short=$(milliseconds "$view")
+    short=$(milliseconds $view)
     write_storm 1 "$mess"
-    long=$(milliseconds "$view")
+    long=$(milliseconds $view)
     test "$long" -lt $((5 * short)) || echo "$mess, $view: $long ms on one route, $short ms on 40"
   done
 done > too_slow
