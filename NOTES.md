@@ -82,6 +82,7 @@ None.
   are no spots. The title counts both kinds, unless there are none of either.
 - Spots are outlined but not numbered on the panels. They're listed last, as S1, S2 and so on, and
   the list is left out if it's empty. A full bar there stands for the top spot's score.
+- `--spot-miles` is read as `--max-gap-miles` is, so zeros after its third decimal are ignored.
 - Names are matched exactly. An unknown route or district is refused, and so are overlapping
   sections and a repeated hour.
 - A missing hour of snowfall is refused, since a dead gauge would otherwise look like a clear road.

@@ -96,14 +96,21 @@ or the text and pictures that are made from those numbers.
   that lands as that plow comes. If no plow came again, it's the depth when the storm ended.
 - The periods found for a stretch's shades are exactly the seconds when it was over that depth.
 
-**Patches**
-- The patches hold every stretch and second that was deeper than allowed, and no others.
-- Given a patch's pieces, its size is their sum, its miles and times just enclose them, and its
-  depth is where it was furthest over its limit. Ties go to the piece that was over for longest, and
-  then to the lowest. Which pieces make one patch, and that none is counted twice, is only tested.
-- A score is the size divided by the priority. Ranking loses no patch and puts higher scores first,
-  with ties by priority and then size. No patch is below a smaller one on a road that matters no
-  more.
+**Patches and spots**
+- Between them, the patches and spots hold every stretch and second that was deeper than allowed,
+  and no others.
+- A piece is in a spot just when its wait's shared road is shorter than N and a clearing stops it,
+  and otherwise in a patch. Without an N there are no spots.
+- Each piece of a spot has a nearby clearing: the earliest inside its wait, on the stretches that
+  stopped its shared road. Ties go to the lower stretch, and then to its first. That stretch is
+  always less than N miles away. Which piece an explanation names is only tested.
+- Given the pieces of a patch or a spot, its size is their sum, its miles and times just enclose
+  them, and its depth is where it was furthest over its limit. Ties go to the piece that was over for
+  longest, and then to the lowest. Which pieces make one, and that none is counted twice, is only
+  tested.
+- A score is the size divided by the priority. Ranking loses nothing and puts higher scores first,
+  with ties by priority and then size. In each list, nothing is below something smaller on a road
+  that matters no more.
 
 ## What's only tested
 Most of this is compared with a second-by-second model (src/replay.tests), on drawn counties of up
@@ -115,15 +122,17 @@ storms have only a few fixed cases.
   several at one time.
 - That repeating rows, or the whole log, changes no table or panel.
 - The counts of reports, in the title and in the note about the snowfall's hours.
-- Joining pieces into patches, and the order of patches that tie on everything.
-- Every figure in the three CSV tables.
+- Joining pieces into patches and spots, that no second is in two of them, and the order of those
+  that tie on everything.
+- Every figure in the four CSV tables.
 - The chart. Its SVG is read back, and each panel's shades and outlines are compared with the
-  model's to a tenth of a pixel. So are its tracks and its list of patches. The legend, labels and
-  patch numbers are checked too, but no test looks at it in a browser.
+  model's to a tenth of a pixel. So are its tracks and its lists of patches and spots. The title,
+  legend, labels and patch numbers are checked too, but no test looks at it in a browser.
 - The explanations. Each sentence has to be true of the reports, each depth has to be one that its
   stretch reached, and no cause may be left out.
 - Speed. test/large.sh runs a county of 800 miles and 105,000 reports, and test/messy.sh times logs
-  with repeated rows, stops, raised blades and jumps.
+  with repeated rows, stops, raised blades and jumps. test/spots.sh charts the spots of 50 routes
+  over 48 hours.
 
 ## What's checked at run time
 Overflow and indexes that aren't proved safe are checked as the program runs, and so are a few

@@ -1,10 +1,10 @@
 // Finds when each stretch was deeper than its section allows.
 import ./history { LaneHistory }
 import ./snowfall { Snowfall }
-import ./spots { Nearby, SpotLength, nearby_clearing }
+import ./spots { Nearby, SpotLength, follows_spot_rule, nearby_clearing }
 import ./storm { Section, Storm }
 import ./stretch { Stretch }
-import ./units { Block, Span }
+import ./units { Block, Period, Span }
 
 // One stretch, from when it got too deep until it was cleared or the storm ended. `stretch` is a
 // position in its lane's history. It goes to a spot if it has a `nearby` clearing, or else to a
@@ -35,6 +35,22 @@ pub spec fn Overrun.is_true_in(self, storm: Storm, history: LaneHistory) -> Bool
     and @is_true_of(stretch, storm.section_of(stretch), storm.snowfall_on(stretch))
 }
 
+// Whether it's marked as a spot's just if the wait that it's in is a spot's.
+pub spec fn Overrun.is_marked_rightly(
+  self,
+  stretches: [Stretch],
+  storm_end: Int,
+  spot_length: SpotLength?,
+) -> Bool {
+  opaque
+  length = spot_length else return @nearby is none
+  stretches.get(@stretch) is some(stretch) and every wait: Period {
+    if stretch.is_whole_wait(wait, storm_end) and wait.overlaps(@block.period) {
+      follows_spot_rule(@nearby, stretches, @stretch, wait, length)
+    }
+  }
+}
+
 pub spec fn is_too_deep(storm: Storm, stretch: Stretch, time: Int) -> Bool {
   stretch.snow_since_clearing(storm.snowfall_on(stretch), time)
     > storm.section_of(stretch).allowed_mm
@@ -47,6 +63,10 @@ pub spec fn Overrun.has(self, span: Span, time: Int) -> Bool {
 // In order of stretch, and then of time.
 pub fn overruns_in(storm: Storm, history: LaneHistory, spot_length: SpotLength?) -> List<Overrun> {
   claim every overrun in result { overrun.is_true_in(storm, history) }
+  claim every overrun in result {
+    overrun.is_marked_rightly(history.stretches, storm.end(), spot_length)
+  }
+
   claim every stretch in history.stretches {
     every time in 0..storm.end() {
       if is_too_deep(storm, stretch, time) {
@@ -58,6 +78,10 @@ pub fn overruns_in(storm: Storm, history: LaneHistory, spot_length: SpotLength?)
   var overruns = List<Overrun>()
   for index, stretch in history.stretches {
     invariant every overrun in overruns { overrun.is_true_in(storm, history) }
+    invariant every overrun in overruns {
+      overrun.is_marked_rightly(history.stretches, storm.end(), spot_length)
+    }
+
     invariant every done in history.stretches[..index] {
       every time in 0..storm.end() {
         if is_too_deep(storm, done, time) {
@@ -89,6 +113,10 @@ fn overruns_on(
 ) -> List<Overrun> {
   claim every overrun in result {
     overrun.stretch == index and overrun.is_true_of(stretches[index], section, snowfall)
+  }
+
+  claim every overrun in result {
+    overrun.is_marked_rightly(stretches, snowfall.end(), spot_length)
   }
 
   claim every time in 0..snowfall.end() {

@@ -4,7 +4,7 @@ import ./history { LaneHistory }
 import ./overruns { Overrun, is_too_deep, overruns_in }
 import ./spots { SpotLength }
 import ./storm { Priority, Storm }
-import ./units { Block, Lane }
+import ./units { Block, Lane, Span }
 
 // In thousandths of a mile, times seconds.
 pub type Area = Int where it > 0
@@ -42,23 +42,79 @@ pub fn middle_by_area(overruns: [Overrun]) -> Overrun {
 pub data Ranking { patches: List<Patch>, spots: List<Patch>, spot_length: SpotLength? }
 
 pub fn ranking_of(storm: Storm, lanes: [LaneHistory], spot_length: SpotLength? = none) -> Ranking {
-  claim every history in lanes { miss_nothing(result.patches + result.spots, storm, history) }
-  claim every patch in result.patches + result.spots {
-    any history in lanes { patch.is_true_in(storm, history) }
-  }
-
-  claim every list in [result.patches, result.spots] {
-    every i in 1..list.size { list[i - 1].score() >= list[i].score() }
-  }
+  claim every history in lanes { miss_nothing(result.patches, result.spots, storm, history) }
+  claim are_true(result.patches, storm, lanes) and are_true(result.spots, storm, lanes)
+  claim are_of_kind(result.patches, false, lanes, storm.end(), spot_length)
+  claim are_of_kind(result.spots, true, lanes, storm.end(), spot_length)
+  claim is_ranked(result.patches) and is_ranked(result.spots)
+  claim result.spot_length == spot_length
+  claim if spot_length is none { result.spots.is_empty() }
 
   var patches = List<Patch>(), spots = List<Patch>()
-  for history in lanes {
-    overruns = overruns_in(storm, history, spot_length)
-    patches.append(join(history.lane, overruns.filter(overrun => overrun.nearby is none)))
-    spots.append(join(history.lane, overruns.filter(overrun => overrun.nearby is not none)))
+  for at, history in lanes {
+    invariant every done in lanes[..at] { miss_nothing(patches, spots, storm, done) }
+    invariant are_true(patches, storm, lanes) and are_true(spots, storm, lanes)
+    invariant are_of_kind(patches, false, lanes, storm.end(), spot_length)
+    invariant are_of_kind(spots, true, lanes, storm.end(), spot_length)
+    invariant if spot_length is none { spots.is_empty() }
+
+    (lane_patches, lane_spots) = patches_and_spots_in(storm, history, spot_length)
+    patches.append(lane_patches)
+    spots.append(lane_spots)
   }
 
-  Ranking { patches: rank(patches), spots: rank(spots), spot_length }
+  spec end = storm.hours * 3600
+  spec unranked_patches = patches
+  spec unranked_spots = spots
+  ranking = Ranking { patches: rank(patches), spots: rank(spots), spot_length }
+  proof permutation_all(
+    ranking.patches,
+    unranked_patches,
+    patch => lanes.any(history => patch.is_true_in(storm, history)),
+  )
+  proof permutation_all(
+    ranking.spots,
+    unranked_spots,
+    patch => lanes.any(history => patch.is_true_in(storm, history)),
+  )
+  proof permutation_all(
+    ranking.patches,
+    unranked_patches,
+    patch => lanes.any(history => patch.is_of_kind(false, history, end, spot_length)),
+  )
+  proof permutation_all(
+    ranking.spots,
+    unranked_spots,
+    patch => lanes.any(history => patch.is_of_kind(true, history, end, spot_length)),
+  )
+  ranking
+}
+
+pub spec fn are_true(patches: [Patch], storm: Storm, lanes: [LaneHistory]) -> Bool {
+  every patch in patches {
+    any history in lanes { patch.is_true_in(storm, history) }
+  }
+}
+
+pub spec fn are_of_kind(
+  patches: [Patch],
+  is_spot: Bool,
+  lanes: [LaneHistory],
+  storm_end: Int,
+  spot_length: SpotLength?,
+) -> Bool {
+  every patch in patches {
+    any history in lanes { patch.is_of_kind(is_spot, history, storm_end, spot_length) }
+  }
+}
+
+// Whether higher scores come first, and nothing is below something that plainly matters less.
+pub spec fn is_ranked(patches: [Patch]) -> Bool {
+  opaque
+  (every i in 1..patches.size { patches[i - 1].score() >= patches[i].score() })
+    and every above in 0..patches.size {
+      every below in above..patches.size { not is_plainly_worse(patches[below], patches[above]) }
+    }
 }
 
 // Patches that tie on everything keep their order, which is by route, direction and milepost.
@@ -86,17 +142,26 @@ spec fn is_plainly_worse(patch: Patch, other: Patch) -> Bool {
     and (patch.area > other.area or patch.priority < other.priority)
 }
 
-// Whether each second in which a stretch of this lane was too deep is in one of the lane's patches.
-pub spec fn miss_nothing(patches: [Patch], storm: Storm, history: LaneHistory) -> Bool {
+// Whether each second in which a stretch of this lane was too deep is in a patch or a spot.
+pub spec fn miss_nothing(
+  patches: [Patch],
+  spots: [Patch],
+  storm: Storm,
+  history: LaneHistory,
+) -> Bool {
   every stretch in history.stretches {
     every time in 0..storm.end() {
       if is_too_deep(storm, stretch, time) {
-        any patch in patches {
-          patch.lane == history.lane
-            and any overrun in patch.overruns { overrun.has(stretch.span, time) }
-        }
+        hold(patches, history.lane, stretch.span, time)
+          or hold(spots, history.lane, stretch.span, time)
       }
     }
+  }
+}
+
+pub spec fn hold(patches: [Patch], lane: Lane, span: Span, time: Int) -> Bool {
+  any patch in patches {
+    patch.lane == lane and any overrun in patch.overruns { overrun.has(span, time) }
   }
 }
 
@@ -105,8 +170,54 @@ pub spec fn Patch.is_true_in(self, storm: Storm, history: LaneHistory) -> Bool {
   @lane == history.lane and every overrun in @overruns { overrun.is_true_in(storm, history) }
 }
 
-fn join(lane: Lane, overruns: [Overrun]) -> List<Patch> {
-  connected_groups(overruns).map(group => patch_of(lane, group))
+// Whether it's all in waits that are a spot's, if `is_spot`, or else all in waits that aren't.
+pub spec fn Patch.is_of_kind(
+  self,
+  is_spot: Bool,
+  history: LaneHistory,
+  storm_end: Int,
+  spot_length: SpotLength?,
+) -> Bool {
+  opaque
+  @lane == history.lane and every overrun in @overruns {
+    overrun.is_marked_rightly(history.stretches, storm_end, spot_length)
+      and (overrun.nearby is not none) == is_spot
+  }
+}
+
+// The two kinds are joined apart, so a spot never joins a patch, or links two.
+fn patches_and_spots_in(
+  storm: Storm,
+  history: LaneHistory,
+  spot_length: SpotLength?,
+) -> (List<Patch>, List<Patch>) {
+  claim miss_nothing(result.0, result.1, storm, history)
+  claim every patch in result.0 { patch.is_true_in(storm, history) }
+  claim every spot in result.1 { spot.is_true_in(storm, history) }
+  claim every patch in result.0 { patch.is_of_kind(false, history, storm.end(), spot_length) }
+  claim every spot in result.1 { spot.is_of_kind(true, history, storm.end(), spot_length) }
+  claim if spot_length is none { result.1.is_empty() }
+
+  overruns = overruns_in(storm, history, spot_length)
+  (join(history.lane, overruns, is_spot: false), join(history.lane, overruns, is_spot: true))
+}
+
+// Joins just the overruns of one kind.
+fn join(lane: Lane, overruns: [Overrun], is_spot: Bool) -> List<Patch> {
+  claim every overrun in overruns {
+    if (overrun.nearby is not none) == is_spot {
+      any patch in result { patch.lane == lane and patch.overruns.has(overrun) }
+    }
+  }
+
+  claim every patch in result {
+    patch.lane == lane and not patch.overruns.is_empty() and every overrun in patch.overruns {
+      overruns.has(overrun) and (overrun.nearby is not none) == is_spot
+    }
+  }
+
+  of_kind = overruns.filter(overrun => (overrun.nearby is not none) == is_spot)
+  connected_groups(of_kind).map(group => patch_of(lane, group))
 }
 
 // Gathers the overruns that are one patch. They have to be in order of stretch.

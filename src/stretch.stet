@@ -156,6 +156,16 @@ pub fn Stretch.last_clearing(self, time: Second) -> read Clearing? {
 
 // The whole time that the snow of `period` was piling up.
 pub fn Stretch.wait_behind(self, period: Period) -> Period {
+  claim every wait: Period {
+    every storm_end: Int {
+      if @ends_a_wait(period, storm_end)
+          and @is_whole_wait(wait, storm_end)
+          and wait.overlaps(period) {
+        result == wait
+      }
+    }
+  }
+
   Period { start: @last_clearing(period.start)?.time else 0, end: period.end }
 }
 
@@ -212,6 +222,7 @@ pub fn Stretch.waits(self, storm_end: Second) -> List<Period> {
   }
 
   claim every wait in result { @is_wait(wait) and wait.end <= storm_end }
+  claim every wait in result { @is_whole_wait(wait, storm_end) }
 
   var waits = List<Period>(), start: Second = 0
   for at, clearing in @clearings {
@@ -235,6 +246,21 @@ pub spec fn Stretch.is_wait(self, period: Period) -> Bool {
     and every time in period.start..period.end { last_bare(@clearings, time) == period.start }
 }
 
+// Whether it also lasted until the next clearing, or else until the storm's end.
+pub spec fn Stretch.is_whole_wait(self, period: Period, storm_end: Int) -> Bool {
+  @is_wait(period)
+    and period.end <= storm_end
+    and (period.end == storm_end or any clearing in @clearings { clearing.time == period.end })
+}
+
+// Whether `period` is the last part of a wait.
+pub spec fn Stretch.ends_a_wait(self, period: Period, storm_end: Int) -> Bool {
+  opaque
+  any wait: Period {
+    @is_whole_wait(wait, storm_end) and wait.start <= period.start and wait.end == period.end
+  }
+}
+
 pub spec fn Stretch.is_deepest_at_end(self, snowfall: Snowfall, period: Period) -> Bool {
   every time in period.start..period.end {
     @snow_since_clearing(snowfall, time) <= @snow_since_clearing(snowfall, period.end - 1)
@@ -249,6 +275,7 @@ pub fn Stretch.deeper_than(self, snowfall: Snowfall, mm: Int) -> List<Period> {
 
   claim every period in result { 0 <= period.start and period.end <= snowfall.end() }
   claim every period in result { @is_deepest_at_end(snowfall, period) }
+  claim every period in result { @ends_a_wait(period, snowfall.end()) }
 
   waits = @waits(snowfall.end())
   var periods = List<Period>()
