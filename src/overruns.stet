@@ -77,6 +77,7 @@ pub fn overruns_in(storm: Storm, history: LaneHistory, spot_length: SpotLength?)
 
   var overruns = List<Overrun>()
   for index, stretch in history.stretches {
+    // The claims hold for the stretches so far.
     invariant every overrun in overruns { overrun.is_true_in(storm, history) }
     invariant every overrun in overruns {
       overrun.is_marked_rightly(history.stretches, storm.end(), spot_length)

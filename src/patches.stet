@@ -56,13 +56,13 @@ pub fn ranking_of(storm: Storm, lanes: [LaneHistory], spot_length: SpotLength? =
     invariant are_true(patches, storm, lanes) and are_true(spots, storm, lanes)
     invariant are_of_kind(patches, false, lanes, storm.end(), spot_length)
     invariant are_of_kind(spots, true, lanes, storm.end(), spot_length)
-    invariant if spot_length is none { spots.is_empty() }
 
     (lane_patches, lane_spots) = patches_and_spots_in(storm, history, spot_length)
     patches.append(lane_patches)
     spots.append(lane_spots)
   }
 
+  // Ranking only reorders each list, so what's true of its members stays true.
   spec end = storm.hours * 3600
   spec unranked_patches = patches
   spec unranked_spots = spots

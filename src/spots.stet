@@ -139,6 +139,7 @@ pub fn nearby_clearing(
     if above is none { last += 1 }
   }
 
+  // If the search stopped early, the whole shared road is at least as long, at both ends.
   prove every low in 0..first + 1 {
     every high in last..stretches.size {
       if is_shared_road(stretches, at, wait, low, high) {
