@@ -96,3 +96,12 @@ test "each second that's too deep is in just one patch or spot, and no other is"
     })
   }
 }
+
+test "many drawn storms have spots, so that the tests of them aren't idle" {
+  with_spots = List.filled_by(100, seed => {
+    storm = drawn_storm(seed)
+    ranking_of(storm, reconstruct(storm, tight_limits), drawn_spot_length(seed)).spots.size
+  })
+
+  expect with_spots.count(spots => spots > 0) >= 25
+}
