@@ -1,7 +1,9 @@
 # Notes
 
 ## Open questions
-None.
+- Should a skipped report with a blank route end a pass? It does, like any skipped report, since
+  nothing says that the plow stayed on the road (rule 1). If a blank only means that the truck's
+  GPS missed a fix, the chart shows snow there that was plowed.
 
 ## Rules that must always hold
 1. A pass clears only the stretch and direction that the plow traveled with its blade down.
@@ -19,6 +21,9 @@ None.
     nothing else is in either.
 11. Without `--spot-miles` there are no spots, and no table or chart has any trace of them.
 12. If there are only spots, nothing says that every road stayed within its limit.
+13. No report is skipped without its route being named on standard error.
+14. A file with nothing to skip gives the same tables, chart and notes with `--skip-other-routes` as
+    without it.
 
 ## Other rules
 - Every road is bare when the first hour begins. A pass leaves 0 mm, and snow doesn't melt or drift.
@@ -83,8 +88,17 @@ None.
 - Spots are outlined but not numbered on the panels. They're listed last, as S1, S2 and so on, and
   the list is left out if it's empty. A full bar there stands for the top spot's score.
 - `--spot-miles` is read as `--max-gap-miles` is, so zeros after its third decimal are ignored.
-- Names are matched exactly. An unknown route or district is refused, and so are overlapping
-  sections and a repeated hour.
+- Names are matched exactly, apart from spaces around them. An unknown district is refused, and so
+  are overlapping sections and a repeated hour.
+- A report whose route is blank or unknown is refused, with a message that suggests
+  `--skip-other-routes`. With that option it's skipped, and only its time and plow are checked.
+- A skipped report is a change of routes for its plow. The reports on either side of it aren't
+  joined into a pass, a raised or moved blade, or a gap.
+- Among one plow's reports with the same time, each skipped route is one lane, and so is a blank.
+- Skipped reports aren't drawn, or counted in the title or the note about the hours. If all are
+  skipped, the roads are unplowed.
+- The note about skipped routes is one line, however long, and comes before the note about the
+  hours. A line break or other control character in a name is escaped there.
 - A missing hour of snowfall is refused, since a dead gauge would otherwise look like a clear road.
 - A report may be beyond its route's ends or outside the storm's hours, and only the charted part
   of its pass counts. Reports outside the hours are counted in a note on standard error.
