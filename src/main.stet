@@ -8,7 +8,6 @@ import ./input/plows_file { read_plows }
 import ./input/roads_file { read_roads }
 import ./input/rows { Invalid }
 import ./input/snowfall_file { read_snowfall }
-import ./order { log_of }
 import ./patches { ranking_of }
 import ./reports { GapLimits, Mph }
 import ./spots { SpotLength }
@@ -65,9 +64,10 @@ fn refuse_to_overwrite_input(options: Options) {
 
 // Reports from the wrong day would otherwise just look like roads that nobody plowed.
 fn warn_of_stray_reports(storm: Storm) {
-  strays = log_of(storm.reports.filter(report => not (0 <= report.time <= storm.end()))).size
+  outside = storm.reports.filter(report => not (0 <= report.time <= storm.end()))
+  strays = storm.count_of(outside)
   if strays > 0 {
-    total = log_of(storm.reports).size
+    total = storm.count_of(storm.reports)
     io.print_error(
       "snowroads: note: plow reports outside the snowfall's hours: {strays} of {total}"
     )

@@ -13,6 +13,12 @@ pub data Report {
   blade: Blade,
 }
 
+// A report from a route that isn't charted. It only says that the plow was there, so all of a
+// route's are put at one place, and no two of them show any travel.
+pub fn skipped_report(plow: Str, time: Second, nanos: Int, route: Size) -> Report {
+  Report { plow, time, nanos, lane: Lane { route, direction: :rising }, milepost: 0, blade: :up }
+}
+
 pub type Mph = Int where 1 <= it <= 1000
 
 // Two reports are too far apart if they're beyond any of these.

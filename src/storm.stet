@@ -1,4 +1,5 @@
 // All that the input says about one storm.
+import ./order { log_of }
 import ./reports { Report }
 import ./snowfall { Snowfall }
 import ./stamp { Stamp }
@@ -31,16 +32,24 @@ pub fn Route.span(self) -> Span {
 
 pub data District { name: Text, snowfall: Snowfall }
 
-// `reports` has the file's rows, repeats and all. `order.log_of` gives those that count.
+// `reports` has the file's rows, repeats and all. `order.log_of` gives each plow's log.
+// `other_routes` names the routes that only skipped reports are on, and may have "" for a blank.
+// Those reports stay in the log, or the ones around them would be joined into a pass.
 pub data Storm {
   start: Stamp,
   hours: Size,
   districts: List<District>,
   routes: List<Route>,
+  other_routes: List<Text> = [],
   reports: List<Report>,
 } where districts.all(district => district.snowfall.hourly.size == hours)
 
 pub fn Storm.end(self) -> Second { @hours * per_hour }
+
+// How many of these reports count. Repeats don't, and neither do those on other routes.
+pub fn Storm.count_of(self, reports: [Report]) -> Int {
+  log_of(reports).count(report => report.lane.route < @routes.size)
+}
 
 // Such as "Fri 03:20", or "8 Jan 03:20" in a storm so long that a weekday could repeat. A report
 // from outside the storm may be from any week or year, so it's given as "8 Jan 2026 03:20".

@@ -26,7 +26,8 @@ pub spec fn Span.holds(self, other: Span) -> Bool { @low <= other.low and other.
 // Whether travel is toward higher mileposts or lower ones.
 pub type Direction = rising | falling
 
-// One direction of one route. `route` is a position in the storm's list of routes.
+// One direction of one route. `route` is a position in the storm's list of routes, and then of its
+// other routes.
 pub data Lane { route: Size, direction: Direction }
 
 pub fn Lane.reversed(self) -> Lane {

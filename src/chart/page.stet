@@ -2,7 +2,6 @@
 import markup
 import unicode
 import ../history { LaneHistory, history_of }
-import ../order { log_of }
 import ../patches { Ranking }
 import ../reports { GapLimits }
 import ../spots { SpotLength }
@@ -74,7 +73,7 @@ fn title(storm: Storm, ranking: Ranking) -> Band {
     "{patches} and {ranking.spots.size.with_noun("short spot")} deeper than allowed"
   }
 
-  summary = "{hours} · {log_of(storm.reports).size.with_noun("plow report")} · {verdict}"
+  summary = "{hours} · {storm.count_of(storm.reports).with_noun("plow report")} · {verdict}"
   content: Html = """
     <text class='title' x='{margin}' y='54'>Snow left on the roads</text>
     <text class='quiet' x='{margin}' y='78'>{summary}</text>

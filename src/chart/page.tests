@@ -1,6 +1,7 @@
 import ../fixtures { report, section, southbound, stamp_of, storm_of, usual_limits }
 import ../history { reconstruct }
 import ../patches { ranking_of }
+import ../reports { Blade, skipped_report }
 import ./svg_reader { lines_of, tags_of }
 
 fn chart_of(storm: Storm, spot_length: SpotLength? = none) -> Text {
@@ -137,4 +138,12 @@ test "the title gives the UTC offset that the times are shown at" {
   var storm = storm_of([0], [section(0, 100)], [])
   storm.start = stamp_of("2027-01-08 23:00-06:00")
   expect chart_of(storm).contains("Fri 8 Jan 2027, 23:00 to Sat 9 Jan 2027, 00:00 (UTC-06:00)")
+}
+
+test "a skipped report isn't drawn or counted, and the reports around it aren't joined" {
+  (minute, first, second) = (each(32, 50), each(Blade.all), each(Blade.all))
+  reports = [report(30, 0, first), skipped_report("7", 31 * 60, 0, 1), report(minute, 200, second)]
+  storm = Storm { ..storm_of([60], [section(0, 200)], reports), other_routes: ["Yard"] }
+  unplowed = chart_of(storm_of([60], [section(0, 200)], []))
+  expect chart_of(storm) == unplowed.replace(" · 0 plow reports", " · 2 plow reports")
 }
