@@ -19,6 +19,7 @@ stretch that it names didn't have the patch's depth, it says which did.
 | `--show clearings` | Makes a CSV of each clearing, with the snow that fell until the next. |
 | `--out FILE` | Saves the result instead of printing it. |
 | `--spot-miles N` | Ranks missed spots shorter than N miles apart from the patches. N is more than 0 and at most 2, with up to three decimals. |
+| `--skip-other-routes` | Skips plow reports whose route is blank or isn't in the roads file, instead of refusing the file. |
 | `--max-gap-minutes 10`, `--max-gap-miles 5`, `--max-mph 80` | Reports beyond any of these are never joined. |
 
 It exits with 1 for a mistake in the data, 2 for a wrong option or an unreadable file, and 3 if it
@@ -64,6 +65,18 @@ exports may overlap.
 
 If the files use different clocks, or the clocks changed during the storm, give every time a UTC
 offset, as in `2027-01-07 19:30-06:00`.
+
+### Reports from other roads
+A fleet's export may have reports from the yard, or from roads that you don't chart. A report whose
+route is blank or isn't in the roads file refuses the whole file, unless you give
+`--skip-other-routes`. It's then skipped: its time and plow must be valid, but its milepost,
+direction and blade may be anything. It isn't drawn or counted. A note on standard error names each
+skipped route, so **read it for misspellings** such as `CR1` for `CR 1`.
+
+    snowroads: note: skipped reports on other routes: Yard, (blank), US 10
+
+A skipped report still shows that its plow left the road, so the reports before and after it aren't
+joined into a pass. Deleting those rows by hand would lose that.
 
 ## What's proved
 The proofs begin with the storm as it was read, and end at the numbers. They don't cover the files,

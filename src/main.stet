@@ -31,6 +31,7 @@ data Options {
   max_gap_miles: GapMiles = 5,  // never join reports more miles apart than this
   max_mph: Mph = 80,  // never join reports that imply a higher speed than this
   spot_miles: SpotMiles?,  // rank missed spots shorter than this apart from the patches
+  skip_other_routes: Bool,  // skip plow reports whose route is blank or isn't in ROADS
 } where show != :spots or spot_miles is not none, "--show spots needs --spot-miles"
 
 Options is cli.Cli {
@@ -47,7 +48,12 @@ fn load<T: Owned>(file: cli.File, parse: fn(Str) -> T fails Invalid) -> T {
 fn load_storm(options: Options) -> Storm {
   var storm = load(options.snowfall, text => read_snowfall(text))
   storm.routes = load(options.roads, text => read_roads(text, storm.districts))
-  storm.reports = load(options.plows, text => read_plows(text, storm.start, storm.routes))
+  plows = load(
+    options.plows,
+    text => read_plows(text, storm.start, storm.routes, options.skip_other_routes),
+  )
+  storm.reports = take plows.reports
+  storm.other_routes = take plows.other_routes
   storm
 }
 
@@ -60,6 +66,15 @@ fn refuse_to_overwrite_input(options: Options) {
 
     if is_same { fail Failure.bad_file("--out is one of the inputs") }
   }
+}
+
+// A misspelled route would otherwise just look like one that nobody plowed.
+fn warn_of_other_routes(storm: Storm) {
+  if storm.other_routes.is_empty() { return }
+  names = storm.other_routes.map(name => if name.is_empty() { "(blank)" } else { name[..] })
+  io.print_error(
+    "snowroads: note: skipped reports on other routes: {system.unquoted_line(names.join(", "))}"
+  )
 }
 
 // Reports from the wrong day would otherwise just look like roads that nobody plowed.
@@ -77,6 +92,7 @@ fn warn_of_stray_reports(storm: Storm) {
 fn run(options: Options) {
   refuse_to_overwrite_input(options)
   storm = load_storm(options)
+  warn_of_other_routes(storm)
   warn_of_stray_reports(storm)
 
   limits = GapLimits {

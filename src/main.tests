@@ -439,6 +439,132 @@ test "--spot-miles is over 0 and at most 2, and --show spots needs it" with scen
   })
 }
 
+const skipped_note = "snowroads: note: skipped reports on other routes: "
+
+const fleet_export: List<Str> = [
+  "00:10,7,Yard,,,",
+  "00:20,7,,,,up",
+  "00:30,7,CR 1,0,north,down",
+  "00:32,7,CR 1,0.2,north,down",
+  "00:40,7,US 10,114.2857,NE,float",
+  "00:55,7,Yard,,,",
+]
+
+test "a fleet's export is refused, unless its other routes are skipped and named" with scenarios {
+  stdout = clearings_header
+    + "CR 1,northbound,0,0.1,2027-01-08 00:31:00,7,29\n"
+    + "CR 1,northbound,0.1,0.2,2027-01-08 00:32:00,7,28\n"
+  stderr = "{skipped_note}Yard, (blank), US 10\n"
+  with_tool(() => {
+    write_short_storm(fleet_export)
+    expect run_with("--show clearings --skip-other-routes") == CommandResult { stdout, stderr }
+    expect run_with("--out saved --skip-other-routes") == CommandResult { stderr }
+    expect read_file("saved")?.contains(" · 2 plow reports · ") == true
+    expect run_with("--show depths") == refused(
+      1,
+      "plows: line 2: the roads have no route named Yard "
+        + "(use --skip-other-routes to skip such reports)",
+    )
+    expect run_command("--help").stdout.contains("--skip-other-routes  skip plow reports whose")
+  })
+}
+
+test "a misspelled route is skipped, and another plow's skipped reports end no pass"
+    with scenarios {
+  stdout = ranked_rows([
+    "1,CR 1,southbound,0,0.2,2027-01-08 00:51:01,2027-01-08 02:00:00,60,25,0.23,1,0.23,"
+      + "No known pass at mile 0-0.1 during the storm.",
+    "2,CR 1,northbound,0,0.2,2027-01-08 01:31:01,2027-01-08 02:00:00,40,25,0.09,1,0.09,"
+      + "No known pass at mile 0-0.1 from Fri 00:41 to the storm's end.",
+  ]).stdout
+  with_tool(() => {
+    write_steady_storm(["CR 1,north,0,0.2,Hill,1,25"], 2, [
+      "00:40,7,CR 1,0,north,down",
+      "00:41,8,Main St,0.1,north,down",
+      "00:42,7,CR 1,0.2,north,down",
+      "00:43,8,Main St,0.3,north,down",
+      "00:05,8,cr 1,0,south,down",
+      "00:07,8,cr 1,0.2,south,down",
+    ])
+    expect run_with("--show patches --skip-other-routes")
+      == CommandResult { stdout, stderr: "{skipped_note}Main St, cr 1\n" }
+  })
+}
+
+test "if every report is skipped, the roads are unplowed" with scenarios {
+  stdout = """
+    route,direction,from_mile,to_mile,2027-01-08 01:00:00,2027-01-08 02:00:00
+    CR 1,northbound,0,0.1,30,42
+    CR 1,northbound,0.1,0.2,30,42
+    CR 1,southbound,0,0.1,30,42
+    CR 1,southbound,0.1,0.2,30,42
+
+    """
+  with_tool(() => {
+    write_short_storm(["00:30,7,CR1,0,north,down", "00:32,7,CR1,0.2,north,down"])
+    write_file("snow", "{snow.lines()[0]}\n2027-01-08 00:00,Hill,30\n2027-01-08 01:00,Hill,12\n")
+    expect run_with("--show depths --skip-other-routes")
+      == CommandResult { stdout, stderr: "{skipped_note}CR1\n" }
+  })
+}
+
+test "the note about the hours comes second, and counts no skipped report" with scenarios {
+  stdout = """
+    route,direction,from_mile,to_mile,2027-01-08 01:00:00
+    CR 1,northbound,0,0.1,29
+    CR 1,northbound,0.1,0.2,28
+    CR 1,southbound,0,0.1,60
+    CR 1,southbound,0.1,0.2,60
+
+    """
+  stderr =
+    "{skipped_note}Yard\n" + "snowroads: note: plow reports outside the snowfall's hours: 1 of 3\n"
+  with_tool(() => {
+    write_short_storm([
+      "00:30,7,CR 1,0,north,down",
+      "00:32,7,CR 1,0.2,north,down",
+      "02:00,7,CR 1,0.2,south,up",
+      "03:00,7,Yard,,,",
+      "04:00,7,Yard,,,",
+    ])
+    expect run_with("--show depths --skip-other-routes") == CommandResult { stdout, stderr }
+  })
+}
+
+test "spots are found among skipped reports" with scenarios {
+  stdout = ranked_rows([
+    "1,CR 1,northbound,0.9,1,2027-01-08 01:45:46,2027-01-08 02:00:00,80,70,0.02,1,0.02,"
+      + "No known pass at mile 0.9-1 during the storm. "
+      + "Plow 7 cleared nearby mile 0.8-0.9 at Fri 00:59.",
+  ]).stdout
+  with_tool(() => {
+    write_steady_storm(["CR 1,north,0,1,Hill,1,70"], 2, [
+      "00:20,7,Yard,,,",
+      "00:50,7,CR 1,0,north,down",
+      "00:59,7,CR 1,0.9,north,down",
+      "01:10,7,Yard,,,",
+    ])
+    write_file("snow", "{snow.lines()[0]}\n2027-01-08 00:00,Hill,40\n2027-01-08 01:00,Hill,40\n")
+    expect run_with("--show spots --spot-miles 0.5 --skip-other-routes")
+      == CommandResult { stdout, stderr: "{skipped_note}Yard\n" }
+  })
+}
+
+test "a bad time, or a mistake on a listed route, is refused and not skipped" with scenarios {
+  (row, reason) = each(
+    ("soon,7,Yard,,,", `time must be a date and time such as 2027-01-08 03:00, not "soon"`),
+    (
+      "2027-01-08 00:30,7,CR 1,,north,down",
+      `milepost must be from 0 to 10000, with at most three decimals, not ""`,
+    ),
+  )
+  with_tool(() => {
+    write_short_storm([])
+    write_file("plows", "{plows.lines()[0]}\n2027-01-08 00:10,7,Yard,,,\n{row}\n")
+    expect run_with("--show depths --skip-other-routes") == refused(1, "plows: line 3: {reason}")
+  })
+}
+
 test "each kind of failure has its own exit code" with scenarios {
   with_tool(() => {
     expect run_command("roads plows snow") == refused(1, "plows: there's no column named hour")
@@ -553,7 +679,7 @@ test "with any one cell replaced, the input is charted or refused" {
 fn chart_of(files: [Text]) -> Text {
   var storm = read_snowfall(files[1])
   storm.routes = read_roads(files[0], storm.districts)
-  storm.reports = read_plows(files[2], storm.start, storm.routes)
+  storm.reports = read_plows(files[2], storm.start, storm.routes, false).reports
   lanes = reconstruct(storm, usual_limits)
   draw_chart(storm, usual_limits, lanes, ranking_of(storm, lanes))
 }

@@ -1,32 +1,48 @@
 // Reads the plows' reports.
-import ../reports { Blade, Report }
+import ../reports { Blade, Report, skipped_report }
 import ../stamp { Stamp }
 import ../storm { Route, opposite }
 import ../units { Lane }
-import ./rows { Row, each_row }
+import ./rows { Invalid, Row, each_row }
 
-pub fn read_plows(text: Str, start: Stamp, routes: [Route]) -> List<Report> {
-  var reports = List<Report>()
+// These become the storm's fields. The other routes are in the order of their first rows.
+pub data Plows { reports: List<Report>, other_routes: List<Text> }
+
+pub fn read_plows(text: Str, start: Stamp, routes: [Route], skip_other_routes: Bool) -> Plows {
+  var reports = List<Report>(), others = Map<Text, Size>()
   each_row(text, ["time", "plow", "route", "milepost", "direction", "blade"], row => {
     stamp = row.stamp("time")
-    reports.push(Report {
-      time: row.seconds_between(start, stamp),
-      nanos: stamp.nanos,
-      plow: row.name("plow"),
-      lane: read_lane(row, routes),
-      milepost: row.milepost("milepost"),
-      blade: row.parse("blade", "up or down", cell => Blade.from_name(cell.lower_ascii())),
-    })
+    time = row.seconds_between(start, stamp)
+    plow = row.name("plow")
+    name = row.cell("route")
+    if routes.find_where(each => each.name == name) is some(route) {
+      reports.push(Report {
+        time,
+        nanos: stamp.nanos,
+        plow,
+        lane: read_lane(row, routes, route),
+        milepost: row.milepost("milepost"),
+        blade: row.parse("blade", "up or down", cell => Blade.from_name(cell.lower_ascii())),
+      })
+    } else if skip_other_routes {
+      route = others.get_or_insert(name, routes.size + others.size)
+      reports.push(skipped_report(plow, time, stamp.nanos, route))
+    } else {
+      fail unknown_route(row, name)
+    }
   })
 
-  reports
+  Plows { reports, other_routes: others.keys() }
 }
 
-fn read_lane(row: Row, routes: [Route]) -> Lane {
-  name = row.name("route")
-  route = routes.find_where(each => each.name == name)
-    else fail row.invalid("the roads have no route named {name}")
-  heading = routes[route].heading
+fn unknown_route(row: Row, name: Str) -> Invalid {
+  hint = "(use --skip-other-routes to skip such reports)"
+  if name.is_empty() { return row.invalid("route must be a name, not \"\" {hint}") }
+  row.invalid("the roads have no route named {name} {hint}")
+}
+
+fn read_lane(row: Row, routes: [Route], route: Size) -> Lane {
+  (name, heading) = (routes[route].name[..], routes[route].heading)
   compass = row.compass("direction")
   if compass == heading { return Lane { route, direction: :rising } }
   if compass == opposite(heading) { return Lane { route, direction: :falling } }

@@ -34,9 +34,14 @@ pub fn each_row(text: Str, columns: [Str], visit: fn(Row) fails Invalid) fails I
 
 pub fn Row.invalid(self, reason: Str) -> Invalid { Invalid { line: @reader.line, reason } }
 
+// A cell's text, without the spaces around it.
+pub fn Row.cell(self, column: Str) -> Str {
+  (@reader.get(column) else panic("each_row checked the columns")).trim()
+}
+
 // Reads a cell with `parse`. If that returns none, the failure says what was `expected`.
 pub fn Row.parse<T: Owned>(self, column: Str, expected: Str, parse: fn(Str) -> T?) -> T {
-  cell = (@reader.get(column) else panic("each_row checked the columns")).trim()
+  cell = @cell(column)
   parse(cell) else fail @invalid("{column} must be {expected}, not \"{cell}\"")
 }
 
