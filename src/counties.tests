@@ -1,7 +1,7 @@
 // Draws small counties and their storms, for the tests that compare the program with a model.
 import random
 import ./fixtures { stamp_of }
-import ./reports { GapLimits, Report }
+import ./reports { GapLimits, Report, skipped_report }
 import ./snowfall { HourlyMm, Snowfall }
 import ./spots { SpotLength }
 import ./storm { Compass, District, Route, Section, Storm }
@@ -42,7 +42,30 @@ pub fn drawn_storm(seed: Seed) -> Storm {
   }
 
   rng.shuffle(edit reports)
-  Storm { start: stamp_of("2027-01-07 23:00"), hours, districts, routes, reports }
+  var storm = Storm { start: stamp_of("2027-01-07 23:00"), hours, districts, routes, reports }
+  if rng.below(2) == 0 { add_detours(edit rng, edit storm) }
+  storm
+}
+
+// Adds reports from other routes, at about the time of a plow's others, and often at just that
+// time.
+fn add_detours(edit rng: random.Rng, edit storm: Storm) {
+  var rows = List<Report>()
+  for report in storm.reports {
+    at = rows.size
+    rows.push(report)
+    while rng.below(8) == 0 {
+      name = ["Yard", "", "cr 0"][rng.below(3)]
+      storm.other_routes.push_unique(name)
+      other = storm.other_routes.find(name) else panic("it was just added")
+      time = report.time + pick(edit rng, [-20, -1, 0, 0, 0, 1, 20])
+      rows.push(skipped_report(report.plow, time, 0, storm.routes.size + other))
+    }
+
+    rows.swap(at, rng.between(at, min(at + 1, rows.size - 1)))
+  }
+
+  storm.reports = rows
 }
 
 // A drawn storm whose plows were at work well before its one hour of snow, and well after it.

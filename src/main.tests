@@ -531,6 +531,48 @@ test "the note about the hours comes second, and counts no skipped report" with 
   })
 }
 
+test "no pass is assumed across a plow's own skipped report" with scenarios {
+  detour = each("00:31,7,Yard,,,", "00:31,7,,0.1,north,down", "00:30:00.5,7,cr 1,0.1,north,down")
+  with_tool(() => {
+    write_short_storm(["00:30,7,CR 1,0,north,down", "00:32,7,CR 1,0.2,north,down", detour])
+    result = run_with("--show clearings --skip-other-routes")
+    expect (result.exit_code, result.stdout) == (0, clearings_header)
+  })
+}
+
+test "a plow that leaves and comes back within a minute keeps both passes, in any row order"
+    with scenarios {
+  log: List<Str> = [
+    "00:29,7,CR 1,0,north,down",
+    "00:30,7,CR 1,0.05,north,down",
+    "00:30,7,Yard,,,",
+    "00:31,7,Yard,,,",
+    "00:31,7,CR 1,0.1,north,down",
+    "00:32,7,CR 1,0.2,north,down",
+  ]
+  rows = if each(false, true) { log.reversed() } else { log }
+  stdout = clearings_header
+    + "CR 1,northbound,0,0.05,2027-01-08 00:30:00,7,30\n"
+    + "CR 1,northbound,0.1,0.2,2027-01-08 00:32:00,7,28\n"
+  with_tool(() => {
+    write_short_storm(rows)
+    expect run_with("--show clearings --skip-other-routes")
+      == CommandResult { stdout, stderr: "{skipped_note}Yard\n" }
+  })
+}
+
+test "the note is one line, with every route in full" with scenarios {
+  names: List<Text> = ["x".repeat(2000)] + List.filled_by(500, number => "Rue d'Été {number}")
+  rows: List<Text> = (["Main\nSt"] + names).map(name => "00:30,7,\"{name}\",,,")
+  with_tool(() => {
+    write_short_storm(rows.map(row => row[..]))
+    expect run_with("--show clearings --skip-other-routes") == CommandResult {
+      stdout: clearings_header,
+      stderr: "{skipped_note}Main\\x0aSt, {names.join(", ")}\n",
+    }
+  })
+}
+
 test "spots are found among skipped reports" with scenarios {
   stdout = ranked_rows([
     "1,CR 1,northbound,0.9,1,2027-01-08 01:45:46,2027-01-08 02:00:00,80,70,0.02,1,0.02,"
@@ -596,10 +638,14 @@ fn write_storm(storm: Storm) {
     }
   }
 
-  for report in storm.reports {
-    plow_rows.add(
-      "{date_and_time(report.time)},{report.plow},{storm.routes[report.lane.route].name},"
-    )
+  for index, report in storm.reports {
+    plow_rows.add("{date_and_time(report.time)},{report.plow},")
+    if storm.other_routes.get(report.lane.route - storm.routes.size) is some(name) {
+      plow_rows.add("{name},{[",,", "0.1,north,down", "-1.2345,NE,float"][index % 3]}\n")
+      continue
+    }
+
+    plow_rows.add("{storm.routes[report.lane.route].name},")
     plow_rows.add("{mile(report.milepost)},{heading_of(storm, report.lane)},{report.blade.name}\n")
   }
 
@@ -627,16 +673,35 @@ test "a drawn storm's files give the storm's chart, tables and counts" (seed: Se
     ("depths {option}", tables.depths(storm, lanes)),
     ("clearings {option}", tables.clearings(storm, lanes)),
   ]
-  counted = logs_of(storm).flat_map(log => log)
+  counted = logs_of(storm).flat_map(log => log.filter(each => each.lane.route < storm.routes.size))
   strays = counted.count(report => report.time < 0 or report.time > storm.hours * 3600)
-  note = "snowroads: note: plow reports outside the snowfall's hours: {strays} of {counted.size}\n"
+  var stderr = ""
+  if not storm.other_routes.is_empty() {
+    names: List<Text> = storm.other_routes.map(name => if name == "" { "(blank)" } else { name })
+    stderr.add("{skipped_note}{names.join(", ")}\n")
+  }
+
+  if strays > 0 {
+    stderr.add(
+      "snowroads: note: plow reports outside the snowfall's hours: {strays} of {counted.size}\n"
+    )
+  }
+
   expect views[0].1.contains(" · {counted.size} plow report")
 
   with_tool(() => {
     write_storm(storm)
     for (view, output) in views {
-      result = run_with("--show {view} --max-gap-minutes 5 --max-gap-miles 0.2")
-      expect result == CommandResult { stdout: output, stderr: if strays > 0 { note } else { "" } }
+      options = "--show {view} --max-gap-minutes 5 --max-gap-miles 0.2"
+      expect run_with("{options} --skip-other-routes") == CommandResult { stdout: output, stderr }
+
+      plain = run_with(options)
+      if storm.other_routes.is_empty() {
+        expect plain == CommandResult { stdout: output, stderr }
+      } else {
+        expect (plain.exit_code, plain.stdout) == (1, "")
+        expect plain.stderr.contains("--skip-other-routes")
+      }
     }
   })
 }
@@ -668,18 +733,20 @@ test "with any one cell replaced, the input is charted or refused" {
           lines[line_index] = cells.join(",")
           var files: List<Text> = [roads, snow, plows]
           files[file] = lines.join("\n")
-          svg = chart_of(files) catch Invalid(_) { continue }
-          expect svg.ends_with("</svg>\n")
+          for skip_other_routes in [false, true] {
+            svg = chart_of(files, skip_other_routes) catch Invalid(_) { continue }
+            expect svg.ends_with("</svg>\n")
+          }
         }
       }
     }
   }
 }
 
-fn chart_of(files: [Text]) -> Text {
+fn chart_of(files: [Text], skip_other_routes: Bool) -> Text {
   var storm = read_snowfall(files[1])
   storm.routes = read_roads(files[0], storm.districts)
-  storm.reports = read_plows(files[2], storm.start, storm.routes, false).reports
+  storm.reports = read_plows(files[2], storm.start, storm.routes, skip_other_routes).reports
   lanes = reconstruct(storm, usual_limits)
   draw_chart(storm, usual_limits, lanes, ranking_of(storm, lanes))
 }

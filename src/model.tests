@@ -105,3 +105,14 @@ test "many drawn storms have spots, so that the tests of them aren't idle" {
 
   expect with_spots.count(spots => spots > 0) >= 25
 }
+
+test "in many drawn storms, dropping the skipped reports would clear more road" {
+  differs = List.filled_by(100, seed => {
+    storm = drawn_storm(seed)
+    listed = storm.reports.filter(report => report.lane.route < storm.routes.size)
+    tables.clearings(storm, reconstruct(storm, tight_limits))
+      != tables.clearings(storm, reconstruct(Storm { ..storm, reports: listed }, tight_limits))
+  })
+
+  expect differs.count(each => each) >= 15
+}
