@@ -79,8 +79,14 @@ A skipped report still shows that its plow left the road, so the reports before 
 joined into a pass. Deleting those rows by hand would lose that.
 
 ## What's proved
-The proofs begin with the storm as it was read, and end at the numbers. They don't cover the files,
-or the text and pictures that are made from those numbers.
+The proofs begin with the storm as it was read, and end at the numbers. Apart from the first point
+below, they don't cover the files, or the text and pictures that are made from those numbers.
+
+**Skipped reports**
+- The list of skipped routes is empty without the option, and never has a route from the roads
+  file. Each report that was read is on one of the two lists' routes. If any route was skipped,
+  a note is printed before the result. That each row gets its own route, and the note's words, are
+  only tested.
 
 **Passes**
 - Each plow's reports are put in order of time, and those that share a time and a lane in the
@@ -90,7 +96,8 @@ or the text and pictures that are made from those numbers.
   of one route, with its blade down at both, within all three limits.
 - A leg counts as driven with the blade up only if both of its reports say up, and as one where the
   blade moved only if they differ. Drawing those legs is only tested.
-- A pass is made of the plow's own reports, and skips none that came between them.
+- A pass is made of the plow's own reports, and leaves out none that came between them, even one
+  from a skipped route.
 - Each direction of each route gets all of its own passes, once each, and no others. None is cut
   short at a report that the plow plowed through, however often its row is given. This last step
   of the proof leaves out two reports if one of them shares its time with a report from another
@@ -131,6 +138,7 @@ to three routes, sections to a route, districts, priorities, plows and hours. Lo
 storms have only a few fixed cases.
 
 - Reading the files and the options, and passing them to the proved code.
+- That `--skip-other-routes` changes nothing if there's nothing to skip.
 - Cutting stretches at each tenth of a mile, and the order of a plow's lanes when it reports from
   several at one time.
 - That repeating rows, or the whole log, changes no table or panel.

@@ -70,6 +70,8 @@ fn refuse_to_overwrite_input(options: Options) {
 
 // A misspelled route would otherwise just look like one that nobody plowed.
 fn warn_of_other_routes(storm: Storm) {
+  claim io.print_error.calls.size == if storm.other_routes.is_empty() { 0 } else { 1 }
+
   if storm.other_routes.is_empty() { return }
   names = storm.other_routes.map(name => if name.is_empty() { "(blank)" } else { name[..] })
   io.print_error(
@@ -90,6 +92,8 @@ fn warn_of_stray_reports(storm: Storm) {
 }
 
 fn run(options: Options) {
+  claim before io.save_or_print(_, _) { warn_of_other_routes called }
+
   refuse_to_overwrite_input(options)
   storm = load_storm(options)
   warn_of_other_routes(storm)

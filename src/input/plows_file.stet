@@ -9,8 +9,19 @@ import ./rows { Invalid, Row, each_row }
 pub data Plows { reports: List<Report>, other_routes: List<Text> }
 
 pub fn read_plows(text: Str, start: Stamp, routes: [Route], skip_other_routes: Bool) -> Plows {
-  var reports = List<Report>(), others = Map<Text, Size>()
+  // No report is skipped unasked, or without its route on the list, which has no charted route.
+  claim if succeeds {
+    (skip_other_routes or result.other_routes.is_empty())
+      and result.reports.all(report => report.lane.route < routes.size + result.other_routes.size)
+      and routes.all(route => not result.other_routes.has(route.name))
+  }
+
+  var reports = List<Report>(), others = Map<Text, ()>()
   each_row(text, ["time", "plow", "route", "milepost", "direction", "blade"], row => {
+    invariant skip_other_routes or others.is_empty()
+    invariant reports.all(report => report.lane.route < routes.size + others.size)
+    invariant routes.all(route => not others.has(route.name))
+
     stamp = row.stamp("time")
     time = row.seconds_between(start, stamp)
     plow = row.name("plow")
@@ -25,7 +36,7 @@ pub fn read_plows(text: Str, start: Stamp, routes: [Route], skip_other_routes: B
         blade: row.parse("blade", "up or down", cell => Blade.from_name(cell.lower_ascii())),
       })
     } else if skip_other_routes {
-      route = others.get_or_insert(name, routes.size + others.size)
+      route = routes.size + others.position_or_insert(name, ())
       reports.push(skipped_report(plow, time, stamp.nanos, route))
     } else {
       fail unknown_route(row, name)
