@@ -151,9 +151,9 @@ storms have only a few fixed cases.
   legend, labels and patch numbers are checked too, but no test looks at it in a browser.
 - The explanations. Each sentence has to be true of the reports, each depth has to be one that its
   stretch reached, and no cause may be left out.
-- Speed. test/large.sh runs a county of 800 miles and 105,000 reports, and test/messy.sh times logs
-  with repeated rows, stops, raised blades and jumps. test/spots.sh charts the spots of 50 routes
-  over 48 hours.
+- Speed. test/large.sh runs a county of 800 miles and 105,000 reports, and again with as many
+  skipped routes. test/messy.sh times logs with repeated rows, stops, raised blades and jumps.
+  test/spots.sh charts the spots of 50 routes over 48 hours.
 
 ## What's checked at run time
 Overflow and indexes that aren't proved safe are checked as the program runs, and so are a few

@@ -34,6 +34,19 @@ test "$(sed 1d patches | cut -d, -f8 | sort -n | tail -n 1)" -eq 45
 test "$(grep -c '<title>Patch ' storm.svg)" -eq "$(sed 1d patches | wc -l)"
 test "$(tail -n 1 storm.svg)" = '</svg>'
 
+# A van reports from 105,000 other streets, and each plow from one of them after each trip.
+awk -F, '
+{ print }
+NR > 1 { print $1 ",Van,Street " NR ",,," }
+NR > 1 && NR % 41 == 1 { print $1 ":30," $2 ",Street " NR ",,," }
+' plows > fleet
+"$PROGRAM" roads snow fleet --skip-other-routes --out fleet.svg 2> note
+cmp storm.svg fleet.svg
+sed 1d plows | awk '
+{ printf "%sStreet %d", (NR == 1 ? "snowroads: note: skipped reports on other routes: " : ", "), NR + 1 }
+END { print "" }
+' | cmp - note
+
 { head -n 1 roads; echo 'A,north,0,10000,Hill,1,0'; } > long_road
 sed 's/,30$/,1000/' snow > heavy_snow
 head -n 1 plows > no_plows
