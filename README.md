@@ -84,9 +84,9 @@ below, they don't cover the files, or the text and pictures that are made from t
 
 **Skipped reports**
 - The list of skipped routes is empty without the option, and never has a route from the roads
-  file. Each report that was read is on one of the two lists' routes. If any route was skipped,
-  a note is printed before the result. That each row gets its own route, and the note's words, are
-  only tested.
+  file. Each report that was read is on a route from that file or from that list. The step that
+  prints the note comes before any result, and prints it just when the list it's given isn't empty.
+  That each row gets the right route, and that the note has the whole list, are only tested.
 
 **Passes**
 - Each plow's reports are put in order of time, and those that share a time and a lane in the
