@@ -1,0 +1,82 @@
+# Reviews
+
+## 2027-01-09, at 742f56c
+Two small bugs were found. Neither touches a log whose times are whole seconds and whose columns
+have different names.
+
+### What was tried
+- 600 random storms against a separate model written from NOTES.md, with shuffled and repeated rows,
+  skipped routes, gaps between sections, reports at each limit, and spots. Every clearing and depth
+  agreed, and so did the figures of 3,123 patches and 1,501 spots. It had no ties in time, and
+  didn't check ranks or explanations.
+- Ties, fractions of a second, a change of clocks, years 0 and 9999, and the largest numbers allowed.
+- Some 50 ways to write a time or a milepost, odd CSV, and markup and control characters in names.
+  The SVG stayed well formed. The example looks right in Chromium, even with reports from 1970.
+- `--out` through links to an input, input from a pipe, and a full disk.
+- Up to 1.6 million reports, 3,000 routes, and 10,000 sections to a route. Nothing panicked.
+
+The cases below use these roads and snowfall, and the usual header for the plows.
+
+    route,heading,from_mile,to_mile,district,priority,allowed_mm
+    A,north,0,5,Hill,1,15
+
+    hour,district,snow_mm
+    2027-01-08 01:00,Hill,10
+    2027-01-08 02:00,Hill,10
+
+### Bugs
+**1. With fractions of a second, the wrong reports are too far apart.**
+
+    2027-01-08 01:00:00.01,4,A,0,north,down
+    2027-01-08 01:00:01.99,4,A,0.025,north,down
+
+That's 45 mph, and NOTES.md's limit is 80 mph "in the time between", so mile 0-0.025 should be
+cleared. `--show clearings` has no rows, and `--show patches` says "Plow 4's reports are too far
+apart", which is false (rule 6). A plow that drives all 5 miles from 01:45 like that, reporting every
+2 s give or take 0.01, leaves 100 northbound patches. With the times rounded, it leaves none.
+
+It also joins reports that rule 2 says it never may. Each of these pairs should clear nothing, and
+clears the road between:
+- Mile 0 at `01:00:00.9` and mile 0.044 at `01:00:02.0`, which is 144 mph.
+- Mile 0 at `01:00:00.0` and mile 4 at `01:10:00.9`, which is more than 10 minutes.
+
+**2. A file is refused if two of its unused columns share a name.**
+
+    time,plow,route,milepost,direction,blade,Status,Status
+    2027-01-08 01:00,4,A,0,north,down,ok,ok
+
+README.md says that other columns are ignored, so this should be charted. It exits with 1 and "line
+1: two columns have the same name", without saying which. So does `ID,id`.
+
+### For the owner to decide
+Each of these follows README.md or NOTES.md, but could hurt a user.
+
+1. **A tie in time can join a pass across a detour.** With `--skip-other-routes`, these rows clear
+   mile 0-3 and leave 3-3.5 buried, because the lane that the plow was already in comes first.
+
+       2027-01-08 01:00,4,A,0,north,down
+       2027-01-08 01:05,4,Yard,,,
+       2027-01-08 01:05,4,A,3,north,down
+       2027-01-08 01:06,4,A,3.5,north,down
+
+   In the file's order the plow was at the yard in between, and only 3-3.5 was plowed. That's the
+   answer if the yard's time is `01:04:59`. A charted route in place of the yard does the same. Should
+   such a tie follow the file, or join neither side?
+2. **A newest-first file can clear the wrong mile.** Take mile 0 down at 01:00, mile 1 down and then
+   up at 01:02, and mile 2 down at 01:04. That clears 0-1. With the rows reversed it clears 1-2, which
+   the plow began with its blade up, and nothing warns of it.
+3. **A blank route hides why a road looks buried.** One between two reports a mile apart leaves that
+   mile unplowed (NOTES.md's open question). The explanation says only "No known pass", though it
+   would name a gap in the reports. The note on standard error is the only sign.
+4. **Reports beyond a route's ends get no note.** If a fleet's mileposts are 100 higher than the
+   roads file's, the title counts its reports, and the route is shown as never plowed. The same
+   happens if `heading` is the wrong way round. Reports outside the hours do get a note.
+5. **Two reports in one second are never joined, even with fractions.** `01:00:01.01` and
+   `01:00:01.99` leave the road between unplowed, so a feed that reports about once a second has holes.
+6. **Passes from other days change a storm's figures a little,** since they cut its stretches too.
+   Adding 359 short passes from December to the example moved patch 11 from mile 6.7-7.2 to 6.72-7.25.
+7. **Long logs with stops cost far more than their size.** Ten routes of 10 miles, each plowed
+   nonstop with a report a minute and a stop in one of twenty, charted in 0.8 s for 2 days of snow and
+   14 s for 10. For 30 days (432,000 reports) it took 115 s and 3.3 GB. A one-day storm on 40 such
+   routes took 39 MB with that day's log, and 3.7 GB with four weeks'. Is a month or a season meant
+   to work?
