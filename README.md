@@ -79,29 +79,34 @@ A skipped report still shows that its plow left the road, so the reports before 
 joined into a pass. Deleting those rows by hand would lose that.
 
 ## What's proved
-The proofs begin with the storm as it was read, and end at the numbers. Apart from the first point
-below, they don't cover the files, or the text and pictures that are made from those numbers.
+The proofs begin with the storm as it was read, and end at the numbers. Apart from the points on
+skipped reports, they don't cover the files, or the text and pictures that are made from those numbers.
 
 **Skipped reports**
-- The list of skipped routes is empty without the option, and never has a route from the roads
-  file. Each report that was read is on a route from that file or from that list. The step that
-  prints the note comes before any result, and prints it just when the list it's given isn't empty.
-  That each row gets the right route, and that the note has the whole list, are only tested.
+- Without `--skip-other-routes`, no route is skipped. A route in the roads file is never listed as
+  skipped, and every report that's kept is on a charted route or a listed one.
+- If any route is listed, a note is printed before the result. That every row is kept with its own
+  route, and that the note names the whole list, are only tested.
 
 **Passes**
-- Each plow's reports are put in order of time, and those that share a time and a lane in the
-  direction of travel. Those from one time and place keep the file's order. A report is left out
-  just when it says the same as the one before it.
+- Each plow's reports are put in order of time. Those with the same time, route and direction are
+  in the order of travel, and those from the same place too are in the file's order. A report is
+  left out only if it says the same as the one before it, and is always left out then.
 - Two reports in a row are joined exactly when they show one plow moving forward in one direction
   of one route, with its blade down at both, within all three limits.
-- A leg counts as driven with the blade up only if both of its reports say up, and as one where the
-  blade moved only if they differ. Drawing those legs is only tested.
-- A pass is made of the plow's own reports, and leaves out none that came between them, even one
-  from a skipped route.
-- Each direction of each route gets all of its own passes, once each, and no others. None is cut
-  short at a report that the plow plowed through, however often its row is given. This last step
-  of the proof leaves out two reports if one of them shares its time with a report from another
-  lane, or with a different report from the same place.
+- A pass is made of one plow's reports, and jumps over none that it sent in between, even one from
+  a skipped route.
+- Each direction of each route gets all of its own passes, once each, and no others. A repeated row
+  never cuts a pass short.
+- Two reports count as "Blade up" only if both say up, and as "Blade moved" only if they differ.
+  Finding and drawing all such pairs is only tested.
+
+These have two gaps, and REVIEWS.md has examples of both:
+- **Reports with the same time.** If a plow reports from two routes or directions at one time, or
+  its blade both up and down from one time and place, the program has to guess which came first.
+  Nothing proves the guess right. A wrong one can drop a pass, or join one across a detour.
+- **Fractions of a second.** They put reports in order, but are dropped for the limits and for the
+  times of clearings. So reports a few seconds apart can be joined, or kept apart, wrongly.
 
 **Clearings**
 - The stretches cover each section with no gap or overlap, and no pass begins or ends inside one.
@@ -110,23 +115,27 @@ below, they don't cover the files, or the text and pictures that are made from t
 
 **Depths**
 - A stretch gets the allowed depth of the section that it's in, and that district's snow.
-- A stretch's depth, at any second, is the snowfall since its last clearing. It's never negative or
-  more than has fallen, and until a plow comes it's all that has fallen.
+- A stretch's depth, at any second, is the snowfall since its last clearing, with each hour's snow
+  falling evenly in whole millimeters. It's never negative or more than has fallen, and until a plow
+  comes it's all that has fallen.
 - The snow after a clearing is the depth in the second before the next one, plus any one millimeter
   that lands as that plow comes. If no plow came again, it's the depth when the storm ended.
-- The periods found for a stretch's shades are exactly the seconds when it was over that depth.
+- The times found for each shade are exactly the seconds when the stretch was at least that deep.
 
 **Patches and spots**
+
+A *wait* is a stretch's time between clearings, and a *piece* is the part of a wait that was deeper
+than allowed. Patches and spots are made of pieces.
 - Between them, the patches and spots hold every stretch and second that was deeper than allowed,
   and no others.
-- A piece is in a spot just when its wait's shared road is shorter than N and a clearing stops it,
-  and otherwise in a patch. Without an N there are no spots.
-- Each piece of a spot has a nearby clearing: the earliest inside its wait, on the stretches that
-  stopped its shared road. Ties go to the lower stretch, and then to its first. That stretch is
-  always less than N miles away. Which piece an explanation names is only tested.
-- Given the pieces of a patch or a spot, its size is their sum, its miles and times just enclose
-  them, and its depth is where it was furthest over its limit. Ties go to the piece that was over for
-  longest, and then to the lowest. Which pieces make one, and that none is counted twice, is only
+- A piece is in a spot exactly when less than `--spot-miles` of road shared its wait, and the road
+  beside that was cleared meanwhile, more than 15 minutes from either end of the wait. Otherwise it's
+  in a patch. Without the option there are no spots.
+- The nearby clearing found for a spot's piece is the earliest of those, and is less than
+  `--spot-miles` away. Which piece an explanation names is only tested.
+- The size of a patch or a spot is the sum of its pieces, and its miles and times just enclose them.
+  Its depth is that of the piece that was furthest over its limit, then over it for longest, and then
+  at the lowest milepost. Which pieces belong together, and that none is counted twice, are only
   tested.
 - A score is the size divided by the priority. Ranking loses nothing and puts higher scores first,
   with ties by priority and then size. In each list, nothing is below something smaller on a road
