@@ -80,3 +80,75 @@ Each of these follows README.md or NOTES.md, but could hurt a user.
    14 s for 10. For 30 days (432,000 reports) it took 115 s and 3.3 GB. A one-day storm on 40 such
    routes took 39 MB with that day's log, and 3.7 GB with four weeks'. Is a month or a season meant
    to work?
+
+## 2027-01-09, a second review, at ae543bf
+Two more bugs were found, one in the explanations and one in the chart's numbers. Neither changes a
+clearing, a depth or a rank. The code hasn't changed, so the two above are still open.
+
+### What was tried
+- What the first review's model left out: ties in time, ranks and explanations. On 1,500 random
+  storms, every cell of 10,882 patches and 2,463 spots agreed with a new model, and giving the log
+  twice changed none. That model took the program's own view of which reports fed a patch.
+- Whether an explanation names the right plow, with trucks in convoy, dry hours and stops.
+- Charts in Chromium, with long names, a 200-mile route, a tiny spot, narrow patches and 1,809 patches.
+- Encodings, line endings, stray quotes, short rows, unseen characters in names, odd values of the
+  options, and `--out` to a folder, to standard output, and to the file on standard input.
+- Logs of up to 1.4 million reports, as often as every 2 s, with GPS jitter. Nothing panicked.
+
+The cases below use the first review's roads and snowfall, unless they say otherwise.
+
+### Bugs
+**1. An explanation blames a plow that had no part in the patch, and leaves out the one that did.**
+
+    2027-01-08 01:50,7,A,0,north,up
+    2027-01-08 01:58,7,A,4,north,up
+    2027-01-08 02:40,4,A,0,north,down
+    2027-01-08 02:50,4,A,5,north,down
+    2027-01-08 02:49,9,A,0,north,up
+    2027-01-08 02:59,9,A,5,north,up
+
+Plow 7 drives over the snow with its blade up, plow 4 clears it, and plow 9 follows 9 minutes behind
+on the cleared road. NOTES.md says that an explanation gives the longest raised blade "in the reports
+that fed the patch", so the northbound patch should name plow 7, as it does without plow 9's rows. It
+says only "Plow 9 had its blade up between mile 0 (Fri 02:49) and mile 5 (Fri 02:59)". The patch was
+gone by 02:50, and plow 9 would have needed over 250 mph to reach any of it. A dispatcher would
+question the wrong driver.
+
+- A truck 30 s behind the plow is blamed too, with both reporting every minute, as a salt truck might.
+- A gap is blamed in the same way. With plow 9's last report at 03:00, the explanation says "Plow 9's
+  reports are too far apart".
+- So is a truck that came before any snow fell. Move plow 9's reports to 00:10 and 00:20, and add the
+  dry hour `2027-01-08 00:00,Hill,0`. Plow 9 is named in place of plow 7, though the road was bare.
+  Without that row of 0 mm, plow 7 is named.
+
+**2. A patch's number can be drawn inside a different patch.** Use 48 hours of snowfall from
+`2027-01-08 00:00`, with 30 mm in each of the first 13 and then 0.
+
+    2027-01-08 12:00,4,A,0,north,down
+    2027-01-08 12:10,4,A,5,north,down
+    2027-01-08 13:00,4,A,0,north,down
+    2027-01-08 13:10,4,A,5,north,down
+
+Northbound, patch 2 lasts from 00:31 to 12:10 and reaches 365 mm. Patch 3 lasts from 12:31 to 13:10
+and reaches 30 mm. Its number should be on it or on open road beside it, or else be left off. The "3"
+is centered at about 11:20, inside patch 2's outline and on its darkest shade. So patch 2 has two
+numbers, and patch 3 seems to be the one over 300 mm.
+
+### For the owner to decide
+1. **A stop cuts a raised blade in two, so another driver may be named.** Plow 4 drives mile 0-5
+   with its blade up, and waits a minute at mile 2.5. Plow 9 then drives 0-3 with its blade up. Only
+   plow 9 is named, and without the stop only plow 4 is. Should a stop with the blade up break a run?
+2. **Names that look the same can differ.** With `--skip-other-routes`, `A` with a no-break or
+   zero-width space after it is skipped, and the note seems to name the charted route `A`. Reports
+   from plows `4` and `04` aren't joined, with no note, and a spreadsheet can turn one into the other.
+3. **A column that's ignored can still refuse the file, or hide rows.** A driver's name in Windows-1252
+   exits with 2 and "it isn't UTF-8 text", with no line number. A note of `6" drift` exits with 1. A
+   note that begins with `"` swallows the rows up to one that ends with `"`, with no warning. That's
+   valid CSV, but those passes are lost.
+4. **Long names are cut on the chart.** `MARTIN LUTHER KING JR MEMORIAL HIGHWAY NORTH` and `… SOUTH`
+   read the same in its lists, where spots have no number on a panel to tell them apart. The district
+   `WESTMORELAND TOWNSHIP NORTHWEST` runs off the page.
+5. **A large `--spot-miles` is slow on a very dense log.** Eight plows on one 20-mile route, reporting
+   every 2 s for 72 hours with stops and jitter, and 2 mm allowed: `--show patches` took 6 s without
+   the option or with 0.02, and 50 s with 0.5. With 2 it was stopped after 200 s. That's far above the
+   N that README.md suggests for such a log, so it isn't counted as a bug.
