@@ -439,6 +439,69 @@ test "--spot-miles is over 0 and at most 2, and --show spots needs it" with scen
   })
 }
 
+// Route A up to mile `length`, with 15 mm allowed, and this snow from the start of 8 January.
+fn write_route_a(length: Str, hourly: [Int], reports: [Str]) {
+  snow_rows: List<Text> =
+    List.filled_by(hourly.size, hour => "2027-01-08 0{hour}:00,Hill,{hourly[hour]}\n")
+  write_steady_storm(["A,north,0,{length},Hill,1,15"], 0, reports)
+  write_file("snow", "{snow.lines()[0]}\n{snow_rows.join("")}")
+}
+
+test "the plow that drove over the snow is named, and not those before it or behind the clearing"
+    with scenarios {
+  with_tool(() => {
+    write_route_a(
+      "5",
+      [0, 10, 10],
+      [
+        "00:10,8,A,0,north,up",
+        "00:20,8,A,5,north,up",
+        "01:50,7,A,0,north,up",
+        "01:58,7,A,4,north,up",
+        "02:40,4,A,0,north,down",
+        "02:50,4,A,5,north,down",
+        "02:49,9,A,0,north,up",
+        "02:59,9,A,5,north,up",
+        "02:49,6,A,0,north,up",
+        "03:00,6,A,5,north,up",
+      ],
+    )
+    expect run_with("--show patches") == ranked_rows([
+      "1,A,southbound,0,5,2027-01-08 02:33:01,2027-01-08 03:00:00,20,15,2.25,1,2.25,"
+        + "No known pass at mile 2.4-2.5 during the storm.",
+      "2,A,northbound,0,5,2027-01-08 02:33:01,2027-01-08 02:50:00,18,15,1.01,1,1.01,"
+        + "No known pass at mile 2.9-3 from the storm's start to Fri 02:46. "
+        + "Plow 7 had its blade up between mile 0 (Fri 01:50) and mile 4 (Fri 01:58).",
+    ])
+  })
+}
+
+test "a truck 15 minutes behind the plow isn't named, but one a second later is" with scenarios {
+  with_tool(() => {
+    write_route_a(
+      "0.3",
+      [12, 12],
+      [
+        "00:10,4,A,0,north,down",
+        "00:13,4,A,0.3,north,down",
+        "00:25,9,A,0,north,up",
+        "00:28,9,A,0.3,north,up",
+        "00:30,4,A,0.3,south,down",
+        "00:33,4,A,0,south,down",
+        "00:45:01,9,A,0.3,south,up",
+        "00:48:01,9,A,0,south,up",
+      ],
+    )
+    expect run_with("--show patches") == ranked_rows([
+      "1,A,northbound,0,0.3,2027-01-08 01:27:31,2027-01-08 02:00:00,22,15,0.15,1,0.15,"
+        + "No known pass at mile 0-0.1 from Fri 00:11 to the storm's end.",
+      "2,A,southbound,0,0.3,2027-01-08 01:47:31,2027-01-08 02:00:00,18,15,0.05,1,0.05,"
+        + "No known pass at mile 0.1-0.2 from Fri 00:32 to the storm's end. "
+        + "Plow 9 had its blade up between mile 0.3 (Fri 00:45) and mile 0 (Fri 00:48).",
+    ])
+  })
+}
+
 const skipped_note = "snowroads: note: skipped reports on other routes: "
 
 const fleet_export: List<Str> = [
