@@ -102,15 +102,20 @@ fn Facts.nearby_sentence(self, spell: Spell) -> Text? {
   rows.sorted_by(row => row.0)[0].1
 }
 
-// The legs that drove over the patch's road, in its direction, while its snow was piling up.
+// The legs that left one of the patch's stretches during its wait, with snow on it, and more than
+// 15 minutes after any clearing that began the wait.
 fn Facts.legs_over_patch(self) -> List<Leg> {
   @model.legs.filter(
     leg => leg.drives(@patch.lane) and @patch.spells.any(spell => {
       strip = @model.strips[spell.strip]
+      exit = if strip.lane.direction == :rising { strip.high } else { strip.low }
+      left = leg.time_after((exit - leg.from.milepost).abs())
+      start = @bare_at(spell)
       min(leg.from.milepost, leg.to.milepost) < strip.high
         and strip.low < max(leg.from.milepost, leg.to.milepost)
-        and leg.from.time < spell.end
-        and @bare_at(spell) < leg.to.time
+        and start <= left < spell.end
+        and strip.depths[left] >= 1
+        and (left - start > 900 or strip.cleared.all(clearing => clearing.0 != start))
     })
   )
 }
@@ -234,7 +239,7 @@ fn of_every_kind(storm: Storm, lanes: [LaneHistory], seed: Seed) -> List<Patch> 
   })
 }
 
-// These three go by what the words mean, and not by how they were chosen.
+// These four go by what the words mean, and not by how they were chosen.
 test "no explanation denies a pass that the reports show, at any time" (seed: Seed) {
   set_time_limit(120s)
   storm = drawn_flurry(seed)
@@ -299,5 +304,44 @@ test "the plow that a spot names did clear road that's nearby, while the spot wa
         and weekday_and_time(second) == "{day} {time}"
         and rules_out(words, second, storm.end())
     )
+  }
+}
+
+// Whether, in some second, the truck was on this strip while it had snow and no plow had just been.
+fn met_snow(leg: Leg, strip: Strip) -> Bool {
+  (near, far) = if strip.lane.direction == :rising {
+    (strip.low - leg.from.milepost, strip.high - leg.from.milepost)
+  } else {
+    (leg.from.milepost - strip.high, leg.from.milepost - strip.low)
+  }
+
+  if not leg.drives(strip.lane) or far <= 0 or near >= leg.miles() { return false }
+  for time in leg.time_after(max(near, 0))..=leg.time_after(far) {
+    is_just_cleared = strip.cleared.any(clearing => max(time - 900, 0) <= clearing.0 <= time)
+    if strip.depths.get(time) is some(mm) and mm > 0 and not is_just_cleared { return true }
+  }
+
+  false
+}
+
+test "no truck is blamed if it crossed only bare or just-cleared road" (seed: Seed) {
+  set_time_limit(120s)
+  storm = drawn_storm(seed)
+  model = replay(storm)
+  lanes = reconstruct(storm, tight_limits)
+  for patch in of_every_kind(storm, lanes, seed) {
+    strips = model.strips.filter(
+      strip => strip.lane == patch.lane
+        and patch.overruns.any(each => each.block.span.low == strip.low)
+    )
+    for sentence in explain(storm, lanes, patch) {
+      is_gap = sentence.contains(" too far apart ")
+      if not is_gap and not sentence.contains(" blade up ") { continue }
+      plow = sentence.trim_prefix("Plow ").cut(' ').0.trim_suffix("'s")
+      legs = model.legs.filter(
+        leg => leg.from.plow == plow and leg.is_too_long() == is_gap and not leg.plows(patch.lane)
+      )
+      expect legs.any(leg => strips.any(strip => met_snow(leg, strip)))
+    }
   }
 }

@@ -27,6 +27,13 @@ pub fn Leg.plows(self, lane: Lane) -> Bool {
   @drives(lane) and not @is_too_long() and @from.blade == :down and @to.blade == :down
 }
 
+// The first second by which the plow had driven this far, or else had sent its second report.
+pub fn Leg.time_after(self, distance: Int) -> Int {
+  var seconds = 0
+  while seconds * @miles() < (@to.time - @from.time) * min(distance, @miles()) { seconds += 1 }
+  @from.time + seconds
+}
+
 // The model's stretch. `depths` and `fallen` have each second of the storm, and then its end.
 pub data Strip {
   lane: Lane,
@@ -173,9 +180,7 @@ fn play(storm: Storm, legs: [Leg], lane: Lane, section: Section, low: Int, high:
   for leg in legs {
     (a, b) = (leg.from, leg.to)
     if leg.plows(lane) and (a.milepost < exit <= b.milepost or b.milepost <= exit < a.milepost) {
-      var seconds = 0
-      while seconds * leg.miles() < (b.time - a.time) * (exit - a.milepost).abs() { seconds += 1 }
-      cleared.push((a.time + seconds, a.plow))
+      cleared.push((leg.time_after((exit - a.milepost).abs()), a.plow))
     }
   }
 
