@@ -24,6 +24,7 @@
 13. No report is skipped without its route being named on standard error.
 14. A file with nothing to skip gives the same tables, chart and notes with `--skip-other-routes` as
     without it.
+15. No truck is blamed if it crossed only bare or just-cleared road.
 
 ## Other rules
 - Every road is bare when the first hour begins. A pass leaves 0 mm, and snow doesn't melt or drift.
@@ -59,6 +60,12 @@
 - An explanation gives the wait at a typical stretch, and the longest raised blade and gap in the
   reports that fed the patch. If the greatest depth of that wait isn't the patch's, two sentences
   follow the first: "That stretch reached 30 mm. The 240 mm was at mile 0.999-1."
+- Two reports in a row feed a patch or a spot only if the truck left one of its stretches during a
+  wait that's part of it, with at least 1 mm on that stretch, and more than 15 minutes after any
+  clearing that began that wait. A clearing before the storm's hours begins no wait, and the second
+  in which a wait ends isn't part of it.
+- For that, the truck keeps a steady speed, even between reports that are too far apart. If the
+  second report is inside the stretch, its time is used. Both are rounded up to the second.
 - A wait is told only within the storm's hours, even if the reports show passes outside them.
 - An explanation names a raised blade only over reports in a row that all say up, which may be just
   one. Up, down, up from one time and place doesn't break such a run, since no road lies between

@@ -6,6 +6,11 @@ road allows, ranks them by size and priority, and says what the reports show abo
 wait, a raised blade, a gap in the reports, or plowing in the other direction only. If the
 stretch that it names didn't have the patch's depth, it says which did.
 
+A raised blade or a gap is named only if the truck left one of the patch's stretches with snow on
+it, and more than 15 minutes after it was last cleared in the storm. The truck is taken to keep a
+steady speed between reports, so **across a gap that's a guess.** It only chooses what's named, and
+clears nothing.
+
     stet build
     tmp/main example/roads.csv example/snowfall.csv example/plows.csv --out tmp/storm.svg
     tmp/main example/roads.csv example/snowfall.csv example/plows.csv --show patches
@@ -159,7 +164,8 @@ storms have only a few fixed cases.
   model's to a tenth of a pixel. So are its tracks and its lists of patches and spots. The title,
   legend, labels and patch numbers are checked too, but no test looks at it in a browser.
 - The explanations. Each sentence has to be true of the reports, each depth has to be one that its
-  stretch reached, and no cause may be left out.
+  stretch reached, no cause may be left out, and a truck that's blamed has to have met snow that
+  wasn't just cleared.
 - Speed. test/large.sh runs a county of 800 miles and 105,000 reports, and again with as many
   skipped routes. test/messy.sh times logs with repeated rows, stops, raised blades and jumps.
   test/spots.sh charts the spots of 50 routes over 48 hours.

@@ -23,7 +23,7 @@ pub fn explain(storm: Storm, lanes: [LaneHistory], patch: Patch) -> List<Text> {
     sentences.push("The {worst.peak_mm} mm was at {describe_span(worst.block.span)}.")
   }
 
-  misses = misses_behind(patch, history)
+  misses = misses_behind(storm, patch, history)
   raised =
     misses.filter(miss => miss.link is :blade_up | :blade_moved).map(miss => reported_up(miss))
   if longest_run(raised) is some(miss) {
@@ -69,35 +69,30 @@ fn times_plowed(history: LaneHistory, span: Span, period: Period) -> Int {
   counts.min() else panic("both lanes cover the same road")
 }
 
-// The misses that crossed one of the patch's stretches while its snow was piling up.
-fn misses_behind(patch: Patch, history: LaneHistory) -> List<Miss> {
-  waits = patch.overruns.map(overrun => Block {
-    span: overrun.block.span,
-    period: wait_behind(overrun, history),
-  })
-
+// The misses that left one of the patch's stretches during its wait, when it needed plowing.
+fn misses_behind(storm: Storm, patch: Patch, history: LaneHistory) -> List<Miss> {
   var bounds = patch.bounds
-  for wait in waits { bounds = bounds.hull(wait) }
+  for overrun in patch.overruns {
+    bounds = bounds.hull(Block { ..overrun.block, period: wait_behind(overrun, history) })
+  }
 
-  by_stretch = waits.chunks_by(wait => wait.span)
-  history.misses_in(bounds).filter(miss => crosses_any(miss, by_stretch))
-}
-
-fn crosses(miss: Miss, block: Block) -> Bool {
-  miss.first.time < block.period.end
-    and block.period.start < miss.last.time
-    and miss.span().overlaps(block.span)
-}
-
-// The stretches have to be in order of milepost, and each one's waits in order of time.
-fn crosses_any(miss: Miss, by_stretch: [[Block]]) -> Bool {
-  span = miss.span()
-  first = by_stretch.partition_point(waits => waits[0].span.high <= span.low)
-  end = by_stretch.partition_point(waits => waits[0].span.low < span.high)
-  by_stretch[first..end].any(waits => {
-    next = waits.partition_point(wait => wait.period.end <= miss.first.time)
-    waits.get(next) is some(wait) and crosses(miss, wait)
+  by_stretch = patch.overruns.chunks_by(overrun => overrun.stretch)
+  history.misses_in(bounds).filter(miss => {
+    span = miss.span()
+    first = by_stretch.partition_point(overruns => overruns[0].block.span.high <= span.low)
+    end = by_stretch.partition_point(overruns => overruns[0].block.span.low < span.high)
+    by_stretch[first..end].any(overruns => feeds(storm, history, miss, overruns))
   })
+}
+
+// The overruns have to be in order of time, and all on one stretch that the miss drove on.
+fn feeds(storm: Storm, history: LaneHistory, miss: Miss, overruns: [Overrun]) -> Bool {
+  stretch = history.stretches[overruns[0].stretch]
+  left = miss.leaves(stretch.span)
+  next = overruns.partition_point(overrun => overrun.block.period.end <= left)
+  overruns.get(next) is some(overrun)
+    and wait_behind(overrun, history).has(left)
+    and stretch.needs_plowing(storm.snowfall_on(stretch), left)
 }
 
 // Leaves out an end whose report says down, so that a driver is blamed only for what was reported.

@@ -85,6 +85,30 @@ test "a raised blade isn't blamed if it was elsewhere, or before the snow" {
     == [unplowed]
 }
 
+// Whether a truck is blamed that drives from mile 0 to `milepost`, after these reports.
+fn is_blamed(log: [Report], start: Int, end: Int, milepost: Int = 100) -> Bool {
+  explanations(
+    log + [
+      Report { ..report(0, 0, :up, plow: "9"), time: start },
+      Report { ..report(0, milepost, :up, plow: "9"), time: end },
+    ]
+  ).any(why => why.contains("Plow 9"))
+}
+
+test "a truck is judged as it leaves a stretch, or at a second report from inside it" {
+  // The first millimeter lands at 31 seconds.
+  expect not is_blamed([], 0, 30) and is_blamed([], 0, 31)
+  expect not is_blamed([], 0, 60, 200) and is_blamed([], 0, 61, 200)
+  expect not is_blamed([], 0, 30, 50) and is_blamed([], 0, 31, 50)
+  expect not is_blamed([], 30, 30) and is_blamed([], 31, 31)
+  expect is_blamed([], 7100, 7199) and not is_blamed([], 7100, 7200)
+}
+
+test "only a clearing in the storm's hours excuses a truck that follows it" {
+  expect not is_blamed([report(-1, 0), report(0, 100)], 240, 300)
+  expect is_blamed([report(-2, 0), report(-1, 100)], 240, 300)
+}
+
 test "plowing only the other direction is named" {
   log = [10, 50].flat_map(minute => [
     report(minute, 100, lane: southbound),

@@ -1,10 +1,12 @@
 // Reconstructs when every stretch of every lane was cleared.
 import ./order { log_of }
-import ./passes { Pass, find_passes, has_all_plowing, never_overlap, order_and_repeats_dont_matter }
+import ./passes {
+  Pass, arrival, find_passes, has_all_plowing, never_overlap, order_and_repeats_dont_matter,
+}
 import ./reports { GapLimits, Link, Report, link }
 import ./storm { Route, Section, Storm }
 import ./stretch { Stretch, stretches_of }
-import ./units { Block, Lane, Milepost, Period, Span, per_mile }
+import ./units { Block, Lane, Milepost, Period, Second, Span, per_mile }
 
 // A plow takes about 12 seconds over this, so one time of clearing is right for all of it.
 const longest_stretch = per_mile / 10
@@ -14,6 +16,17 @@ pub data Miss { first: Report, last: Report, link: Link }
 
 pub fn Miss.span(self) -> Span {
   Span { low: min(@first.milepost, @last.milepost), high: max(@first.milepost, @last.milepost) }
+}
+
+// When the truck left a span that it drove on, or sent its second report if that's from inside it.
+// It's taken to keep a steady speed, which across a gap is only a guess.
+pub fn Miss.leaves(self, span: Span) -> Second {
+  exit = match @first.lane.direction {
+    :rising => min(span.high, @last.milepost)
+    :falling => max(span.low, @last.milepost)
+  }
+
+  arrival(@first, @last, exit)
 }
 
 // The road that a miss drove, from its first second through its last.

@@ -303,10 +303,10 @@ pub spec fn Pass.reaches(self, milepost: Int, time: Int) -> Bool {
 }
 
 // When a plow at a steady speed reached `milepost`. It's rounded up, so it's never early.
-fn arrival(before: Report, after: Report, milepost: Milepost) -> Second {
-  require before.time < after.time
+pub fn arrival(before: Report, after: Report, milepost: Milepost) -> Second {
+  require before.time <= after.time
   require 0 < before.distance_to(milepost) <= before.distance_to(after.milepost)
-  claim before.time < result <= after.time
+  claim if before.time < after.time { before.time < result <= after.time }
   claim arrives(before, after, milepost, result)
 
   seconds = after.time - before.time

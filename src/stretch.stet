@@ -3,6 +3,9 @@ import ./passes { Pass, far_end }
 import ./snowfall { Snowfall, lands_one_at_a_time, never_shrinks }
 import ./units { Lane, Period, Second, Span }
 
+// A truck this close behind a plow had no call to lower its blade.
+const just_cleared_seconds = 15 * 60
+
 pub data Clearing { time: Second, plow: Text }
 
 pub type Stretch {
@@ -181,6 +184,20 @@ pub fn Stretch.depth_at(self, snowfall: Snowfall, time: Second) -> Int {
   since = @last_clearing(time)?.time else 0
   proof never_shrinks(snowfall, since, time)
   snowfall.total_by(time) - snowfall.total_by(since)
+}
+
+// Whether there was snow for a truck to clear, and no plow had only just been.
+pub fn Stretch.needs_plowing(self, snowfall: Snowfall, time: Second) -> Bool {
+  require time >= 0
+  claim result
+    == (@snow_since_clearing(snowfall, time) >= 1
+      and @clearings.all(clearing => not (max(time - 900, 0) <= clearing.time <= time)))
+
+  if @last_clearing(time) is some(last) and time - last.time <= just_cleared_seconds {
+    return false
+  }
+
+  @depth_at(snowfall, time) > 0
 }
 
 // When the wait that began at clearing `index` ends: at the next one, or else with the storm.
