@@ -502,6 +502,58 @@ test "a truck 15 minutes behind the plow isn't named, but one a second later is"
   })
 }
 
+test "reports within the limits by their exact times are joined, and then rounded" with scenarios {
+  stdout = clearings_header
+    + "A,northbound,0,0.025,2027-01-08 01:00:02,4,10\n"
+    + "A,northbound,0.1,0.2,2027-01-08 01:40:11,6,3\n"
+    + "A,northbound,0.2,0.3,2027-01-08 01:40:21,6,3\n"
+    + "A,southbound,0.288,0.3,2027-01-08 01:30:02,5,5\n"
+  with_tool(() => {
+    write_route_a(
+      "0.3",
+      [10, 10],
+      [
+        "01:00:00.01,4,A,0,north,down",
+        "01:00:01.99,4,A,0.025,north,down",
+        "01:30:01.01,5,A,0.3,south,down",
+        "01:30:01.99,5,A,0.288,south,down",
+        "01:40:00.5,6,A,0.1,north,down",
+        "01:40:20.5,6,A,0.3,north,down",
+      ],
+    )
+    expect run_with("--show clearings") == CommandResult { stdout }
+  })
+}
+
+test "reports beyond a limit by a fraction of a second aren't joined" with scenarios {
+  stdout = clearings_header
+    + "A,southbound,0.1,0.2,2027-01-08 01:30:01,6,5\n"
+    + "A,southbound,0.2,0.3,2027-01-08 01:25:01,6,6\n"
+  with_tool(() => {
+    write_route_a(
+      "0.3",
+      [10, 10],
+      [
+        "01:00:00.9,4,A,0,north,down",
+        "01:00:02.0,4,A,0.044,north,down",
+        "01:00:00.0,5,A,0,north,down",
+        "01:10:00.9,5,A,0.3,north,down",
+        "01:20:00.9,6,A,0.3,south,down",
+        "01:30:00.9,6,A,0.1,south,down",
+      ],
+    )
+    expect run_with("--show clearings") == CommandResult { stdout }
+  })
+}
+
+test "a report a fraction of a second outside the hours is in the note" with scenarios {
+  stderr = "snowroads: note: plow reports outside the snowfall's hours: 1 of 2\n"
+  with_tool(() => {
+    write_route_a("0.3", [10], ["01:00:00.0,4,A,0,north,up", "01:00:00.1,5,A,0,north,up"])
+    expect run_with("--show clearings") == CommandResult { stdout: clearings_header, stderr }
+  })
+}
+
 const skipped_note = "snowroads: note: skipped reports on other routes: "
 
 const fleet_export: List<Str> = [
