@@ -38,7 +38,7 @@ pub fn drawn_storm(seed: Seed) -> Storm {
 
   // One name begins another, and their order as text isn't their order as numbers.
   for plow in ["2", "10", "1"].first_items(pick(edit rng, [0, 1, 2, 2, 3, 3, 3, 3])) {
-    reports.append(wander(edit rng, plow, routes.size, hours * 3600))
+    reports.append(wander(edit rng, plow, routes.size, hours * 3600, has_fractions: seed % 3 == 1))
   }
 
   rng.shuffle(edit reports)
@@ -59,7 +59,7 @@ fn add_detours(edit rng: random.Rng, edit storm: Storm) {
       storm.other_routes.push_unique(name)
       other = storm.other_routes.find(name) else panic("it was just added")
       time = report.time + pick(edit rng, [-20, -1, 0, 0, 0, 1, 20])
-      rows.push(skipped_report(report.plow, time, 0, storm.routes.size + other))
+      rows.push(skipped_report(report.plow, time, report.nanos, storm.routes.size + other))
     }
 
     rows.swap(at, rng.between(at, min(at + 1, rows.size - 1)))
@@ -116,11 +116,23 @@ fn drawn_sections(edit rng: random.Rng, districts: Int) -> List<Section> {
 }
 
 // A plow that mostly drives forward with its blade down, so that passes are common.
-fn wander(edit rng: random.Rng, plow: Str, routes: Int, storm_end: Int) -> List<Report> {
+fn wander(
+  edit rng: random.Rng,
+  plow: Str,
+  routes: Int,
+  storm_end: Int,
+  has_fractions: Bool,
+) -> List<Report> {
   var log = List<Report>(), time = rng.below(1200) - 600, milepost = 50 * rng.below(9)
-  var lane = Lane { route: rng.below(routes), direction: :rising }, is_up = false
+  var lane = Lane { route: rng.below(routes), direction: :rising }, is_up = false, nanos = 0
   while time < storm_end + 300 {
     time += pick(edit rng, [0, 1, 9, 45, 170, 300, 300, 301, 700])
+
+    // These put many steps just past a limit, or just within it.
+    if has_fractions and rng.below(2) == 0 {
+      nanos = pick(edit rng, [0, 1, 700_000_000, 999_999_999])
+    }
+
     is_rising = lane.direction == :rising
     if rng.below(8) == 0 or milepost == (if is_rising { farthest } else { 0 }) {
       lane = lane.reversed()
@@ -131,7 +143,7 @@ fn wander(edit rng: random.Rng, plow: Str, routes: Int, storm_end: Int) -> List<
 
     if rng.below(10) == 0 { lane.route = rng.below(routes) }
     is_up = rng.below(if is_up { 2 } else { 8 }) == 0
-    report = Report { plow, time, lane, milepost, blade: if is_up { :up } else { :down } }
+    report = Report { plow, time, nanos, lane, milepost, blade: if is_up { :up } else { :down } }
     log.push(report)
 
     // Some rows are there again, and a few of those disagree about the blade.

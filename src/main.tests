@@ -2,7 +2,7 @@
 import server/scenarios { CommandResult, read_file, run_command, write_file }
 import ./counties { Seed, drawn_spot_length, drawn_storm, tight_limits }
 import ./fixtures { usual_limits }
-import ./replay { date_and_time, heading_of, logs_of, mile }
+import ./replay { date_and_time, exact_time, heading_of, logs_of, mile }
 
 const roads = """
   route,heading,from_mile,to_mile,district,priority,allowed_mm
@@ -754,7 +754,7 @@ fn write_storm(storm: Storm) {
   }
 
   for index, report in storm.reports {
-    plow_rows.add("{date_and_time(report.time)},{report.plow},")
+    plow_rows.add("{date_and_time(report.time)}.{report.nanos.zero_pad(9)},{report.plow},")
     if storm.other_routes.get(report.lane.route - storm.routes.size) is some(name) {
       plow_rows.add("{name},{[",,", "0.1,north,down", "-1.2345,NE,float"][index % 3]}\n")
       continue
@@ -789,7 +789,8 @@ test "a drawn storm's files give the storm's chart, tables and counts" (seed: Se
     ("clearings {option}", tables.clearings(storm, lanes)),
   ]
   counted = logs_of(storm).flat_map(log => log.filter(each => each.lane.route < storm.routes.size))
-  strays = counted.count(report => report.time < 0 or report.time > storm.hours * 3600)
+  strays =
+    counted.count(report => not (0 <= exact_time(report) <= storm.hours * 3600 * 1_000_000_000))
   var stderr = ""
   if not storm.other_routes.is_empty() {
     names: List<Text> = storm.other_routes.map(name => if name == "" { "(blank)" } else { name })

@@ -1,6 +1,6 @@
 // Joins reports into passes, and finds when a pass cleared a piece of road.
 import ./order { comes_before, has_no_repeats, is_in_travel_order }
-import ./reports { GapLimits, Report, link, shows_plowing }
+import ./reports { GapLimits, Report, instant, link, shows_plowing }
 import ./units { Lane, Milepost, Second, Span }
 
 // An unbroken run of plowing. Only this module can make one, so every pass obeys its limits.
@@ -293,9 +293,10 @@ pub spec fn Pass.was_near(self, milepost: Int, time: Int) -> Bool {
 pub spec fn arrives(before: Report, after: Report, milepost: Int, time: Int) -> Bool {
   leg = (after.milepost - before.milepost).abs()
   part = (milepost - before.milepost).abs()
-  seconds = after.time - before.time
+  nanos = instant(after) - instant(before)
+  until = time * 1_000_000_000 - instant(before)
   (before.milepost < milepost <= after.milepost or after.milepost <= milepost < before.milepost)
-    and (time - 1 - before.time) * leg < part * seconds <= (time - before.time) * leg
+    and (until - 1_000_000_000) * leg < part * nanos <= until * leg
 }
 
 pub spec fn Pass.reaches(self, milepost: Int, time: Int) -> Bool {

@@ -4,6 +4,11 @@ import ./reports { Report }
 import ./storm { Section, Storm }
 import ./units { Direction, Lane }
 
+const billion = 1_000_000_000
+
+// A report's time in nanoseconds.
+pub fn exact_time(report: Report) -> Int { report.time * billion + report.nanos }
+
 // Two reports in a row from one plow.
 pub data Leg { from: Report, to: Report }
 
@@ -17,10 +22,10 @@ pub fn Leg.drives(self, lane: Lane) -> Bool {
 }
 
 pub fn Leg.is_too_long(self) -> Bool {
-  seconds = @to.time - @from.time
-  seconds > tight_limits.seconds
+  nanos = exact_time(@to) - exact_time(@from)
+  nanos > tight_limits.seconds * billion
     or @miles() > tight_limits.distance
-    or @miles() * 36 > seconds * tight_limits.mph * 10
+    or @miles() * 36 * billion > nanos * tight_limits.mph * 10
 }
 
 pub fn Leg.plows(self, lane: Lane) -> Bool {
@@ -29,9 +34,10 @@ pub fn Leg.plows(self, lane: Lane) -> Bool {
 
 // The first second by which the plow had driven this far, or else had sent its second report.
 pub fn Leg.time_after(self, distance: Int) -> Int {
-  var seconds = 0
-  while seconds * @miles() < (@to.time - @from.time) * min(distance, @miles()) { seconds += 1 }
-  @from.time + seconds
+  (start, end) = (exact_time(@from), exact_time(@to))
+  var time: Int = @from.time
+  while (time * billion - start) * @miles() < (end - start) * min(distance, @miles()) { time += 1 }
+  time
 }
 
 // The model's stretch. `depths` and `fallen` have each second of the storm, and then its end.
@@ -140,8 +146,8 @@ fn seconds_in_spots(strips: [Strip], row: Int, spot_length: Int?) -> List<Bool> 
 // the one before.
 fn as_driven(take left: List<Report>) -> List<Report> {
   var log = List<Report>()
-  while left.map(report => report.time).min() is some(time) {
-    earliest = left.filter(report => report.time == time)
+  while left.map(exact_time).min() is some(time) {
+    earliest = left.filter(report => exact_time(report) == time)
     lane = (earliest.first_where(report => log.last()?.lane == report.lane) else earliest[0]).lane
     next = earliest
         .filter(report => report.lane == lane)

@@ -31,19 +31,22 @@ pub type Link =
   | blade_moved  // One says up and the other down.
   | plowed
 
+// A report's time in nanoseconds, for claims.
+pub spec fn instant(report: Report) -> Int { report.time * 1_000_000_000 + report.nanos }
+
 // The rule in the spec's words, for claims. It shares no code with `link`.
 pub spec fn shows_plowing(first: Report, second: Report, limits: GapLimits) -> Bool {
   distance = (second.milepost - first.milepost).abs()
-  seconds = second.time - first.time
+  nanos = instant(second) - instant(first)
   first.plow == second.plow
     and first.lane == second.lane
     and first.blade == :down
     and second.blade == :down
     and distance > 0
     and (first.lane.direction == :rising) == (first.milepost < second.milepost)
-    and 0 < seconds <= limits.seconds
+    and 0 < nanos <= limits.seconds * 1_000_000_000
     and distance <= limits.distance
-    and distance * 3600 <= limits.mph * 1000 * seconds
+    and distance * 3600 * 1_000_000_000 <= limits.mph * 1000 * nanos
 }
 
 pub fn link(first: Report, second: Report, limits: GapLimits) -> Link {

@@ -39,6 +39,7 @@ fn drawn_trip(edit rng: random.Rng, precision: Precision) -> List<Logged> {
     report = Report {
       plow: "7",
       time: shown / 1_000_000,
+      nanos: shown % 1_000_000 * 1000,
       lane,
       milepost,
       blade: if rng.below(4) == 0 { :up } else { :down },
