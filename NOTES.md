@@ -7,7 +7,7 @@
 
 ## Rules that must always hold
 1. A pass clears only the stretch and direction that the plow traveled with its blade down.
-2. Reports that are too far apart are never joined into an assumed pass.
+2. Reports that are too far apart, by however little, are never joined into an assumed pass.
 3. A stretch's depth is exactly the snowfall since its last clearing, in whole millimeters.
 4. A road is outlined wherever and whenever it was deeper than allowed, and nowhere else.
 5. Among the patches, and among the spots, nothing ranks below something smaller on a road that
@@ -35,10 +35,10 @@
   then 1 mm more than the stretch's depth ever was.
 - Every route has two directions, of one lane each.
 - Stretches end at each tenth of a mile, at the ends of sections, and wherever a pass began or ended.
-- A stretch is cleared when the plow leaves it, at a steady speed between reports, rounded up to
-  the second.
+- A stretch is cleared when the plow leaves it, at a steady speed between the reports' exact times.
+  That's then rounded up to the second.
 - Reports are too far apart at more than 10 minutes, more than 5 miles, or farther than a plow could
-  drive at 80 mph in the time between. Each is an option.
+  drive at 80 mph in the exact time between. Each is an option.
 - The road between a report that says down and one that says up isn't cleared, since nobody knows
   where the blade moved. The chart may show snow that was plowed, rather than the reverse.
 - Standing still, backing up, turning around or changing routes ends a pass.
@@ -109,5 +109,6 @@
 - A missing hour of snowfall is refused, since a dead gauge would otherwise look like a clear road.
 - A report may be beyond its route's ends or outside the storm's hours, and only the charted part
   of its pass counts. Reports outside the hours are counted in a note on standard error.
+- The storm's hours include the instants when they begin and end, and no fraction of a second more.
 - Times with UTC offsets are all shown at the offset of the first row of snowfall.
 - `--out` may not be one of the inputs.

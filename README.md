@@ -62,11 +62,11 @@ began, and `snow_mm` is a whole number from 0 to 1,000.
     time,plow,route,milepost,direction,blade
     2027-01-07 19:30,4,Highway 12,0,east,down
 
-Give seconds if plows report more than once a minute, since two reports in the same second are never
-joined. A plow's reports with the same time are put in order by their lanes and mileposts. Where
-those can't tell, as when it reports its blade down and up from one place, the earlier row is taken
-to be the earlier report. A report that says the same as the one just before it doesn't count, so
-exports may overlap.
+Give seconds if plows report more than once a minute, since two reports with exactly the same time
+are never joined. Fractions of a second count, to nine places. A plow's reports with the same time
+are put in order by their lanes and mileposts. Where those can't tell, as when it reports its blade
+down and up from one place, the earlier row is taken to be the earlier report. A report that says
+the same as the one just before it doesn't count, so exports may overlap.
 
 If the files use different clocks, or the clocks changed during the storm, give every time a UTC
 offset, as in `2027-01-07 19:30-06:00`.
@@ -98,7 +98,7 @@ skipped reports, they don't cover the files, or the text and pictures that are m
   in the order of travel, and those from the same place too are in the file's order. A report is
   left out only if it says the same as the one before it, and is always left out then.
 - Two reports in a row are joined exactly when they show one plow moving forward in one direction
-  of one route, with its blade down at both, within all three limits.
+  of one route, with its blade down at both, within all three limits by their exact times.
 - A pass is made of one plow's reports, and jumps over none that it sent in between, even one from
   a skipped route.
 - Each direction of each route gets all of its own passes, once each, and no others. A repeated row
@@ -106,12 +106,9 @@ skipped reports, they don't cover the files, or the text and pictures that are m
 - Two reports count as "Blade up" only if both say up, and as "Blade moved" only if they differ.
   Finding and drawing all such pairs is only tested.
 
-These have two gaps, and REVIEWS.md has examples of both:
-- **Reports with the same time.** If a plow reports from two routes or directions at one time, or
-  its blade both up and down from one time and place, the program has to guess which came first.
-  Nothing proves the guess right. A wrong one can drop a pass, or join one across a detour.
-- **Fractions of a second.** They put reports in order, but are dropped for the limits and for the
-  times of clearings. So reports a few seconds apart can be joined, or kept apart, wrongly.
+These have a gap, and REVIEWS.md has examples of it. If a plow reports from two routes or directions
+at one time, or its blade both up and down from one time and place, the program has to guess which
+came first. Nothing proves the guess right. A wrong one can drop a pass, or join one across a detour.
 
 **Clearings**
 - The stretches cover each section with no gap or overlap, and no pass begins or ends inside one.

@@ -81,7 +81,7 @@ fn warn_of_other_routes(storm: Storm) {
 
 // Reports from the wrong day would otherwise just look like roads that nobody plowed.
 fn warn_of_stray_reports(storm: Storm) {
-  outside = storm.reports.filter(report => not (0 <= report.time <= storm.end()))
+  outside = storm.reports.filter(report => not storm.overlaps(report, report))
   strays = storm.count_of(outside)
   if strays > 0 {
     total = storm.count_of(storm.reports)

@@ -121,7 +121,7 @@ test "newest first, a turn within one minute loses neither pass" with scenarios 
 test "newest first, a fraction of a second says when the blade rose" with scenarios {
   log = ["00:29,0,n,down", "00:30:00.2,0.1,n,down", "00:30:00.7,0.1,n,up", "00:31,0.2,n,down"]
   with_tool(() => {
-    expect cleared_by_newest_first(log) == "A,northbound,0,0.1,2027-01-08 00:30:00,7,40\n"
+    expect cleared_by_newest_first(log) == "A,northbound,0,0.1,2027-01-08 00:30:01,7,40\n"
   })
 }
 

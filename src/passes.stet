@@ -1,7 +1,7 @@
 // Joins reports into passes, and finds when a pass cleared a piece of road.
 import ./order { comes_before, has_no_repeats, is_in_travel_order }
 import ./reports { GapLimits, Report, instant, link, shows_plowing }
-import ./units { Lane, Milepost, Second, Span }
+import ./units { Lane, Milepost, Second, Span, nanos_per_second }
 
 // An unbroken run of plowing. Only this module can make one, so every pass obeys its limits.
 pub type Pass { pub readonly reports: List<Report>, pub readonly limits: GapLimits }
@@ -90,7 +90,7 @@ pub spec fn never_overlap(passes: [Pass]) -> Bool {
   every j in 0..passes.size {
     every i in 0..j {
       if passes[i].start().plow == passes[j].start().plow {
-        passes[i].finish().time <= passes[j].start().time
+        instant(passes[i].finish()) <= instant(passes[j].start())
       }
     }
   }
@@ -117,7 +117,7 @@ pub fn find_passes(log: [Report], limits: GapLimits) -> List<Pass> {
 
     invariant every pass in passes {
       every k in first..log.size {
-        if log[k].plow == pass.start().plow { pass.finish().time <= log[k].time }
+        if log[k].plow == pass.start().plow { instant(pass.finish()) <= instant(log[k]) }
       }
     }
 
@@ -125,7 +125,7 @@ pub fn find_passes(log: [Report], limits: GapLimits) -> List<Pass> {
     if first < last {
       pass = Pass { reports: copy log[first..last + 1], limits }
       prove every k in last..log.size {
-        if log[k].plow == log[last].plow { log[last].time <= log[k].time }
+        if log[k].plow == log[last].plow { instant(log[last]) <= instant(log[k]) }
       }
 
       proof is_whole_between_breaks(pass, log, first, last, limits)
@@ -199,13 +199,13 @@ pub proof fn order_and_repeats_dont_matter(
 }
 
 pub fn Pass.start(self) -> read Report {
-  claim @reports.has(result) and @reports.all(report => result.time <= report.time)
+  claim @reports.has(result) and @reports.all(report => instant(result) <= instant(report))
 
   @reports[0]
 }
 
 pub fn Pass.finish(self) -> read Report {
-  claim @reports.has(result) and @reports.all(report => report.time <= result.time)
+  claim @reports.has(result) and @reports.all(report => instant(report) <= instant(result))
 
   @reports[@reports.size - 1]
 }
@@ -279,10 +279,15 @@ pub spec fn far_end(span: Span, lane: Lane) -> Int {
   if lane.direction == :rising { span.high } else { span.low }
 }
 
+// Whether `time` is after one report, and no later than the next when that's rounded up.
+pub spec fn is_between(before: Report, after: Report, time: Int) -> Bool {
+  instant(before) < time * 1_000_000_000 < instant(after) + 1_000_000_000
+}
+
 // Whether `time` is between the reports on either side of `milepost`.
 pub spec fn Pass.was_near(self, milepost: Int, time: Int) -> Bool {
   any i in 1..@reports.size {
-    @reports[i - 1].time < time <= @reports[i].time
+    is_between(@reports[i - 1], @reports[i], time)
       and min(@reports[i - 1].milepost, @reports[i].milepost) <= milepost
       and milepost <= max(@reports[i - 1].milepost, @reports[i].milepost)
   }
@@ -305,12 +310,13 @@ pub spec fn Pass.reaches(self, milepost: Int, time: Int) -> Bool {
 
 // When a plow at a steady speed reached `milepost`. It's rounded up, so it's never early.
 pub fn arrival(before: Report, after: Report, milepost: Milepost) -> Second {
-  require before.time <= after.time
+  require before.exact_time() <= after.exact_time()
   require 0 < before.distance_to(milepost) <= before.distance_to(after.milepost)
-  claim if before.time < after.time { before.time < result <= after.time }
+  claim if instant(before) < instant(after) { is_between(before, after, result) }
   claim arrives(before, after, milepost, result)
 
-  seconds = after.time - before.time
-  before.time
-    + (seconds * before.distance_to(milepost)).ceil_div(before.distance_to(after.milepost))
+  (start, end) = (before.exact_time(), after.exact_time())
+  (part, leg) = (before.distance_to(milepost), before.distance_to(after.milepost))
+  time = (start * leg + (end - start) * part).div_round(leg * nanos_per_second, :ceiling)
+  Int(time else never)
 }

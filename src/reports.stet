@@ -1,13 +1,13 @@
 // Plow reports, and what two of them in a row say about the road between.
-import ./units { Lane, Milepost, Second, per_hour, per_mile }
+import ./units { Lane, Milepost, Nanos, Second, nanos_per_second, per_hour, per_mile }
 
 pub type Blade = up | down
 
-// `nanos` is the fraction of a second after `time`. It only orders reports, and tells them apart.
+// `nanos` is the fraction of a second after `time`.
 pub data Report {
   plow: Text,
   time: Second,
-  nanos: Int = 0,
+  nanos: Nanos = 0,
   lane: Lane,
   milepost: Milepost,
   blade: Blade,
@@ -15,7 +15,7 @@ pub data Report {
 
 // A report from a route that isn't charted. It only says that the plow was there, so all of a
 // route's are put at one place, and no two of them show any travel.
-pub fn skipped_report(plow: Str, time: Second, nanos: Int, route: Size) -> Report {
+pub fn skipped_report(plow: Str, time: Second, nanos: Nanos, route: Size) -> Report {
   Report { plow, time, nanos, lane: Lane { route, direction: :rising }, milepost: 0, blade: :up }
 }
 
@@ -55,14 +55,18 @@ pub fn link(first: Report, second: Report, limits: GapLimits) -> Link {
   claim if result == :blade_moved { first.blade != second.blade }
 
   distance = first.distance_to(second.milepost)
-  seconds = second.time - first.time
+  nanos = second.exact_time() - first.exact_time()
   if first.plow != second.plow or first.lane != second.lane or distance <= 0 { return :no_travel }
 
-  is_too_fast = distance * per_hour > limits.mph * per_mile * seconds
-  if seconds > limits.seconds or distance > limits.distance or is_too_fast { return :too_far_apart }
+  is_too_late = nanos > i128(limits.seconds) * nanos_per_second
+  is_too_fast = i128(distance) * per_hour * nanos_per_second > nanos * limits.mph * per_mile
+  if is_too_late or distance > limits.distance or is_too_fast { return :too_far_apart }
   if first.blade != second.blade { return :blade_moved }
   if first.blade == :up { :blade_up } else { :plowed }
 }
+
+// In nanoseconds since the storm began. An Int would hold only 292 years of them.
+pub fn Report.exact_time(self) -> i128 { i128(@time) * nanos_per_second + @nanos }
 
 // How far ahead of the plow a milepost is. It's negative for one behind it.
 pub fn Report.distance_to(self, milepost: Milepost) -> Int {

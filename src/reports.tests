@@ -11,6 +11,13 @@ test "reports at each limit are joined, and those just past it aren't" {
   expect link_from_mile_one(report(0, 1001)) == :too_far_apart
 }
 
+test "a nanosecond past a limit is too far, and so are the first and last years" {
+  expect link_from_mile_one(Report { ..report(10, 2000), nanos: 1 }) == :too_far_apart
+  expect link(Report { ..report(0, 1000), nanos: 1 }, report(3, 5000), usual_limits)
+    == :too_far_apart
+  expect link(report(-6_000_000_000, 0), report(6_000_000_000, 1), usual_limits) == :too_far_apart
+}
+
 test "the blade has to be down at both reports" {
   expect link_from_mile_one(report(2, 2000, :up)) == :blade_moved
   expect link(report(0, 1000, :up), report(2, 2000), usual_limits) == :blade_moved

@@ -1,10 +1,10 @@
 // Dates and times as the files write them.
 import zone
-import ./units { Second, per_hour }
+import ./units { Nanos, Second, per_hour }
 
 // `wall` is what the clock showed, in whole seconds since 1970, and `nanos` is the fraction after
 // that. `offset` is the clock's seconds ahead of UTC.
-pub type Stamp { wall: Int, pub readonly nanos: Int, offset: Int? }
+pub type Stamp { wall: Int, pub readonly nanos: Nanos, offset: Int? }
 
 // Reads an ISO 8601 date and time.
 pub fn Stamp.parse(text: Str) -> Stamp? {

@@ -18,3 +18,8 @@ test "the first and last years can be compared" {
 test "a time needs a real date and a time of day" {
   expect Stamp.parse(each("", "2027-01-08", "03:00", "2027-02-30 03:00")) is none
 }
+
+test "a fraction is kept to the nanosecond, even in a leap second or before 1970" {
+  expect stamp_of("1969-12-31 23:59:59.999999999").nanos == 999_999_999
+  expect stamp_of("2016-12-31 23:59:60.5").nanos == 500_000_000
+}

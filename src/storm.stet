@@ -4,7 +4,7 @@ import ./reports { Report }
 import ./snowfall { Snowfall }
 import ./stamp { Stamp }
 import ./stretch { Stretch }
-import ./units { Lane, Second, Span, per_hour }
+import ./units { Lane, Second, Span, nanos_per_second, per_hour }
 
 pub type Compass = north | east | south | west
 
@@ -45,6 +45,11 @@ pub data Storm {
 } where districts.all(district => district.snowfall.hourly.size == hours)
 
 pub fn Storm.end(self) -> Second { @hours * per_hour }
+
+// Whether any of the time from one report to another is within the storm's hours.
+pub fn Storm.overlaps(self, first: Report, last: Report) -> Bool {
+  last.exact_time() >= 0 and first.exact_time() <= i128(@end()) * nanos_per_second
+}
 
 // How many of these reports count. Repeats don't, and neither do those on other routes.
 pub fn Storm.count_of(self, reports: [Report]) -> Int {

@@ -2,6 +2,7 @@
 
 pub const per_mile = 1000
 pub const per_hour = 3600
+pub const nanos_per_second = 1_000_000_000
 
 // A place on a route, or a distance, in thousandths of a mile.
 pub type Milepost = Int where 0 <= it <= 10_000 * per_mile
@@ -15,6 +16,9 @@ pub fn miles_text(milepost: Milepost) -> Text {
 
 // Seconds since the storm's first hour began. The range holds any two four-digit years.
 pub type Second = Int where -400_000_000_000 <= it <= 400_000_000_000
+
+// The fraction of a second after a time.
+pub type Nanos = Int where 0 <= it < nanos_per_second
 
 // The road between two mileposts.
 pub data Span { low: Milepost, high: Milepost } where low < high
