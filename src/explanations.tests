@@ -250,7 +250,7 @@ test "no explanation denies a pass that the reports show, at any time" (seed: Se
     (_, some(words)) = sentence.trim_prefix("No known pass at mile ").trim_suffix(".").cut(' ')
       else panic("a wait has a place and a time")
     strip = strip_named(sentence, patch.lane, strips)
-    expect strip.cleared.filter(clearing => rules_out(words, clearing.0, storm.end())) == []
+    expect strip.passed.filter(time => rules_out(words, time, storm.end())) == []
   }
 }
 

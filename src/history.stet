@@ -2,6 +2,7 @@
 import ./order { log_of }
 import ./passes {
   Pass, arrival, find_passes, has_all_plowing, never_overlap, order_and_repeats_dont_matter,
+  reach_storm,
 }
 import ./reports { GapLimits, Link, Report, link }
 import ./storm { Route, Section, Storm }
@@ -67,12 +68,19 @@ pub fn LaneHistory.misses_in(self, block: Block) -> List<Miss> {
   found
 }
 
-// Whether the lane has all the passes that the reports show in it, whole, once each, and no others.
-pub spec fn LaneHistory.has_own_passes(self, reports: [Report], limits: GapLimits) -> Bool {
+// Whether the lane has all the passes that the reports show in it, even partly in the storm's
+// hours, whole, once each, and no others.
+pub spec fn LaneHistory.has_own_passes(
+  self,
+  reports: [Report],
+  limits: GapLimits,
+  storm_end: Int,
+) -> Bool {
   opaque
   @passes.all(pass => pass.start().lane == @lane and pass.is_shown_by(reports, limits))
     and @passes.all(pass => pass.is_whole(reports, limits))
-    and has_all_plowing(@passes, @lane, reports, limits)
+    and @passes.all(pass => reach_storm(pass.start(), pass.finish(), storm_end))
+    and has_all_plowing(@passes, @lane, reports, limits, storm_end)
     and never_overlap(@passes)
 }
 
@@ -108,7 +116,7 @@ pub fn reconstruct(storm: Storm, limits: GapLimits) -> List<LaneHistory> {
     result[i].lane.route == i / 2 and (result[i].lane.direction == :rising) == (i % 2 == 0)
   }
 
-  claim every history in result { history.has_own_passes(storm.reports, limits) }
+  claim every history in result { history.has_own_passes(storm.reports, limits, storm.end()) }
   claim every history in result { history.follows_passes() }
   claim every history in result {
     tile(history.spans(), storm.routes[history.lane.route].sections)
@@ -117,14 +125,14 @@ pub fn reconstruct(storm: Storm, limits: GapLimits) -> List<LaneHistory> {
   log = log_of(storm.reports)
   all_passes = find_passes(log, limits)
   all_misses = find_misses(log, limits)
-  proof order_and_repeats_dont_matter(all_passes, log, storm.reports, limits)
+  proof order_and_repeats_dont_matter(all_passes, log, storm.reports, limits, storm.end())
 
   var lanes = List<LaneHistory>()
   for index, route in storm.routes {
     rising = lane_history(route, Lane { route: index, direction: :rising }, all_passes, all_misses)
     falling = lane_history(route, rising.lane.reversed(), all_passes, all_misses)
-    proof keeps_own_passes(rising, all_passes, storm.reports, limits)
-    proof keeps_own_passes(falling, all_passes, storm.reports, limits)
+    proof keeps_own_passes(rising, all_passes, storm.reports, limits, storm.end())
+    proof keeps_own_passes(falling, all_passes, storm.reports, limits, storm.end())
     lanes.push(rising)
     lanes.push(falling)
   }
@@ -137,14 +145,18 @@ proof fn keeps_own_passes(
   all_passes: [Pass],
   reports: [Report],
   limits: GapLimits,
+  storm_end: Int,
 ) {
   require history.passes == all_passes.filter(pass => pass.start().lane == history.lane)
   require every pass in all_passes {
-    pass.is_shown_by(reports, limits) and pass.is_whole(reports, limits)
+    pass.is_shown_by(reports, limits)
+      and pass.is_whole(reports, limits)
+      and reach_storm(pass.start(), pass.finish(), storm_end)
   }
 
-  require has_all_plowing(all_passes, history.lane, reports, limits), never_overlap(all_passes)
-  claim history.has_own_passes(reports, limits)
+  require has_all_plowing(all_passes, history.lane, reports, limits, storm_end),
+    never_overlap(all_passes)
+  claim history.has_own_passes(reports, limits, storm_end)
 }
 
 fn lane_history(route: Route, lane: Lane, all_passes: [Pass], all_misses: [Miss]) -> LaneHistory {

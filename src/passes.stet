@@ -42,17 +42,24 @@ pub spec fn Pass.is_shown_by(self, reports: [Report], limits: GapLimits) -> Bool
   @limits == limits and @reports.all(report => reports.has(report)) and @skips_none_of(reports)
 }
 
-// Whether `passes` join every two reports in a row that show plowing in this lane.
+// Whether two reports are neither both before the storm's hours, nor both after them.
+pub spec fn reach_storm(first: Report, last: Report, storm_end: Int) -> Bool {
+  instant(last) >= 0 and instant(first) <= storm_end * 1_000_000_000
+}
+
+// Whether `passes` join every two reports in a row that show plowing in this lane during the storm.
 pub spec fn has_all_plowing(
   passes: [Pass],
   lane: Lane,
   reports: [Report],
   limits: GapLimits,
+  storm_end: Int,
 ) -> Bool {
   every first in reports {
     every second in reports {
       if first.lane == lane
           and shows_plowing(first, second, limits)
+          and reach_storm(first, second, storm_end)
           and are_in_a_row(first, second, reports) {
         has_both(passes, first, second)
       }
@@ -180,6 +187,7 @@ pub proof fn order_and_repeats_dont_matter(
   log: [Report],
   rows: [Report],
   limits: GapLimits,
+  storm_end: Int,
 ) {
   require is_in_travel_order(log), has_no_repeats(log)
   require every row in rows { log.has(row) }
@@ -190,7 +198,7 @@ pub proof fn order_and_repeats_dont_matter(
   }
 
   claim every pass in passes { pass.is_whole(rows, limits) }
-  claim every lane: Lane { has_all_plowing(passes, lane, rows, limits) }
+  claim every lane: Lane { has_all_plowing(passes, lane, rows, limits, storm_end) }
 
   prove every pass in passes { pass.is_whole(rows, limits) } by {
     unfold pass.is_whole(log, limits)

@@ -41,12 +41,15 @@ pub fn Leg.time_after(self, distance: Int) -> Int {
 }
 
 // The model's stretch. `depths` and `fallen` have each second of the storm, and then its end.
+// `passed` has each time that a plow left it with its blade down, even on a pass that doesn't
+// count.
 pub data Strip {
   lane: Lane,
   low: Int,
   high: Int,
   section: Section,
   cleared: List<(Int, Text)>,
+  passed: List<Int>,
   depths: List<Int>,
   fallen: List<Int>,
 }
@@ -74,12 +77,14 @@ pub fn replay(storm: Storm, spot_length: Int? = none) -> Replay {
   for index, route in storm.routes {
     for direction in Direction.all {
       lane = Lane { route: index, direction }
-      ends = pass_ends(legs, lane)
+      passes = passes_in(legs, lane)
+      counted = passes.filter(pass => is_in_hours(pass, storm))
+      ends = counted.flat_map(pass => [pass[0].from.milepost, pass[pass.size - 1].to.milepost])
       for section in route.sections {
         var low: Int = section.span.low
         for high in section.span.low + 1..=section.span.high {
           if high % 100 == 0 or high == section.span.high or ends.has(high) {
-            strips.push(play(storm, legs, lane, section, low, high))
+            strips.push(play(storm, passes, lane, section, low, high))
             low = high
           }
         }
@@ -143,12 +148,15 @@ fn seconds_in_spots(strips: [Strip], row: Int, spot_length: Int?) -> List<Bool> 
 
 // Follows one plow. Of its earliest reports, it takes the one furthest back in the lane that it's
 // in, or if there's none, in the lane that the file has first. It skips one that says the same as
-// the one before.
+// the one before. After a silence that began before the storm, it's in no lane.
 fn as_driven(take left: List<Report>) -> List<Report> {
   var log = List<Report>()
   while left.map(exact_time).min() is some(time) {
     earliest = left.filter(report => exact_time(report) == time)
-    lane = (earliest.first_where(report => log.last()?.lane == report.lane) else earliest[0]).lane
+    known = log.last_items(1).first_where(
+      last => last.time >= 0 or time - exact_time(last) <= tight_limits.seconds * billion
+    )
+    lane = (earliest.first_where(report => known?.lane == report.lane) else earliest[0]).lane
     next = earliest
         .filter(report => report.lane == lane)
         .min_by(report => if lane.direction == :rising {
@@ -164,29 +172,45 @@ fn as_driven(take left: List<Report>) -> List<Report> {
   log
 }
 
-fn pass_ends(legs: [Leg], lane: Lane) -> List<Int> {
-  var ends = List<Int>()
+// The legs of each pass.
+fn passes_in(legs: [Leg], lane: Lane) -> List<List<Leg>> {
+  var passes = List<List<Leg>>()
   for i, leg in legs {
     if not leg.plows(lane) { continue }
     if not (legs.get(i - 1) is some(before) and before.to == leg.from and before.plows(lane)) {
-      ends.push(leg.from.milepost)
+      passes.push([])
     }
 
-    if not (legs.get(i + 1) is some(after) and after.from == leg.to and after.plows(lane)) {
-      ends.push(leg.to.milepost)
-    }
+    passes[passes.size - 1].push(leg)
   }
 
-  ends
+  passes
 }
 
-fn play(storm: Storm, legs: [Leg], lane: Lane, section: Section, low: Int, high: Int) -> Strip {
+// Whether a pass's reports are neither all before the storm's hours, nor all after them.
+fn is_in_hours(pass: [Leg], storm: Storm) -> Bool {
+  times = pass.flat_map(leg => [exact_time(leg.from), exact_time(leg.to)])
+  not times.all(time => time < 0) and not times.all(time => time > storm.hours * 3600 * billion)
+}
+
+fn play(
+  storm: Storm,
+  passes: [List<Leg>],
+  lane: Lane,
+  section: Section,
+  low: Int,
+  high: Int,
+) -> Strip {
   exit = if lane.direction == :rising { high } else { low }
-  var cleared = List<(Int, Text)>()
-  for leg in legs {
-    (a, b) = (leg.from, leg.to)
-    if leg.plows(lane) and (a.milepost < exit <= b.milepost or b.milepost <= exit < a.milepost) {
-      cleared.push((leg.time_after((exit - a.milepost).abs()), a.plow))
+  var cleared = List<(Int, Text)>(), passed = List<Int>()
+  for pass in passes {
+    for leg in pass {
+      (a, b) = (leg.from, leg.to)
+      if a.milepost < exit <= b.milepost or b.milepost <= exit < a.milepost {
+        time = leg.time_after((exit - a.milepost).abs())
+        passed.push(time)
+        if is_in_hours(pass, storm) { cleared.push((time, a.plow)) }
+      }
     }
   }
 
@@ -207,7 +231,7 @@ fn play(storm: Storm, legs: [Leg], lane: Lane, section: Section, low: Int, high:
     if time < storm.hours * 3600 { falling += hourly[time / 3600] }
   }
 
-  Strip { lane, low, high, section, cleared, depths, fallen }
+  Strip { lane, low, high, section, cleared, passed, depths, fallen }
 }
 
 fn are_joined(lower: Strip, higher: Strip) -> Bool {
