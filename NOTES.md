@@ -25,6 +25,7 @@
 14. A file with nothing to skip gives the same tables, chart and notes with `--skip-other-routes` as
     without it.
 15. No truck is blamed if it crossed only bare or just-cleared road.
+16. Passes from other days change no stretch, clearing, depth or rank.
 
 ## Other rules
 - Every road is bare when the first hour begins. A pass leaves 0 mm, and snow doesn't melt or drift.
@@ -34,7 +35,8 @@
   the `snow_after_mm` of the clearing before, so that no snow is lost between rows. That figure is
   then 1 mm more than the stretch's depth ever was.
 - Every route has two directions, of one lane each.
-- Stretches end at each tenth of a mile, at the ends of sections, and wherever a pass began or ended.
+- Stretches end at each tenth of a mile, at the ends of sections, and wherever a pass began or ended,
+  unless its reports are all before the storm's hours or all after them.
 - A stretch is cleared when the plow leaves it, at a steady speed between the reports' exact times.
   That's then rounded up to the second.
 - Reports are too far apart at more than 10 minutes, more than 5 miles, or farther than a plow could
@@ -45,6 +47,8 @@
 - One plow's reports with the same time, to the fraction of a second, are taken a lane at a time,
   in the direction of travel. The lane that it was already in comes first. The file's order decides
   the rest, such as between two reports from one place.
+- A report from before the storm's hours doesn't say which lane a plow was already in, if it's more
+  than `--max-gap-minutes` older than the next (rule 16).
 - Once a plow's reports are in order, one with the same time (to the fraction of a second), route,
   direction, milepost and blade as the one just before it doesn't count, even in the title or the
   note about the hours. A later report from the same place is a stop. Up, down, up from one time and
@@ -74,7 +78,10 @@
   wait, if that was twice or more.
 - An explanation's times drop their seconds. One outside the storm's hours has its date and year.
 - A panel draws "Blade up" between two reports that both say up, and "Blade moved" where one says up
-  and the other down. Reports that are too far apart get only dots, whatever their blades.
+  and the other down. Reports that are too far apart get only dots, whatever their blades. Two that
+  are both before the storm's hours, or both after them, get neither.
+- The silence between another day's last report and the storm's first is a gap like any other, so
+  it may be drawn or named.
 - A patch's number is left off its panel if it would cover a worse patch's. It's still outlined
   and listed.
 - A stretch's wait runs from a clearing, or the storm's start, to its next clearing, or the storm's

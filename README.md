@@ -71,6 +71,9 @@ the same as the one just before it doesn't count, so exports may overlap.
 If the files use different clocks, or the clocks changed during the storm, give every time a UTC
 offset, as in `2027-01-07 19:30-06:00`.
 
+The log may have other days in it. A pass whose reports are all before the storm's hours, or all
+after them, is checked and counted, but changes no figure.
+
 ### Reports from other roads
 A fleet's export may have reports from the yard, or from roads that you don't chart. A report whose
 route is blank or isn't in the roads file refuses the whole file, unless you give
@@ -101,8 +104,9 @@ skipped reports, they don't cover the files, or the text and pictures that are m
   of one route, with its blade down at both, within all three limits by their exact times.
 - A pass is made of one plow's reports, and jumps over none that it sent in between, even one from
   a skipped route.
-- Each direction of each route gets all of its own passes, once each, and no others. A repeated row
-  never cuts a pass short.
+- Each direction of each route gets all of its own passes that are even partly in the storm's hours,
+  once each, and no others. So a pass from another day clears nothing. A repeated row never cuts a
+  pass short.
 - Two reports count as "Blade up" only if both say up, and as "Blade moved" only if they differ.
   Finding and drawing all such pairs is only tested.
 
@@ -150,8 +154,9 @@ storms have only a few fixed cases.
 
 - Reading the files and the options, and passing them to the proved code.
 - That `--skip-other-routes` changes nothing if there's nothing to skip.
-- Cutting stretches at each tenth of a mile, and the order of a plow's lanes when it reports from
-  several at one time.
+- Cutting stretches at each tenth of a mile and nowhere needlessly, and the order of a plow's lanes
+  when it reports from several at one time.
+- That adding other days' reports changes no stretch, clearing, depth or rank.
 - That repeating rows, or the whole log, changes no table or panel.
 - The counts of reports, in the title and in the note about the snowfall's hours.
 - Joining pieces into patches and spots, that no second is in two of them, and the order of those
@@ -165,7 +170,8 @@ storms have only a few fixed cases.
   wasn't just cleared.
 - Speed. test/large.sh runs a county of 800 miles and 105,000 reports, and again with as many
   skipped routes. test/messy.sh times logs with repeated rows, stops, raised blades and jumps.
-  test/spots.sh charts the spots of 50 routes over 48 hours.
+  test/spots.sh charts the spots of 50 routes over 48 hours. test/month.sh charts one day from four
+  weeks' log, of 1.6 million reports.
 
 ## What's checked at run time
 Overflow and indexes that aren't proved safe are checked as the program runs, and so are a few

@@ -46,9 +46,13 @@ fn batch_bounds(misses: [Miss]) -> List<Block> {
   })
 }
 
+// How many reports count, and how many of those are outside the storm's hours.
+pub data Tally { reports: Int = 0, strays: Int = 0 }
+
 // The stretches are in order of milepost. `miss_bounds` encloses each batch of misses.
 pub data LaneHistory {
   lane: Lane,
+  tally: Tally,
   passes: List<Pass>,
   misses: List<Miss>,
   miss_bounds: List<Block>,
@@ -122,15 +126,24 @@ pub fn reconstruct(storm: Storm, limits: GapLimits) -> List<LaneHistory> {
     tile(history.spans(), storm.routes[history.lane.route].sections)
   }
 
-  log = log_of(storm.reports)
-  all_passes = find_passes(log, limits)
-  all_misses = find_misses(log, limits)
-  proof order_and_repeats_dont_matter(all_passes, log, storm.reports, limits, storm.end())
+  log = log_of(storm.reports, limits)
+  found = find_passes(log, limits)
+  all_passes = found.filter(pass => storm.overlaps(pass.start(), pass.finish()))
+  all_misses = find_misses(storm, log, limits)
+  tallies = tally_by_lane(storm, log)
+  proof order_and_repeats_dont_matter(found, log, storm.reports, limits, storm.end())
+  proof keeps_plowing_in_storm(all_passes, found, storm.reports, limits, storm.end())
 
   var lanes = List<LaneHistory>()
   for index, route in storm.routes {
-    rising = lane_history(route, Lane { route: index, direction: :rising }, all_passes, all_misses)
-    falling = lane_history(route, rising.lane.reversed(), all_passes, all_misses)
+    rising = lane_history(
+      route,
+      Lane { route: index, direction: :rising },
+      all_passes,
+      all_misses,
+      tallies,
+    )
+    falling = lane_history(route, rising.lane.reversed(), all_passes, all_misses, tallies)
     proof keeps_own_passes(rising, all_passes, storm.reports, limits, storm.end())
     proof keeps_own_passes(falling, all_passes, storm.reports, limits, storm.end())
     lanes.push(rising)
@@ -138,6 +151,22 @@ pub fn reconstruct(storm: Storm, limits: GapLimits) -> List<LaneHistory> {
   }
 
   lanes
+}
+
+// A pass with two reports that reach the storm's hours reaches them too, so it isn't left out.
+proof fn keeps_plowing_in_storm(
+  kept: [Pass],
+  found: [Pass],
+  reports: [Report],
+  limits: GapLimits,
+  storm_end: Int,
+) {
+  require every pass in found {
+    if reach_storm(pass.start(), pass.finish(), storm_end) { kept.has(pass) }
+  }
+
+  require every lane: Lane { has_all_plowing(found, lane, reports, limits, storm_end) }
+  claim every lane: Lane { has_all_plowing(kept, lane, reports, limits, storm_end) }
 }
 
 proof fn keeps_own_passes(
@@ -159,7 +188,13 @@ proof fn keeps_own_passes(
   claim history.has_own_passes(reports, limits, storm_end)
 }
 
-fn lane_history(route: Route, lane: Lane, all_passes: [Pass], all_misses: [Miss]) -> LaneHistory {
+fn lane_history(
+  route: Route,
+  lane: Lane,
+  all_passes: [Pass],
+  all_misses: [Miss],
+  tallies: Map<Lane, Tally>,
+) -> LaneHistory {
   claim result.lane == lane
   claim result.passes == all_passes.filter(pass => pass.start().lane == lane)
   claim result.follows_passes()
@@ -175,7 +210,8 @@ fn lane_history(route: Route, lane: Lane, all_passes: [Pass], all_misses: [Miss]
   spans = cut_route(route, ends)
   stretches = stretches_of(lane, spans, passes)
   prove stretches.map(stretch => stretch.span) == spans
-  LaneHistory { lane, passes, misses, miss_bounds: batch_bounds(misses), stretches }
+  tally = tallies.get(lane) else Tally {}
+  LaneHistory { lane, tally, passes, misses, miss_bounds: batch_bounds(misses), stretches }
 }
 
 fn cut_route(route: Route, pass_ends: [Milepost]) -> List<Span> {
@@ -204,11 +240,31 @@ pub fn history_of(lanes: [LaneHistory], lane: Lane) -> read LaneHistory {
   lanes.first_where(history => history.lane == lane) else panic("every lane has a history")
 }
 
-fn find_misses(log: [Report], limits: GapLimits) -> List<Miss> {
+fn tally_by_lane(storm: Storm, log: [Report]) -> Map<Lane, Tally> {
+  var tallies = Map<Lane, Tally>()
+  for report in log {
+    edit tally = tallies.get_or_insert(report.lane, Tally {})
+    tally.reports += 1
+    if not storm.overlaps(report, report) { tally.strays += 1 }
+  }
+
+  tallies
+}
+
+// Skipped reports are in no lane's history, so they aren't counted.
+pub fn tally_of(lanes: [LaneHistory]) -> Tally {
+  Tally {
+    reports: lanes.sum(history => history.tally.reports),
+    strays: lanes.sum(history => history.tally.strays),
+  }
+}
+
+// One that's all outside the storm's hours would be off the chart, and can feed no patch.
+fn find_misses(storm: Storm, log: [Report], limits: GapLimits) -> List<Miss> {
   var misses = List<Miss>()
   for i in 1..log.size {
     kind = link(log[i - 1], log[i], limits)
-    if kind is :blade_up | :blade_moved | :too_far_apart {
+    if kind is :blade_up | :blade_moved | :too_far_apart and storm.overlaps(log[i - 1], log[i]) {
       misses.push(Miss { first: log[i - 1], last: log[i], link: kind })
     }
   }

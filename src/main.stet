@@ -3,7 +3,7 @@ import cli
 import io
 import system
 import ./chart/page { draw_chart }
-import ./history { reconstruct }
+import ./history { Tally, reconstruct, tally_of }
 import ./input/plows_file { read_plows }
 import ./input/roads_file { read_roads }
 import ./input/rows { Invalid }
@@ -80,13 +80,10 @@ fn warn_of_other_routes(storm: Storm) {
 }
 
 // Reports from the wrong day would otherwise just look like roads that nobody plowed.
-fn warn_of_stray_reports(storm: Storm) {
-  outside = storm.reports.filter(report => not storm.overlaps(report, report))
-  strays = storm.count_of(outside)
-  if strays > 0 {
-    total = storm.count_of(storm.reports)
+fn warn_of_stray_reports(tally: Tally) {
+  if tally.strays > 0 {
     io.print_error(
-      "snowroads: note: plow reports outside the snowfall's hours: {strays} of {total}"
+      "snowroads: note: plow reports outside the snowfall's hours: {tally.strays} of {tally.reports}"
     )
   }
 }
@@ -97,7 +94,6 @@ fn run(options: Options) {
   refuse_to_overwrite_input(options)
   storm = load_storm(options)
   warn_of_other_routes(storm)
-  warn_of_stray_reports(storm)
 
   limits = GapLimits {
     seconds: options.max_gap_minutes * 60,
@@ -106,6 +102,8 @@ fn run(options: Options) {
   }
 
   lanes = reconstruct(storm, limits)
+  warn_of_stray_reports(tally_of(lanes))
+
   spot_length: SpotLength? = options.spot_miles?.units
   output = match options.show {
     :chart => draw_chart(storm, limits, lanes, ranking_of(storm, lanes, spot_length))

@@ -1,5 +1,5 @@
 // Finds what each plow sent, and in what order, however the rows are ordered or repeated.
-import ./reports { Report }
+import ./reports { GapLimits, Report }
 import ./units { Lane, Second }
 
 // Whether one plow sent both reports, and they show that `first` came first: it has the earlier
@@ -30,25 +30,25 @@ pub spec fn has_no_repeats(log: [Report]) -> Bool {
 }
 
 // The reports that count, in order. One that says the same as the one just before it doesn't.
-pub fn log_of(reports: [Report]) -> List<Report> {
+pub fn log_of(reports: [Report], limits: GapLimits) -> List<Report> {
   claim is_in_travel_order(result) and has_no_repeats(result)
   claim every report in reports { result.has(report) }
   claim every report in result { reports.has(report) }
-  claim result == in_travel_order(reports).deduped()
+  claim result == in_travel_order(reports, limits).deduped()
 
-  var log = in_travel_order(reports)
+  var log = in_travel_order(reports, limits)
   log.dedup()
   log
 }
 
-fn in_travel_order(reports: [Report]) -> List<Report> {
+fn in_travel_order(reports: [Report], limits: GapLimits) -> List<Report> {
   claim is_permutation(result, reports)
   claim is_in_travel_order(result)
 
   // Only the file can say which of two reports from one time and place came first.
   claim keeps_ties(result, reports, (a, b) => time_and_place(a) < time_and_place(b))
 
-  turns = find_turns(reports)
+  turns = find_turns(reports, limits)
   reports.sorted_by(report => (sent(report), turns.place_of(report), progress(report)))
 }
 
@@ -82,17 +82,29 @@ fn Turns.place_of(self, report: Report) -> Int {
 }
 
 // The lane that the plow was already in comes first, and the others are in the file's order.
-fn find_turns(reports: [Report]) -> Turns {
-  var turns = Turns { lanes: Map() }, latest: (Text, Lane)? = none
+fn find_turns(reports: [Report], limits: GapLimits) -> Turns {
+  var turns = Turns { lanes: Map() }, latest: Report? = none
   log = reports.sorted_by(report => sent(report))
   for tied in log.chunks_by(report => sent(report)) {
-    plow = tied[0].plow
+    first = tied[0]
     var lanes = List<Lane>()
     for report in tied { lanes.push_unique(report.lane) }
-    lanes.sort_by(lane => latest != (plow, lane))
-    latest = (plow, lanes[lanes.size - 1])
-    if lanes.size > 1 { turns.lanes[(plow, tied[0].time, tied[0].nanos)] = lanes }
+    if lanes.size > 1 {
+      if latest is some(last) and tells_lane(last, first, limits) {
+        lanes.sort_by(lane => lane != last.lane)
+      }
+
+      turns.lanes[(first.plow, first.time, first.nanos)] = lanes
+    }
+
+    latest = Report { ..first, lane: lanes[lanes.size - 1] }
   }
 
   turns
+}
+
+// Whether `last` says which lane a plow was in when it sent `next`. One from before the storm
+// doesn't once it's too old to be joined, or another day's passes could change the storm's.
+fn tells_lane(last: Report, next: Report, limits: GapLimits) -> Bool {
+  last.plow == next.plow and (last.time >= 0 or not limits.is_too_late(last, next))
 }

@@ -1,7 +1,9 @@
 import ./fixtures { northbound, report, southbound, usual_limits }
 import ./order { log_of }
 
-fn passes_of(reports: [Report]) -> List<Pass> { find_passes(log_of(reports), usual_limits) }
+fn passes_of(reports: [Report]) -> List<Pass> {
+  find_passes(log_of(reports, usual_limits), usual_limits)
+}
 
 fn ends_of(reports: [Report]) -> List<(Int, Int)> {
   passes_of(reports).map(pass => (pass.start().milepost, pass.finish().milepost))

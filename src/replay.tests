@@ -193,6 +193,14 @@ fn is_in_hours(pass: [Leg], storm: Storm) -> Bool {
   not times.all(time => time < 0) and not times.all(time => time > storm.hours * 3600 * billion)
 }
 
+// The legs that a lane's panel has: those of each pass, and each other leg, that's partly in the
+// hours.
+pub fn legs_shown(legs: [Leg], lane: Lane, storm: Storm) -> List<Leg> {
+  others: List<List<Leg>> =
+    legs.filter(leg => leg.drives(lane) and not leg.plows(lane)).map(leg => [leg])
+  (passes_in(legs, lane) + others).filter(run => is_in_hours(run, storm)).flat_map(run => run)
+}
+
 fn play(
   storm: Storm,
   passes: [List<Leg>],

@@ -24,6 +24,10 @@ pub type Mph = Int where 1 <= it <= 1000
 // Two reports are too far apart if they're beyond any of these.
 pub data GapLimits { seconds: Int, distance: Milepost, mph: Mph }
 
+pub fn GapLimits.is_too_late(self, first: Report, second: Report) -> Bool {
+  second.exact_time() - first.exact_time() > i128(@seconds) * nanos_per_second
+}
+
 pub type Link =
   | no_travel  // They don't show one plow moving forward in one lane.
   | too_far_apart
@@ -58,9 +62,11 @@ pub fn link(first: Report, second: Report, limits: GapLimits) -> Link {
   nanos = second.exact_time() - first.exact_time()
   if first.plow != second.plow or first.lane != second.lane or distance <= 0 { return :no_travel }
 
-  is_too_late = nanos > i128(limits.seconds) * nanos_per_second
   is_too_fast = i128(distance) * per_hour * nanos_per_second > nanos * limits.mph * per_mile
-  if is_too_late or distance > limits.distance or is_too_fast { return :too_far_apart }
+  if limits.is_too_late(first, second) or distance > limits.distance or is_too_fast {
+    return :too_far_apart
+  }
+
   if first.blade != second.blade { return :blade_moved }
   if first.blade == :up { :blade_up } else { :plowed }
 }

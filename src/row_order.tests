@@ -78,7 +78,7 @@ test "rows in any order give the passes that the plow drove" (seed: Seed, precis
     ["0", "1"].map(name => Route { name, heading: :north, sections: [section(0, 10_000)] })
   text = "time,plow,route,milepost,direction,blade\n{rows.join("")}"
   reports = read_plows(text, stamp_of("2027-01-07 23:00"), routes, false).reports
-  passes = find_passes(log_of(reports), tight_limits)
+  passes = find_passes(log_of(reports, tight_limits), tight_limits)
   expect passes.flat_map(pass => plowing_in(pass.reports))
     == plowing_in(trip.map(logged => logged.report))
 }

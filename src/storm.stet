@@ -1,5 +1,4 @@
 // All that the input says about one storm.
-import ./order { log_of }
 import ./reports { Report }
 import ./snowfall { Snowfall }
 import ./stamp { Stamp }
@@ -49,11 +48,6 @@ pub fn Storm.end(self) -> Second { @hours * per_hour }
 // Whether any of the time from one report to another is within the storm's hours.
 pub fn Storm.overlaps(self, first: Report, last: Report) -> Bool {
   last.exact_time() >= 0 and first.exact_time() <= i128(@end()) * nanos_per_second
-}
-
-// How many of these reports count. Repeats don't, and neither do those on other routes.
-pub fn Storm.count_of(self, reports: [Report]) -> Int {
-  log_of(reports).count(report => report.lane.route < @routes.size)
 }
 
 // Such as "Fri 03:20", or "8 Jan 03:20" in a storm so long that a weekday could repeat. A report

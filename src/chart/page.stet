@@ -1,7 +1,7 @@
 // Lays the chart out from top to bottom, as an SVG file.
 import markup
 import unicode
-import ../history { LaneHistory, history_of }
+import ../history { LaneHistory, history_of, tally_of }
 import ../patches { Ranking }
 import ../reports { GapLimits }
 import ../spots { SpotLength }
@@ -24,7 +24,7 @@ const patches_on_top = 5
 pub fn draw_chart(storm: Storm, limits: GapLimits, lanes: [LaneHistory], ranking: Ranking) -> Text {
   ranked = ranking.patches
   has_spot_length = ranking.spot_length is not none
-  var bands: List<Band> = [title(storm, ranking)]
+  var bands: List<Band> = [title(storm, lanes, ranking)]
   if not ranked.is_empty() {
     bands.push(ranking_band(storm, lanes, ranked.first_items(patches_on_top), 1, ranked[0].score()))
   }
@@ -59,7 +59,7 @@ fn stack(bands: [Band], styles: Html) -> Text {
   svg.xml()
 }
 
-fn title(storm: Storm, ranking: Ranking) -> Band {
+fn title(storm: Storm, lanes: [LaneHistory], ranking: Ranking) -> Band {
   pattern = "%a %-d %b %Y, %H:%M"
   var hours =
     "{storm.start.format_after(0, pattern)} to {storm.start.format_after(storm.end(), pattern)}"
@@ -73,7 +73,7 @@ fn title(storm: Storm, ranking: Ranking) -> Band {
     "{patches} and {ranking.spots.size.with_noun("short spot")} deeper than allowed"
   }
 
-  summary = "{hours} · {storm.count_of(storm.reports).with_noun("plow report")} · {verdict}"
+  summary = "{hours} · {tally_of(lanes).reports.with_noun("plow report")} · {verdict}"
   content: Html = """
     <text class='title' x='{margin}' y='54'>Snow left on the roads</text>
     <text class='quiet' x='{margin}' y='78'>{summary}</text>

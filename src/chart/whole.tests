@@ -3,7 +3,8 @@ import ../counties { Seed, drawn_spot_length, drawn_storm, spot_lengths, tight_l
 import ../history { reconstruct }
 import ../patches { ranking_of }
 import ../replay {
-  Buried, Leg, Replay, date_and_time, heading_of, mile, mile_hours, replay, weekday_and_time,
+  Buried, Leg, Replay, date_and_time, heading_of, legs_shown, mile, mile_hours, replay,
+  weekday_and_time,
 }
 import ../spots { SpotLength }
 import ../storm { Storm }
@@ -236,7 +237,7 @@ test "each leg has the legend's line for what its reports say, and a gap only do
   storm = drawn_storm(seed)
   (all_legs, bands) = (replay(storm).legs, read_chart(storm))
   for panel in panels_of(storm, bands) {
-    legs = all_legs.filter(leg => leg.drives(panel.lane))
+    legs = legs_shown(all_legs, panel.lane, storm)
     for (label, ends_up) in [("Blade down", 0), ("Blade up", 2), ("Blade moved", 1)] {
       wanted = legs.filter(
         leg => not leg.is_too_long()
