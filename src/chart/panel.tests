@@ -1,6 +1,8 @@
 import ../fixtures { report, section, storm_of, usual_limits }
 import ../history { reconstruct }
 import ../patches { ranking_of }
+import ../snowfall { HourlyMm }
+import ./svg_reader { tags_of }
 
 // The storm lasts an hour, so x is 1.5 times the seconds. y is 1200 at mile 0, and 0 at mile 0.1.
 fn northbound_panel(log: [Report]) -> Text {
@@ -44,4 +46,19 @@ test "the blade is drawn as up only between two reports that say so" {
   expect svg.contains("<path class='raised' d='M270 800l270 -400'/>")
   expect svg.contains("<path class='moved' d='M0 1200l270 -400M540 400l270 -400'/>")
   expect svg.contains("<path class='pass' d=''/>")
+}
+
+test "a narrow patch's number isn't drawn inside the patch before it" {
+  log = [720, 780].flat_map(minute => [report(minute, 0), report(minute + 10, 5000)])
+  hourly: List<HourlyMm> = List.filled_by(48, hour => if hour < 13 { 30 } else { 0 })
+  storm = storm_of(hourly, [section(0, 5000, allowed_mm: 15)], log)
+  lanes = reconstruct(storm, usual_limits)
+  frame = Frame { road: storm.routes[0].span(), storm_end: storm.end() }
+  svg = panel(storm, lanes[0], ranking_of(storm, lanes), frame, 0, 0).xml()
+  [second, third] = tags_of(svg).filter(tag => tag.name == "text") else panic("there are two")
+  expect (second.text, third.text) == ("2", "3")
+
+  // An hour is 11.25 pixels. Patch 2 ends by 12:10, and patch 3 by 13:10.
+  expect 5 < second.number("x") < 135
+  expect 137 < third.number("x") <= 148 + 13
 }
