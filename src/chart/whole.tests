@@ -6,8 +6,9 @@ import ../replay {
   Buried, Leg, Replay, date_and_time, heading_of, legs_shown, mile, mile_hours, replay,
   weekday_and_time,
 }
+import ../snowfall { Snowfall }
 import ../spots { SpotLength }
-import ../storm { Storm }
+import ../storm { District, Storm }
 import ../units { Direction, Lane, Miles, Span }
 import ../causes { explain }
 import ./page { draw_chart }
@@ -163,20 +164,25 @@ fn Panel.expect_outlines(self, model: Replay, ranked: [Buried], shapes: [(Int, T
   @expect_picture(model, shapes.reversed(), (strip, time) => ranks[strip][time])
 }
 
+// Each patch's rank and outline.
+fn Panel.patch_shapes(self) -> List<(Int, Tag)> {
+  var shapes = List<(Int, Tag)>()
+  for at, tag in @tags {
+    if not tag.has_class("patch") { continue }
+    rank = @tags[at + 1].text.trim_prefix("Patch ").to_int() else panic("it has a title")
+    shapes.push((rank, tag))
+  }
+
+  shapes
+}
+
 test "each patch is outlined under its rank, just where the road was too deep" (seed: Seed) {
   set_time_limit(120s)
   storm = drawn_storm(seed)
   for spot_length in spot_lengths(seed) {
     model = replay(storm, spot_length)
     for panel in panels_of(storm, read_chart(storm, spot_length)) {
-      var shapes = List<(Int, Tag)>()
-      for at, tag in panel.tags {
-        if not tag.has_class("patch") { continue }
-        rank = panel.tags[at + 1].text.trim_prefix("Patch ").to_int() else panic("it has a title")
-        shapes.push((rank, tag))
-      }
-
-      panel.expect_outlines(model, model.patches, shapes)
+      panel.expect_outlines(model, model.patches, panel.patch_shapes())
     }
   }
 }
@@ -291,6 +297,42 @@ test "each hour, milepost and section is labeled where the panels have it" (seed
         "{storm.districts[section.district].name}: priority {section.priority}, {section.allowed_mm} mm allowed",
       )
     )
+  }
+}
+
+// Whether this pixel's corner is on shaded road, and not in or on any outline but this patch's.
+fn Panel.is_free_for(self, rank: Int, x: Int, y: Int) -> Bool {
+  road = @tags.filter(tag => tag.name == "path" and tag.get("fill") != "").map(tag => (0, tag))
+  spots = @tags.filter(tag => tag.has_class("spot")).map(tag => (0, tag))
+  others = @patch_shapes().filter(shape => shape.0 != rank) + spots
+  [y * 10 - 1, y * 10].all(
+    row => @paint(road, row)[x * 10] is not none
+      and @paint(others, row)[x * 10 - 1..=x * 10].all(shown => shown is none)
+  )
+}
+
+test "no number is centered on another patch, on a spot or off the road" (seed: Seed) {
+  set_time_limit(120s)
+  drawn = drawn_storm(seed)
+
+  // Dry hours afterward make the patches narrow.
+  dry_hours = [0, 6, 45][seed % 7 % 3]
+  storm = Storm {
+    ..drawn,
+    hours: drawn.hours + dry_hours,
+    districts: drawn.districts.map(district => District {
+      ..district,
+      snowfall: Snowfall(district.snowfall.hourly + List.filled(dry_hours, 0)),
+    }),
+  }
+
+  for spot_length in spot_lengths(seed) {
+    for panel in panels_of(storm, read_chart(storm, spot_length)) {
+      for badge in panel.tags.filter(tag => tag.name == "text") {
+        rank = badge.text.to_int() else panic("a badge has a rank")
+        expect panel.is_free_for(rank, badge.number("x"), middle_of(badge))
+      }
+    }
   }
 }
 
