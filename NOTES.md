@@ -82,8 +82,9 @@
   are both before the storm's hours, or both after them, get neither.
 - The silence between another day's last report and the storm's first is a gap like any other, so
   it may be drawn or named.
-- A patch's number is left off its panel if it would cover a worse patch's. It's still outlined
-  and listed.
+- A patch's number is centered on the middle of the patch, or just before or after that, on road
+  that's in no other patch or spot. It's left off its panel if none of those places is free, or if
+  it would cover a worse patch's. The patch is still outlined and listed.
 - A stretch's wait runs from a clearing, or the storm's start, to its next clearing, or the storm's
   end. Another stretch's clearing is inside it if it came more than 15 minutes after the wait began
   and more than 15 minutes before it ended. So a wait of 30 minutes or less is never a spot's.

@@ -29,6 +29,16 @@ pub fn Frame.y(self, milepost: Milepost) -> Int {
   (@road.high - milepost) * @height() * 10 / @road.length()
 }
 
+// The second that's drawn from `x` to the next position.
+pub fn Frame.time_at(self, x: Int) -> Second {
+  ((x + 1) * @storm_end).ceil_div(panel_width * 10) - 1
+}
+
+// The low end of the thousandth of a mile that's drawn from `y` to the next position.
+pub fn Frame.milepost_at(self, y: Int) -> Milepost {
+  @road.high - ((y + 1) * @road.length()).ceil_div(@height() * 10)
+}
+
 // Returns SVG path data for a line through these points. It leaves out steps too small to draw.
 pub fn Frame.path(self, points: [Corner]) -> Text {
   var x = @x(points[0].time), y = @y(points[0].milepost)

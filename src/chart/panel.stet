@@ -43,7 +43,7 @@ pub fn panel(
     <rect class='uncharted' width='{panel_width * 10}' height='{height * 10}'/>
     {shading(storm, history, frame)}<path class='grid' d='{grid}'/>
     {outlines}{tracks(history, frame)}</g>
-    {badges(history, ranking.patches, frame)}</svg>
+    {badges(storm, history, ranking.patches, frame)}</svg>
     <rect class='border' x='{left}' y='{top}' width='{panel_width}' height='{height}'/>
 
     """
@@ -126,14 +126,17 @@ pub fn spot_outline(path: Str) -> Html {
   "<path class='casing' d='{path}'/><path class='spot' d='{path}'/>\n"
 }
 
-// Numbers the patches, worst first. A badge that would cover an earlier one is left out.
-fn badges(history: LaneHistory, ranked: [Patch], frame: Frame) -> List<Html> {
+// Numbers the patches, worst first. A badge that has no place, or would cover an earlier one, is
+// left out.
+fn badges(storm: Storm, history: LaneHistory, ranked: [Patch], frame: Frame) -> List<Html> {
   var marks = List<Html>(), taken = List<(Int, Int)>()
   for index, patch in ranked {
     if patch.lane != history.lane { continue }
     rank = "{index + 1}"
     width = badge_width(rank)
-    (x, y) = badge_center(patch, frame, width)
+    (x, y) = badge_centers(patch, frame, width)
+        .first_where(center => is_free_for(patch, center, storm, history, frame))
+      else continue
     if taken.any(other => (other.0 - x).abs() < width and (other.1 - y).abs() < 20) { continue }
     taken.push((x, y))
     marks.push(badge(rank, x, y))
@@ -142,12 +145,36 @@ fn badges(history: LaneHistory, ranked: [Patch], frame: Frame) -> List<Html> {
   marks
 }
 
-// In whole pixels. It's in the middle of the patch, or just before one that the badge would hide.
-fn badge_center(patch: Patch, frame: Frame, width: Int) -> (Int, Int) {
+// The places to try, in whole pixels. The middle of the patch is last if the badge would hide it.
+fn badge_centers(patch: Patch, frame: Frame, width: Int) -> List<(Int, Int)> {
   block = middle_by_area(patch.overruns).block
   (start, end) = (frame.x(block.period.start) / 10, frame.x(block.period.end) / 10)
   reach = width / 2 + 3
-  x = if end - start >= 2 * reach { (start + end) / 2 } else { start - reach }
+  (before, middle, after) = (start - reach, (start + end) / 2, end + reach)
+  xs = if end - start >= 2 * reach { [middle, before, after] } else { [before, after, middle] }
   y = (frame.y(block.span.low) + frame.y(block.span.high)) / 20
-  (x.clamp(reach, panel_width - reach), y.clamp(12, frame.height() - 12))
+  xs.map(x => (x.clamp(reach, panel_width - reach), y.clamp(12, frame.height() - 12)))
+}
+
+// Whether all that's drawn around this point is the patch, or road that isn't too deep and so is in
+// no other patch or spot.
+fn is_free_for(
+  patch: Patch,
+  center: (Int, Int),
+  storm: Storm,
+  history: LaneHistory,
+  frame: Frame,
+) -> Bool {
+  times = [-1, 0].map(step => frame.time_at(center.0 * 10 + step))
+  mileposts = [-1, 0].map(step => frame.milepost_at(center.1 * 10 + step))
+  mileposts.all(milepost => {
+    at = history.stretches.partition_point(stretch => stretch.span.high <= milepost)
+    stretch = history.stretches[at]
+    stretch.span.low <= milepost
+      and times.all(
+        time => stretch.depth_at(storm.snowfall_on(stretch), time)
+            <= storm.section_of(stretch).allowed_mm
+          or patch.overruns.any(overrun => overrun.stretch == at and overrun.block.period.has(time))
+      )
+  })
 }

@@ -62,3 +62,14 @@ test "a narrow patch's number isn't drawn inside the patch before it" {
   expect 5 < second.number("x") < 135
   expect 137 < third.number("x") <= 148 + 13
 }
+
+test "a number is left off if it could only be on another patch, or between sections" {
+  // The first section is too near the panel's edge for a number, and the next is or isn't beside
+  // it.
+  storm = storm_of([60], [section(0, 1, priority: 2), section(each(1, 50), 400, allowed_mm: 0)], [])
+  lanes = reconstruct(storm, usual_limits)
+  frame = Frame { road: storm.routes[0].span(), storm_end: storm.end() }
+  svg = panel(storm, lanes[0], ranking_of(storm, lanes), frame, 0, 0).xml()
+  expect svg.count("class='patch'") == 2
+  expect tags_of(svg).filter(tag => tag.name == "text").map(tag => tag.text) == ["1"]
+}

@@ -336,7 +336,22 @@ test "no number is centered on another patch, on a spot or off the road" (seed: 
   }
 }
 
-test "a patch's number is on it, or just before it, and nothing else is numbered" (seed: Seed) {
+// In pixels, the middle of the spell that has half of the patch on each side, moved into the panel.
+fn Panel.center_of(self, model: Replay, patch: Buried, reach: Int) -> (Int, Int) {
+  var area = 0
+  for spell in patch.spells.sorted_by(spell => (spell.strip, spell.start)) {
+    strip = model.strips[spell.strip]
+    area += (strip.high - strip.low) * (spell.end - spell.start)
+    if 2 * area < patch.area { continue }
+    (x, y) =
+      ((@x(spell.start) / 10 + @x(spell.end) / 10) / 2, (@y(strip.low) + @y(strip.high)) / 20)
+    return (x.clamp(reach, @width / 10 - reach), y.clamp(12, @height / 10 - 12))
+  }
+
+  panic("a patch has a spell")
+}
+
+test "a patch's number is on it, or just beside it, and nothing else is numbered" (seed: Seed) {
   set_time_limit(120s)
   storm = drawn_storm(seed)
   for spot_length in spot_lengths(seed) {
@@ -344,7 +359,12 @@ test "a patch's number is on it, or just before it, and nothing else is numbered
     for panel in panels_of(storm, read_chart(storm, spot_length)) {
       badges = panel.tags.filter(tag => tag.name == "text")
       worst = model.patches.find_where(patch => patch.lane == panel.lane)
-      expect badges.first()?.text.to_int() == worst.map(index => index + 1)
+
+      // Nothing covers the worst patch's number, so it's only left off if it has no place.
+      if worst is some(index) and badges.first()?.text.to_int() != index + 1 {
+        (x, y) = panel.center_of(model, model.patches[index], if index < 9 { 13 } else { 16 })
+        expect not panel.is_free_for(index + 1, x, y)
+      }
 
       // In pixels, a badge moves by at most its size to stay off a small patch and in the panel.
       for badge in badges {
