@@ -774,6 +774,43 @@ test "a bad time, or a mistake on a listed route, is refused and not skipped" wi
   })
 }
 
+// A file's text, with more columns. Every row has the same `cells` in them.
+fn with_columns(text: Str, names: Str, cells: Str) -> Text {
+  "{text.lines()[0]},{names}\n" + text.lines()[1..].map(row => "{row},{cells}\n").join("")
+}
+
+test "unused columns may share a name, in all three files" with scenarios {
+  stdout = """
+    route,direction,from_mile,to_mile,2027-01-08 01:00:00,2027-01-08 02:00:00
+    A,northbound,0,0.1,10,5
+    A,northbound,0.1,0.2,10,5
+    A,northbound,0.2,0.3,10,20
+    A,southbound,0,0.1,10,20
+    A,southbound,0.1,0.2,10,20
+    A,southbound,0.2,0.3,10,20
+
+    """
+  with_tool(() => {
+    write_route_a("0.3", [10, 10], ["01:29,4,A,0,north,down", "01:30,4,A,0.2,north,down"])
+    for (file, names, cells) in [
+      ("roads", "ID,id", "1,2"),
+      ("snow", "flag,flag", ",x"),
+      ("plows", "Status,Status", "ok,ok"),
+    ] {
+      write_file(file, with_columns(read_file(file) else panic("it was written"), names, cells))
+    }
+
+    expect run_with("--show depths") == CommandResult { stdout }
+  })
+}
+
+test "a needed column that's given twice is refused by name" with scenarios {
+  with_tool(() => {
+    write_file("plows", with_columns(plows, "blade", "up"))
+    expect run_with("--show depths") == refused(1, "plows: line 1: two columns are named blade")
+  })
+}
+
 test "each kind of failure has its own exit code" with scenarios {
   with_tool(() => {
     expect run_command("roads plows snow") == refused(1, "plows: there's no column named hour")
