@@ -43,7 +43,8 @@ For N, try the distance that a plow drives between reports: 0.5 for a report eac
 depth is the same as ever, so read the list of spots too.
 
 ## Input
-Each file is a CSV with a header. Rows and columns may be in any order, and other columns are ignored.
+Each file is a CSV with a header. Rows and columns may be in any order. A needed column has to be
+there just once, and other columns are ignored, even if they share a name.
 
 **Roads** has a row for each section of a route. `heading` is the direction in which its mileposts
 rise, and priority 1 is the most important. Mileposts are from 0 to 10,000, with up to three decimals.

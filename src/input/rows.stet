@@ -10,22 +10,34 @@ pub fn Invalid.message(self) -> Text {
   if @line is some(line) { "line {line}: {@reason}" } else { @reason }
 }
 
-pub type Row { reader: read csv.Reader }
+pub type Row { reader: read csv.Reader, names: [Text] }
 
-// The header has to name these columns, in any order and case. It may name others.
+// The header has to name each of these columns once, in any order and case. It may have others,
+// even with the same name, which `csv.named_reader` would refuse.
 pub fn each_row(text: Str, columns: [Str], visit: fn(Row) fails Invalid) fails Invalid {
   {
-    var reader = csv.named_reader(text, ',')
-    reader.rename_columns(name => name.trim().lower_ascii())
+    var reader = csv.reader(text, ',')
+    names: List<Text> = if reader.next() {
+      reader.row.map(name => name.trim().lower_ascii())
+    } else {
+      []
+    }
+
     for column in columns {
-      if not reader.names.any(name => name == column) {
-        fail Invalid { line: none, reason: "there's no column named {column}" }
+      match names.count(name => name == column) {
+        0 => fail Invalid { line: none, reason: "there's no column named {column}" }
+        1 => {}
+        else => fail Invalid { line: reader.line, reason: "two columns are named {column}" }
       }
     }
 
     while reader.next() {
+      if reader.row.size != names.size {
+        fail csv.ParseError { line: reader.line, kind: :wrong_cell_count }
+      }
+
       // Spreadsheets export rows of empty cells.
-      if not reader.row.all(cell => cell.is_blank()) { visit(Row { reader }) }
+      if not reader.row.all(cell => cell.is_blank()) { visit(Row { reader, names }) }
     }
   } catch csv.ParseError(e) {
     fail Invalid { line: e.line, reason: "{e.kind.message()}" }
@@ -36,7 +48,8 @@ pub fn Row.invalid(self, reason: Str) -> Invalid { Invalid { line: @reader.line,
 
 // A cell's text, without the spaces around it.
 pub fn Row.cell(self, column: Str) -> Str {
-  (@reader.get(column) else panic("each_row checked the columns")).trim()
+  at = @names.find_where(name => name == column) else panic("each_row checked the columns")
+  @reader.row[at].trim()
 }
 
 // Reads a cell with `parse`. If that returns none, the failure says what was `expected`.
