@@ -1,9 +1,7 @@
 # Notes
 
 ## Open questions
-- Should a skipped report with a blank route end a pass? It does, like any skipped report, since
-  nothing says that the plow stayed on the road (rule 1). If a blank only means that the truck's
-  GPS missed a fix, the chart shows snow there that was plowed.
+None.
 
 ## Rules that must always hold
 1. A pass clears only the stretch and direction that the plow traveled with its blade down.
@@ -107,8 +105,8 @@
   are overlapping sections and a repeated hour.
 - A report whose route is blank or unknown is refused, with a message that suggests
   `--skip-other-routes`. With that option it's skipped, and only its time and plow are checked.
-- A skipped report is a change of routes for its plow. The reports on either side of it aren't
-  joined into a pass, a raised or moved blade, or a gap.
+- A skipped report is a change of routes for its plow, even if its route is blank. The reports on
+  either side of it aren't joined into a pass, a raised or moved blade, or a gap.
 - Among one plow's reports with the same time, each skipped route is one lane, and so is a blank.
 - Skipped reports aren't drawn, or counted in the title or the note about the hours. If all are
   skipped, the roads are unplowed.

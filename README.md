@@ -53,7 +53,8 @@ rise, and priority 1 is the most important. Mileposts are from 0 to 10,000, with
     Highway 12,east,0,9,Lakeshore,1,40
 
 **Snowfall** has a row for every district and every hour of the storm. `hour` is when the hour
-began, and `snow_mm` is a whole number from 0 to 1,000.
+began, and `snow_mm` is a whole number from 0 to 1,000. **The program is meant for a few days of
+snowfall, not a month,** which can take minutes and gigabytes.
 
     hour,district,snow_mm
     2027-01-07 19:00,Lakeshore,5
@@ -86,6 +87,9 @@ skipped route, so **read it for misspellings** such as `CR1` for `CR 1`.
 
 A skipped report still shows that its plow left the road, so the reports before and after it aren't
 joined into a pass. Deleting those rows by hand would lose that.
+
+A blank route ends a pass too. So if your export leaves the route blank when a truck misses a GPS
+fix, **road that was plowed is shown as buried** around each of those reports.
 
 ## What's proved
 The proofs begin with the storm as it was read, and end at the numbers. Apart from the points on
@@ -127,6 +131,9 @@ came first. Nothing proves the guess right. A wrong one can drop a pass, or join
   comes it's all that has fallen.
 - The snow after a clearing is the depth in the second before the next one, plus any one millimeter
   that lands as that plow comes. If no plow came again, it's the depth when the storm ended.
+- A stretch counts as needing a plow exactly when it has at least 1 mm, and it's more than 15
+  minutes since any clearing in the storm. Finding when a truck left it, and so whom to name, is only
+  tested.
 - The times found for each shade are exactly the seconds when the stretch was at least that deep.
 
 **Patches and spots**

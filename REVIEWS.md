@@ -1,4 +1,6 @@
 # Reviews
+The four bugs below have been fixed. So have the first review's cases 5 and 6, and the cost of other
+days' reports in its case 7. The owner has settled that the other cases stay as they are.
 
 ## 2027-01-09, at 742f56c
 Two small bugs were found. Neither touches a log whose times are whole seconds and whose columns
