@@ -1,7 +1,9 @@
 # Notes
 
 ## Open questions
-None.
+- Should a clearing just before the storm's first hour excuse a truck that follows it? It doesn't,
+  since the storm's start began that wait (rule 15). So if a stretch was cleared at 23:59 and the
+  storm began at 00:00, a truck that left it at 00:05 with 1 mm on it may be named.
 
 ## Rules that must always hold
 1. A pass clears only the stretch and direction that the plow traveled with its blade down.
