@@ -351,8 +351,7 @@ fn Panel.center_of(self, model: Replay, patch: Buried, reach: Int) -> (Int, Int)
   panic("a patch has a spell")
 }
 
-test "a patch's number is on it, or just beside it, and nothing else is numbered" (seed: Seed) {
-  set_time_limit(120s)
+fn expect_numbers_by_their_patches(seed: Seed) {
   storm = drawn_storm(seed)
   for spot_length in spot_lengths(seed) {
     model = replay(storm, spot_length)
@@ -379,6 +378,16 @@ test "a patch's number is on it, or just beside it, and nothing else is numbered
       }
     }
   }
+}
+
+test "a patch's number is on it, or just beside it, and nothing else is numbered" (seed: Seed) {
+  set_time_limit(120s)
+  expect_numbers_by_their_patches(seed)
+}
+
+// Few drawn storms have such a patch.
+test "a panel's worst patch may have no place for its number" {
+  expect_numbers_by_their_patches(573_805)
 }
 
 // The cells of each row, in the lists whose headings end with `words`.
