@@ -74,7 +74,7 @@ If the files use different clocks, or the clocks changed during the storm, give 
 offset, as in `2027-01-07 19:30-06:00`.
 
 The log may have other days in it. A pass whose reports are all before the storm's hours, or all
-after them, is checked and counted, but changes no figure.
+after them, is checked and counted, but cuts and clears no stretch.
 
 ### Reports from other roads
 A fleet's export may have reports from the yard, or from roads that you don't chart. A report whose
@@ -120,6 +120,8 @@ at one time, or its blade both up and down from one time and place, the program 
 came first. Nothing proves the guess right. A wrong one can drop a pass, or join one across a detour.
 
 **Clearings**
+
+These count only the passes that are at least partly in the storm's hours.
 - The stretches cover each section with no gap or overlap, and no pass begins or ends inside one.
 - A stretch has one clearing for each pass that drove all of it in that direction, and no others.
   It names that plow, and the first second by which it had left the stretch at a steady speed.
