@@ -1,10 +1,5 @@
 # Notes
 
-## Open questions
-- Should a clearing just before the storm's first hour excuse a truck that follows it? It doesn't,
-  since the storm's start began that wait (rule 15). So if a stretch was cleared at 23:59 and the
-  storm began at 00:00, a truck that left it at 00:05 with 1 mm on it may be named.
-
 ## Rules that must always hold
 1. A pass clears only the stretch and direction that the plow traveled with its blade down.
 2. Reports that are too far apart, by however little, are never joined into an assumed pass.
@@ -24,7 +19,8 @@
 13. No report is skipped without its route being named on standard error.
 14. A file with nothing to skip gives the same tables, chart and notes with `--skip-other-routes` as
     without it.
-15. No truck is blamed if it crossed only bare or just-cleared road.
+15. No truck is blamed if it crossed only bare road, or road that had just been cleared in the
+    storm's hours. A clearing before the storm's first hour excuses no truck.
 16. Passes from other days change no stretch, clearing, depth or rank.
 
 ## Other rules
