@@ -1,42 +1,12 @@
 // These tests run the real main on a simulated machine.
-import server/scenarios { CommandResult, read_file, run_command, write_file }
+import server/scenarios { CommandResult, read_file, run_command }
+import ./command/harness {
+  Inputs, as_lines, clearings_header, hours_note, plows_csv, ranked_rows, refused, roads_csv,
+  run_with, sample, skipped_note, snow_csv, with_tool,
+}
 import ./counties { Seed, drawn_spot_length, drawn_storm, tight_limits }
 import ./fixtures { usual_limits }
 import ./replay { date_and_time, exact_time, heading_of, logs_of, mile }
-
-const roads = """
-  route,heading,from_mile,to_mile,district,priority,allowed_mm
-  A,north,0,0.1,Hill,1,25
-  A,north,0.1,0.2,Dale,1,25
-  """
-const snow = """
-  hour,district,snow_mm
-  2027-01-08 00:00,Hill,20
-  2027-01-08 01:00,Hill,30
-  2027-01-08 00:00,Dale,4
-  2027-01-08 01:00,Dale,0
-  """
-const plows = """
-  time,plow,route,milepost,direction,blade
-  2027-01-08 00:27,7,A,0,north,down
-  2027-01-08 00:33,7,A,0.2,north,down
-  """
-const clearings_header = "route,direction,from_mile,to_mile,cleared,plow,snow_after_mm\n"
-
-fn with_tool(scene: fn()) {
-  scenarios.run(
-    main,
-    autostart: false,
-    files: [("roads", roads), ("snow", snow), ("plows", plows)],
-    scene,
-  )
-}
-
-fn run_with(options: Str) -> CommandResult { run_command("roads snow plows {options}") }
-
-fn refused(exit_code: u8, message: Str) -> CommandResult {
-  CommandResult { exit_code, stderr: "snowroads: {message}\n" }
-}
 
 test "each stretch gets its own district's snow, hour by hour" with scenarios {
   stdout = """
@@ -47,90 +17,78 @@ test "each stretch gets its own district's snow, hour by hour" with scenarios {
     A,southbound,0.1,0.2,4,4
 
     """
-  with_tool(() => { expect run_with("--show depths") == CommandResult { stdout } })
+  with_tool(sample(), () => { expect run_with("--show depths") == CommandResult { stdout } })
 }
 
 test "each clearing is listed with the snow that fell afterward" with scenarios {
   stdout = clearings_header
     + "A,northbound,0,0.1,2027-01-08 00:30:00,7,40\n"
     + "A,northbound,0.1,0.2,2027-01-08 00:33:00,7,2\n"
-  with_tool(() => {
+  with_tool(sample(), () => {
     expect run_with("--show clearings") == CommandResult { stdout }
   })
 }
 
 test "the patches are listed worst first, with reasons" with scenarios {
-  stdout = "rank,route,direction,from_mile,to_mile,start,end,"
-    + "depth_mm,allowed_mm,mile_hours,priority,score,why\n"
-    + "1,A,southbound,0,0.1,2027-01-08 01:11:01,2027-01-08 02:00:00,"
-    + "50,25,0.08,1,0.08,No known pass at mile 0-0.1 during the storm.\n"
-    + "2,A,northbound,0,0.1,2027-01-08 01:31:01,2027-01-08 02:00:00,"
-    + "40,25,0.05,1,0.05,No known pass at mile 0-0.1 from Fri 00:30 to the storm's end.\n"
-  with_tool(() => {
-    expect run_with("--show patches") == CommandResult { stdout }
+  with_tool(sample(), () => {
+    expect run_with("--show patches") == ranked_rows([
+      "1,A,southbound,0,0.1,2027-01-08 01:11:01,2027-01-08 02:00:00,50,25,0.08,1,0.08,"
+        + "No known pass at mile 0-0.1 during the storm.",
+      "2,A,northbound,0,0.1,2027-01-08 01:31:01,2027-01-08 02:00:00,40,25,0.05,1,0.05,"
+        + "No known pass at mile 0-0.1 from Fri 00:30 to the storm's end.",
+    ])
   })
 }
 
 test "each limit can keep two reports apart" with scenarios {
   limit = each("--max-gap-minutes 5", "--max-gap-miles 0.199", "--max-mph 1")
-  with_tool(() => {
+  with_tool(sample(), () => {
     expect run_with("--show clearings {limit}") == CommandResult { stdout: clearings_header }
   })
 }
 
 test "--out saves what would be printed, but never over an input" with scenarios {
-  with_tool(() => {
+  with_tool(sample(), () => {
     expect run_with("--out saved") == CommandResult {}
     expect read_file("saved") == run_with("").stdout
     expect run_with("--out ./snow") == refused(2, "--out is one of the inputs")
-    expect read_file("snow") == snow
+    expect read_file("snow") == sample().snow
   })
 }
 
 test "reports from another day get a note" with scenarios {
-  with_tool(() => {
-    write_file("plows", plows.replace("01-08", "01-07"))
-    stderr = "snowroads: note: plow reports outside the snowfall's hours: 2 of 2\n"
+  with_tool(Inputs { ..sample(), plows: sample().plows.replace("01-08", "01-07") }, () => {
+    stderr = "{hours_note}2 of 2\n"
     expect run_with("--show clearings") == CommandResult { stdout: clearings_header, stderr }
   })
 }
 
-// The clearings that a plow makes with these reports, which are given oldest first.
-fn cleared_by_newest_first(reports: [Str]) -> Text {
-  rows: List<Text> = reports.reversed().map(report => "A,7,2027-01-08 {report}\n")
-  write_file("plows", "route,plow,time,milepost,direction,blade\n{rows.join("")}")
-  run_with("--show clearings").stdout.trim_prefix(clearings_header)
+// Expects the clearings that a plow makes with these reports, which are given oldest first.
+fn expect_newest_first(reports: [Str], clearings: [Text]) {
+  rows: List<Text> = reports.reversed().map(report => "A,7,2027-01-08 {report}")
+  plows = "route,plow,time,milepost,direction,blade\n{as_lines(rows)}"
+  with_tool(Inputs { ..sample(), plows }, () => {
+    expect run_with("--show clearings")
+      == CommandResult { stdout: clearings_header + as_lines(clearings) }
+  })
 }
 
 test "newest first, a raised blade isn't skipped for sharing its minute" with scenarios {
   log = ["00:29,0,n,down", "00:30,0.05,n,up", "00:30,0.1,n,down", "00:31,0.2,n,down"]
-  with_tool(() => {
-    expect cleared_by_newest_first(log) == "A,northbound,0.1,0.2,2027-01-08 00:31:00,7,2\n"
-  })
+  expect_newest_first(log, ["A,northbound,0.1,0.2,2027-01-08 00:31:00,7,2"])
 }
 
 test "newest first, a turn within one minute loses neither pass" with scenarios {
   log = ["00:29,0,n,down", "00:30,0.1,n,down", "00:30,0.1,s,down", "00:33,0,s,down"]
-  with_tool(() => {
-    expect cleared_by_newest_first(log)
-      == "A,northbound,0,0.1,2027-01-08 00:30:00,7,40\n"
-        + "A,southbound,0,0.1,2027-01-08 00:33:00,7,39\n"
-  })
+  expect_newest_first(log, [
+    "A,northbound,0,0.1,2027-01-08 00:30:00,7,40",
+    "A,southbound,0,0.1,2027-01-08 00:33:00,7,39",
+  ])
 }
 
 test "newest first, a fraction of a second says when the blade rose" with scenarios {
   log = ["00:29,0,n,down", "00:30:00.2,0.1,n,down", "00:30:00.7,0.1,n,up", "00:31,0.2,n,down"]
-  with_tool(() => {
-    expect cleared_by_newest_first(log) == "A,northbound,0,0.1,2027-01-08 00:30:01,7,40\n"
-  })
-}
-
-// One route of 0.2 mile, an hour of heavy snow, and these reports from 8 January.
-fn write_short_storm(reports: [Str]) {
-  rows: List<Text> = reports.map(report => "2027-01-08 {report}\n")
-  write_file("roads", "{roads.lines()[0]}\nCR 1,north,0,0.2,Hill,1,25\n")
-  write_file("snow", "{snow.lines()[0]}\n2027-01-08 00:00,Hill,60\n")
-  write_file("plows", "{plows.lines()[0]}\n{rows.join("")}")
+  expect_newest_first(log, ["A,northbound,0,0.1,2027-01-08 00:30:01,7,40"])
 }
 
 test "a repeated row isn't a stop, however it's written" with scenarios {
@@ -138,13 +96,18 @@ test "a repeated row isn't a stop, however it's written" with scenarios {
   stdout = clearings_header
     + "CR 1,northbound,0,0.1,2027-01-08 00:32:00,7,28\n"
     + "CR 1,northbound,0.1,0.2,2027-01-08 00:34:00,7,26\n"
-  with_tool(() => {
-    write_short_storm([
+  inputs = Inputs {
+    roads: roads_csv(["CR 1,north,0,0.2,Hill,1,25"]),
+    snow: snow_csv([60]),
+    plows: plows_csv([
       "00:30,7,CR 1,0,north,down",
       "00:31,7,CR 1,0.05,north,down",
       repeat,
       "00:34,7,CR 1,0.2,north,down",
-    ])
+    ]),
+  }
+
+  with_tool(inputs, () => {
     expect run_with("--show clearings") == CommandResult { stdout }
   })
 }
@@ -158,9 +121,11 @@ test "the title and the note about the hours don't count repeated rows" with sce
     CR 1,southbound,0.1,0.2,60
 
     """
-  stderr = "snowroads: note: plow reports outside the snowfall's hours: 1 of 4\n"
-  with_tool(() => {
-    write_short_storm([
+  stderr = "{hours_note}1 of 4\n"
+  inputs = Inputs {
+    roads: roads_csv(["CR 1,north,0,0.2,Hill,1,25"]),
+    snow: snow_csv([60]),
+    plows: plows_csv([
       "00:30,7,CR 1,0,north,down",
       "00:31,7,CR 1,0.05,north,down",
       "00:34,7,CR 1,0.2,north,down",
@@ -169,7 +134,10 @@ test "the title and the note about the hours don't count repeated rows" with sce
       "00:34,7,CR 1,0.2,north,down",
       "02:00,7,CR 1,0.2,south,up",
       "02:00,7,CR 1,0.2,south,up",
-    ])
+    ]),
+  }
+
+  with_tool(inputs, () => {
     expect run_with("--show depths") == CommandResult { stdout, stderr }
     expect run_with("").stdout.contains(" · 4 plow reports · ")
   })
@@ -183,28 +151,38 @@ test "a later report from one place is a stop, and another plow's isn't a repeat
     + "CR 1,northbound,0.05,0.1,2027-01-08 00:32:20,7,28\n"
     + "CR 1,northbound,0.1,0.2,2027-01-08 00:34:00,7,0\n"
     + "CR 1,northbound,0.1,0.2,2027-01-08 00:34:00,8,26\n"
-  with_tool(() => {
-    write_short_storm([
+  inputs = Inputs {
+    roads: roads_csv(["CR 1,north,0,0.2,Hill,1,25"]),
+    snow: snow_csv([60]),
+    plows: plows_csv([
       "00:30,7,CR 1,0,north,down",
       "00:31,7,CR 1,0.05,north,down",
       "00:31:30,7,CR 1,0.05,north,down",
       "00:34,7,CR 1,0.2,north,down",
       "00:30,8,CR 1,0,north,down",
       "00:34,8,CR 1,0.2,north,down",
-    ])
+    ]),
+  }
+
+  with_tool(inputs, () => {
     expect run_with("--show clearings") == CommandResult { stdout }
   })
 }
 
 test "up, down, up from one time and place is three reports" with scenarios {
-  with_tool(() => {
-    write_short_storm([
+  inputs = Inputs {
+    roads: roads_csv(["CR 1,north,0,0.2,Hill,1,25"]),
+    snow: snow_csv([60]),
+    plows: plows_csv([
       "00:30,7,CR 1,0,north,down",
       "00:31,7,CR 1,0.1,north,up",
       "00:31,7,CR 1,0.1,north,down",
       "00:31,7,CR 1,0.1,north,up",
       "00:34,7,CR 1,0.2,north,down",
-    ])
+    ]),
+  }
+
+  with_tool(inputs, () => {
     expect run_with("--show clearings") == CommandResult { stdout: clearings_header }
     expect run_with("").stdout.contains(" · 5 plow reports · ")
   })
@@ -218,23 +196,17 @@ test "a report isn't a repeat if anything in it differs" with scenarios {
     "00:31,7,CR 1,0.05,south,down",
     "00:31,7,CR 1,0.05,north,up",
   )
-  with_tool(() => {
-    write_short_storm(["00:31,7,CR 1,0.05,north,down", other])
-    expect run_with("").stdout.contains(" · 2 plow reports · ")
-  })
-}
+  inputs = Inputs {
+    roads: roads_csv(["CR 1,north,0,0.2,Hill,1,25"]),
+    snow: snow_csv([60]),
+    plows: plows_csv(["00:31,7,CR 1,0.05,north,down", other]),
+  }
 
-// The rows of the table of patches.
-fn patch_rows(sections: [Str], hours: [Str], reports: [Str]) -> List<Text> {
-  write_file("roads", "{roads.lines()[0]}\n{sections.map(row => "CR 1,north,{row}\n").join("")}")
-  write_file("snow", "{snow.lines()[0]}\n{hours.map(row => "2027-01-08 {row}\n").join("")}")
-  write_file("plows", "{plows.lines()[0]}\n{reports.map(row => "2027-01-08 {row}\n").join("")}")
-  run_with("--show patches").stdout.lines()[1..].map(line => "{line}")
+  with_tool(inputs, () => { expect run_with("").stdout.contains(" · 2 plow reports · ") })
 }
 
 test "a patch that has its depth from a sliver says so, in the table and on the chart"
     with scenarios {
-  hours: List<Text> = List.filled_by(8, hour => "0{hour}:00,Hill,30")
   var reports = List<Text>()
   for hour in 1..8 {
     reports.extend(["0{hour}:00,7,CR 1,0,north,down", "0{hour}:02,7,CR 1,0.999,north,down"])
@@ -242,70 +214,76 @@ test "a patch that has its depth from a sliver says so, in the table and on the 
 
   why = "No known pass at mile 0.9-0.999 from Fri 02:02 to Fri 03:02. "
     + "That stretch reached 30 mm. The 240 mm was at mile 0.999-1."
-  with_tool(() => {
-    expect patch_rows(["0,1,Hill,1,20"], hours, reports) == [
+  inputs = Inputs {
+    roads: roads_csv(["CR 1,north,0,1,Hill,1,20"]),
+    snow: snow_csv(List.filled(8, 30)),
+    plows: plows_csv(reports),
+  }
+
+  with_tool(inputs, () => {
+    expect run_with("--show patches") == ranked_rows([
       "1,CR 1,southbound,0,1,2027-01-08 00:41:01,2027-01-08 08:00:00,240,20,7.32,1,7.32,"
         + "No known pass at mile 0.4-0.5 during the storm. "
         + "The other direction was plowed 7 times meanwhile.",
       "2,CR 1,northbound,0,1,2027-01-08 00:41:01,2027-01-08 08:00:00,240,20,2.53,1,2.53,{why}",
-    ]
+    ])
     expect run_with("").stdout.contains(why)
   })
 }
 
 test "the two depths come before a raised blade" with scenarios {
-  sections = ["0,0.3,Hill,1,40", "0.3,0.4,Hill,1,10"]
-  reports = [
-    "00:57,7,CR 1,0,north,down",
-    "00:59,7,CR 1,0.3,north,down",
-    "01:00,7,CR 1,0.35,north,up",
-    "01:01,7,CR 1,0.4,north,up",
-  ]
-  with_tool(() => {
-    expect patch_rows(sections, ["00:00,Hill,60", "01:00,Hill,60"], reports) == [
+  inputs = Inputs {
+    roads: roads_csv(["CR 1,north,0,0.3,Hill,1,40", "CR 1,north,0.3,0.4,Hill,1,10"]),
+    snow: snow_csv([60, 60]),
+    plows: plows_csv([
+      "00:57,7,CR 1,0,north,down",
+      "00:59,7,CR 1,0.3,north,down",
+      "01:00,7,CR 1,0.35,north,up",
+      "01:01,7,CR 1,0.4,north,up",
+    ]),
+  }
+
+  with_tool(inputs, () => {
+    expect run_with("--show patches") == ranked_rows([
       "1,CR 1,southbound,0,0.4,2027-01-08 00:10:31,2027-01-08 02:00:00,120,10,0.58,1,0.58,"
         + "No known pass at mile 0.2-0.3 during the storm.",
       "2,CR 1,northbound,0,0.4,2027-01-08 00:10:31,2027-01-08 02:00:00,120,10,0.38,1,0.38,"
         + "No known pass at mile 0.1-0.2 from Fri 00:58 to the storm's end. "
         + "That stretch reached 62 mm. The 120 mm was at mile 0.3-0.4. "
         + "Plow 7 had its blade up between mile 0.35 (Fri 01:00) and mile 0.4 (Fri 01:01).",
-    ]
+    ])
   })
 }
 
 test "the stretch that's named may be deeper than its patch's depth" with scenarios {
-  sections = ["0,0.5,Hill,1,50", "0.5,0.55,Vale,1,5"]
   rest = "0,0.55,2027-01-08 00:11:01,2027-01-08 01:00:00,30,5,0.12,1,0.12,"
     + "No known pass at mile 0.3-0.4 during the storm. "
     + "That stretch reached 60 mm. The 30 mm was at mile 0.5-0.55."
-  with_tool(() => {
-    expect patch_rows(sections, ["00:00,Hill,60", "00:00,Vale,30"], [])
-      == ["1,CR 1,northbound,{rest}", "2,CR 1,southbound,{rest}"]
+  inputs = Inputs {
+    roads: roads_csv(["CR 1,north,0,0.5,Hill,1,50", "CR 1,north,0.5,0.55,Vale,1,5"]),
+    snow: snow_csv([60]) + "2027-01-08 00:00,Vale,30\n",
+    plows: plows_csv([]),
+  }
+
+  with_tool(inputs, () => {
+    expect run_with("--show patches")
+      == ranked_rows(["1,CR 1,northbound,{rest}", "2,CR 1,southbound,{rest}"])
   })
 }
 
-// Writes the three files, with 30 mm in each hour from the start of 8 January.
-fn write_steady_storm(sections: [Str], hours: Int, reports: [Str]) {
-  snow_rows: List<Text> = List.filled_by(hours, hour => "2027-01-08 0{hour}:00,Hill,30\n")
-  write_file("roads", "{roads.lines()[0]}\n{sections.join("\n")}\n")
-  write_file("snow", "{snow.lines()[0]}\n{snow_rows.join("")}")
-  write_file("plows", "{plows.lines()[0]}\n{reports.map(row => "2027-01-08 {row}\n").join("")}")
-}
-
-fn ranked_rows(rows: [Text]) -> CommandResult {
-  header = "rank,route,direction,from_mile,to_mile,start,end,"
-    + "depth_mm,allowed_mm,mile_hours,priority,score,why\n"
-  CommandResult { stdout: header + rows.map(row => "{row}\n").join("") }
-}
-
 test "the end of a road is a spot, and no longer joins the waits beside it" with scenarios {
-  with_tool(() => {
-    write_steady_storm(["A,east,0,1,Hill,1,20"], 3, [
+  inputs = Inputs {
+    roads: roads_csv(["A,east,0,1,Hill,1,20"]),
+    snow: snow_csv([30, 30, 30]),
+    plows: plows_csv([
       "00:50,1,A,0,east,down",
       "00:53,1,A,0.9,east,down",
       "01:50,1,A,0,east,down",
       "01:53,1,A,0.9,east,down",
-    ])
+    ]),
+  }
+
+  with_tool(inputs, () => {
     expect run_with("--show patches --spot-miles 0.5") == ranked_rows([
       "1,A,westbound,0,1,2027-01-08 00:41:01,2027-01-08 03:00:00,90,20,2.32,1,2.32,"
         + "No known pass at mile 0.4-0.5 during the storm. "
@@ -328,8 +306,10 @@ test "the end of a road is a spot, and no longer joins the waits beside it" with
 
 test "a skipped bridge is a spot only if it's shorter than the limit, and splits by priority"
     with scenarios {
-  with_tool(() => {
-    write_steady_storm(["A,east,0,0.8,Hill,2,35", "A,east,0.8,2,Hill,1,35"], 2, [
+  inputs = Inputs {
+    roads: roads_csv(["A,east,0,0.8,Hill,2,35", "A,east,0.8,2,Hill,1,35"]),
+    snow: snow_csv([30, 30]),
+    plows: plows_csv([
       "00:30,4,A,0,east,down",
       "00:32,4,A,0.7,east,down",
       "00:33,4,A,0.8,east,up",
@@ -337,7 +317,10 @@ test "a skipped bridge is a spot only if it's shorter than the limit, and splits
       "00:37,4,A,2,east,down",
       "01:30,4,A,0,east,down",
       "01:35,4,A,2,east,down",
-    ])
+    ]),
+  }
+
+  with_tool(inputs, () => {
     expect run_with("--show spots --spot-miles 0.201") == ranked_rows([
       "1,A,eastbound,0.8,0.9,2027-01-08 01:11:01,2027-01-08 01:32:15,46,35,0.04,1,0.04,"
         + "No known pass at mile 0.8-0.9 from the storm's start to Fri 01:32. "
@@ -367,14 +350,16 @@ test "a skipped bridge is a spot only if it's shorter than the limit, and splits
 }
 
 test "a clearing just 15 minutes from either end of a wait makes no spot" with scenarios {
-  sections: List<Str> = [
+  sections: List<Text> = [
     "A,east,0,0.3,Hill,1,25",
     "B,east,0,0.3,Hill,1,25",
     "C,east,0,0.3,Hill,1,25",
     "D,east,0,0.3,Hill,1,25",
   ]
-  with_tool(() => {
-    write_steady_storm(sections, 1, [
+  inputs = Inputs {
+    roads: roads_csv(sections),
+    snow: snow_csv([30]),
+    plows: plows_csv([
       "00:14:00,1,A,0,east,down",
       "00:15:00,1,A,0.1,east,down",
       "00:14:00,2,B,0,east,down",
@@ -383,7 +368,10 @@ test "a clearing just 15 minutes from either end of a wait makes no spot" with s
       "00:45:00,3,C,0.1,east,down",
       "00:44:00,4,D,0,east,down",
       "00:44:59,4,D,0.1,east,down",
-    ])
+    ]),
+  }
+
+  with_tool(inputs, () => {
     expect run_with("--show spots --spot-miles 0.5") == ranked_rows([
       "1,B,eastbound,0.1,0.3,2027-01-08 00:51:01,2027-01-08 01:00:00,30,25,0.03,1,0.03,"
         + "No known pass at mile 0.1-0.2 during the storm. "
@@ -397,21 +385,26 @@ test "a clearing just 15 minutes from either end of a wait makes no spot" with s
 
 test "a gap ends a spot, an unplowed lane isn't one, and a tie goes to the lower mile"
     with scenarios {
-  sections: List<Str> = [
+  sections: List<Text> = [
     "A,east,0,0.3,Hill,3,25",
     "A,east,0.4,3,Hill,3,25",
     "Lane,east,0,0.2,Hill,1,25",
     "Mill,north,0,1,Hill,1,25",
   ]
-  with_tool(() => {
-    write_steady_storm(sections, 1, [
+  inputs = Inputs {
+    roads: roads_csv(sections),
+    snow: snow_csv([30]),
+    plows: plows_csv([
       "00:29,1,A,0,east,down",
       "00:30,1,A,0.1,east,down",
       "00:19,2,Mill,1,south,down",
       "00:20,2,Mill,0.6,south,down",
       "00:19,3,Mill,0.5,south,down",
       "00:24,3,Mill,0,south,down",
-    ])
+    ]),
+  }
+
+  with_tool(inputs, () => {
     expect run_with("--show spots --spot-miles 0.5") == ranked_rows([
       "1,Mill,southbound,0.5,0.6,2027-01-08 00:51:01,2027-01-08 01:00:00,30,25,0.01,1,0.01,"
         + "No known pass at mile 0.5-0.6 during the storm. "
@@ -424,7 +417,7 @@ test "a gap ends a spot, an unplowed lane isn't one, and a tie goes to the lower
 }
 
 test "--spot-miles is over 0 and at most 2, and --show spots needs it" with scenarios {
-  with_tool(() => {
+  with_tool(sample(), () => {
     for miles in ["0.001", "2"] {
       expect run_with("--show spots --spot-miles {miles}") == ranked_rows([])
     }
@@ -439,33 +432,26 @@ test "--spot-miles is over 0 and at most 2, and --show spots needs it" with scen
   })
 }
 
-// Route A up to mile `length`, with 15 mm allowed, and this snow from the start of 8 January.
-fn write_route_a(length: Str, hourly: [Int], reports: [Str]) {
-  snow_rows: List<Text> =
-    List.filled_by(hourly.size, hour => "2027-01-08 0{hour}:00,Hill,{hourly[hour]}\n")
-  write_steady_storm(["A,north,0,{length},Hill,1,15"], 0, reports)
-  write_file("snow", "{snow.lines()[0]}\n{snow_rows.join("")}")
-}
-
 test "the plow that drove over the snow is named, and not those before it or behind the clearing"
     with scenarios {
-  with_tool(() => {
-    write_route_a(
-      "5",
-      [0, 10, 10],
-      [
-        "00:10,8,A,0,north,up",
-        "00:20,8,A,5,north,up",
-        "01:50,7,A,0,north,up",
-        "01:58,7,A,4,north,up",
-        "02:40,4,A,0,north,down",
-        "02:50,4,A,5,north,down",
-        "02:49,9,A,0,north,up",
-        "02:59,9,A,5,north,up",
-        "02:49,6,A,0,north,up",
-        "03:00,6,A,5,north,up",
-      ],
-    )
+  inputs = Inputs {
+    roads: roads_csv(["A,north,0,5,Hill,1,15"]),
+    snow: snow_csv([0, 10, 10]),
+    plows: plows_csv([
+      "00:10,8,A,0,north,up",
+      "00:20,8,A,5,north,up",
+      "01:50,7,A,0,north,up",
+      "01:58,7,A,4,north,up",
+      "02:40,4,A,0,north,down",
+      "02:50,4,A,5,north,down",
+      "02:49,9,A,0,north,up",
+      "02:59,9,A,5,north,up",
+      "02:49,6,A,0,north,up",
+      "03:00,6,A,5,north,up",
+    ]),
+  }
+
+  with_tool(inputs, () => {
     expect run_with("--show patches") == ranked_rows([
       "1,A,southbound,0,5,2027-01-08 02:33:01,2027-01-08 03:00:00,20,15,2.25,1,2.25,"
         + "No known pass at mile 2.4-2.5 during the storm.",
@@ -477,21 +463,22 @@ test "the plow that drove over the snow is named, and not those before it or beh
 }
 
 test "a truck 15 minutes behind the plow isn't named, but one a second later is" with scenarios {
-  with_tool(() => {
-    write_route_a(
-      "0.3",
-      [12, 12],
-      [
-        "00:10,4,A,0,north,down",
-        "00:13,4,A,0.3,north,down",
-        "00:25,9,A,0,north,up",
-        "00:28,9,A,0.3,north,up",
-        "00:30,4,A,0.3,south,down",
-        "00:33,4,A,0,south,down",
-        "00:45:01,9,A,0.3,south,up",
-        "00:48:01,9,A,0,south,up",
-      ],
-    )
+  inputs = Inputs {
+    roads: roads_csv(["A,north,0,0.3,Hill,1,15"]),
+    snow: snow_csv([12, 12]),
+    plows: plows_csv([
+      "00:10,4,A,0,north,down",
+      "00:13,4,A,0.3,north,down",
+      "00:25,9,A,0,north,up",
+      "00:28,9,A,0.3,north,up",
+      "00:30,4,A,0.3,south,down",
+      "00:33,4,A,0,south,down",
+      "00:45:01,9,A,0.3,south,up",
+      "00:48:01,9,A,0,south,up",
+    ]),
+  }
+
+  with_tool(inputs, () => {
     expect run_with("--show patches") == ranked_rows([
       "1,A,northbound,0,0.3,2027-01-08 01:27:31,2027-01-08 02:00:00,22,15,0.15,1,0.15,"
         + "No known pass at mile 0-0.1 from Fri 00:11 to the storm's end.",
@@ -508,19 +495,20 @@ test "reports within the limits by their exact times are joined, and then rounde
     + "A,northbound,0.1,0.2,2027-01-08 01:40:11,6,3\n"
     + "A,northbound,0.2,0.3,2027-01-08 01:40:21,6,3\n"
     + "A,southbound,0.288,0.3,2027-01-08 01:30:02,5,5\n"
-  with_tool(() => {
-    write_route_a(
-      "0.3",
-      [10, 10],
-      [
-        "01:00:00.01,4,A,0,north,down",
-        "01:00:01.99,4,A,0.025,north,down",
-        "01:30:01.01,5,A,0.3,south,down",
-        "01:30:01.99,5,A,0.288,south,down",
-        "01:40:00.5,6,A,0.1,north,down",
-        "01:40:20.5,6,A,0.3,north,down",
-      ],
-    )
+  inputs = Inputs {
+    roads: roads_csv(["A,north,0,0.3,Hill,1,15"]),
+    snow: snow_csv([10, 10]),
+    plows: plows_csv([
+      "01:00:00.01,4,A,0,north,down",
+      "01:00:01.99,4,A,0.025,north,down",
+      "01:30:01.01,5,A,0.3,south,down",
+      "01:30:01.99,5,A,0.288,south,down",
+      "01:40:00.5,6,A,0.1,north,down",
+      "01:40:20.5,6,A,0.3,north,down",
+    ]),
+  }
+
+  with_tool(inputs, () => {
     expect run_with("--show clearings") == CommandResult { stdout }
   })
 }
@@ -529,27 +517,33 @@ test "reports beyond a limit by a fraction of a second aren't joined" with scena
   stdout = clearings_header
     + "A,southbound,0.1,0.2,2027-01-08 01:30:01,6,5\n"
     + "A,southbound,0.2,0.3,2027-01-08 01:25:01,6,6\n"
-  with_tool(() => {
-    write_route_a(
-      "0.3",
-      [10, 10],
-      [
-        "01:00:00.9,4,A,0,north,down",
-        "01:00:02.0,4,A,0.044,north,down",
-        "01:00:00.0,5,A,0,north,down",
-        "01:10:00.9,5,A,0.3,north,down",
-        "01:20:00.9,6,A,0.3,south,down",
-        "01:30:00.9,6,A,0.1,south,down",
-      ],
-    )
+  inputs = Inputs {
+    roads: roads_csv(["A,north,0,0.3,Hill,1,15"]),
+    snow: snow_csv([10, 10]),
+    plows: plows_csv([
+      "01:00:00.9,4,A,0,north,down",
+      "01:00:02.0,4,A,0.044,north,down",
+      "01:00:00.0,5,A,0,north,down",
+      "01:10:00.9,5,A,0.3,north,down",
+      "01:20:00.9,6,A,0.3,south,down",
+      "01:30:00.9,6,A,0.1,south,down",
+    ]),
+  }
+
+  with_tool(inputs, () => {
     expect run_with("--show clearings") == CommandResult { stdout }
   })
 }
 
 test "a report a fraction of a second outside the hours is in the note" with scenarios {
-  stderr = "snowroads: note: plow reports outside the snowfall's hours: 1 of 2\n"
-  with_tool(() => {
-    write_route_a("0.3", [10], ["01:00:00.0,4,A,0,north,up", "01:00:00.1,5,A,0,north,up"])
+  stderr = "{hours_note}1 of 2\n"
+  inputs = Inputs {
+    roads: roads_csv(["A,north,0,0.3,Hill,1,15"]),
+    snow: snow_csv([10]),
+    plows: plows_csv(["01:00:00.0,4,A,0,north,up", "01:00:00.1,5,A,0,north,up"]),
+  }
+
+  with_tool(inputs, () => {
     expect run_with("--show clearings") == CommandResult { stdout: clearings_header, stderr }
   })
 }
@@ -580,10 +574,14 @@ test "a pass from another day cuts no stretch, but one that's partly in the hour
     A,southbound,0.25,0.3,10,20
 
     """
-  stderr = "snowroads: note: plow reports outside the snowfall's hours: 5 of 8\n"
-  with_tool(() => {
-    write_route_a("0.3", [10, 10], [])
-    write_file("plows", log)
+  stderr = "{hours_note}5 of 8\n"
+  inputs = Inputs {
+    roads: roads_csv(["A,north,0,0.3,Hill,1,15"]),
+    snow: snow_csv([10, 10]),
+    plows: log,
+  }
+
+  with_tool(inputs, () => {
     expect run_with("--show depths") == CommandResult { stdout, stderr }
     expect run_with("").stdout.contains(" · 8 plow reports · ")
   })
@@ -598,17 +596,19 @@ test "a pass from another day doesn't say which lane a plow began the storm in" 
     2027-01-08 00:29,4,A,0.1,north,down
     2027-01-08 00:30,4,A,0.2,north,down
     """
-  with_tool(() => {
-    write_route_a("0.3", [10], [])
-    write_file("plows", log)
+  inputs = Inputs {
+    roads: roads_csv(["A,north,0,0.3,Hill,1,15"]),
+    snow: snow_csv([10]),
+    plows: log,
+  }
+
+  with_tool(inputs, () => {
     expect run_with("--show clearings").stdout
       == "{clearings_header}A,northbound,0.1,0.2,2027-01-08 00:30:00,4,5\n"
   })
 }
 
-const skipped_note = "snowroads: note: skipped reports on other routes: "
-
-const fleet_export: List<Str> = [
+const fleet_export: List<Text> = [
   "00:10,7,Yard,,,",
   "00:20,7,,,,up",
   "00:30,7,CR 1,0,north,down",
@@ -622,8 +622,13 @@ test "a fleet's export is refused, unless its other routes are skipped and named
     + "CR 1,northbound,0,0.1,2027-01-08 00:31:00,7,29\n"
     + "CR 1,northbound,0.1,0.2,2027-01-08 00:32:00,7,28\n"
   stderr = "{skipped_note}Yard, (blank), US 10\n"
-  with_tool(() => {
-    write_short_storm(fleet_export)
+  inputs = Inputs {
+    roads: roads_csv(["CR 1,north,0,0.2,Hill,1,25"]),
+    snow: snow_csv([60]),
+    plows: plows_csv(fleet_export),
+  }
+
+  with_tool(inputs, () => {
     expect run_with("--show clearings --skip-other-routes") == CommandResult { stdout, stderr }
     expect run_with("--out saved --skip-other-routes") == CommandResult { stderr }
     expect read_file("saved")?.contains(" · 2 plow reports · ") == true
@@ -638,23 +643,28 @@ test "a fleet's export is refused, unless its other routes are skipped and named
 
 test "a misspelled route is skipped, and another plow's skipped reports end no pass"
     with scenarios {
-  stdout = ranked_rows([
+  rows: List<Text> = [
     "1,CR 1,southbound,0,0.2,2027-01-08 00:51:01,2027-01-08 02:00:00,60,25,0.23,1,0.23,"
       + "No known pass at mile 0-0.1 during the storm.",
     "2,CR 1,northbound,0,0.2,2027-01-08 01:31:01,2027-01-08 02:00:00,40,25,0.09,1,0.09,"
       + "No known pass at mile 0-0.1 from Fri 00:41 to the storm's end.",
-  ]).stdout
-  with_tool(() => {
-    write_steady_storm(["CR 1,north,0,0.2,Hill,1,25"], 2, [
+  ]
+  inputs = Inputs {
+    roads: roads_csv(["CR 1,north,0,0.2,Hill,1,25"]),
+    snow: snow_csv([30, 30]),
+    plows: plows_csv([
       "00:40,7,CR 1,0,north,down",
       "00:41,8,Main St,0.1,north,down",
       "00:42,7,CR 1,0.2,north,down",
       "00:43,8,Main St,0.3,north,down",
       "00:05,8,cr 1,0,south,down",
       "00:07,8,cr 1,0.2,south,down",
-    ])
+    ]),
+  }
+
+  with_tool(inputs, () => {
     expect run_with("--show patches --skip-other-routes")
-      == CommandResult { stdout, stderr: "{skipped_note}Main St, cr 1\n" }
+      == ranked_rows(rows, "{skipped_note}Main St, cr 1\n")
   })
 }
 
@@ -667,9 +677,13 @@ test "if every report is skipped, the roads are unplowed" with scenarios {
     CR 1,southbound,0.1,0.2,30,42
 
     """
-  with_tool(() => {
-    write_short_storm(["00:30,7,CR1,0,north,down", "00:32,7,CR1,0.2,north,down"])
-    write_file("snow", "{snow.lines()[0]}\n2027-01-08 00:00,Hill,30\n2027-01-08 01:00,Hill,12\n")
+  inputs = Inputs {
+    roads: roads_csv(["CR 1,north,0,0.2,Hill,1,25"]),
+    snow: snow_csv([30, 12]),
+    plows: plows_csv(["00:30,7,CR1,0,north,down", "00:32,7,CR1,0.2,north,down"]),
+  }
+
+  with_tool(inputs, () => {
     expect run_with("--show depths --skip-other-routes")
       == CommandResult { stdout, stderr: "{skipped_note}CR1\n" }
   })
@@ -684,24 +698,33 @@ test "the note about the hours comes second, and counts no skipped report" with 
     CR 1,southbound,0.1,0.2,60
 
     """
-  stderr =
-    "{skipped_note}Yard\n" + "snowroads: note: plow reports outside the snowfall's hours: 1 of 3\n"
-  with_tool(() => {
-    write_short_storm([
+  stderr = "{skipped_note}Yard\n{hours_note}1 of 3\n"
+  inputs = Inputs {
+    roads: roads_csv(["CR 1,north,0,0.2,Hill,1,25"]),
+    snow: snow_csv([60]),
+    plows: plows_csv([
       "00:30,7,CR 1,0,north,down",
       "00:32,7,CR 1,0.2,north,down",
       "02:00,7,CR 1,0.2,south,up",
       "03:00,7,Yard,,,",
       "04:00,7,Yard,,,",
-    ])
+    ]),
+  }
+
+  with_tool(inputs, () => {
     expect run_with("--show depths --skip-other-routes") == CommandResult { stdout, stderr }
   })
 }
 
 test "no pass is assumed across a plow's own skipped report" with scenarios {
   detour = each("00:31,7,Yard,,,", "00:31,7,,0.1,north,down", "00:30:00.5,7,cr 1,0.1,north,down")
-  with_tool(() => {
-    write_short_storm(["00:30,7,CR 1,0,north,down", "00:32,7,CR 1,0.2,north,down", detour])
+  inputs = Inputs {
+    roads: roads_csv(["CR 1,north,0,0.2,Hill,1,25"]),
+    snow: snow_csv([60]),
+    plows: plows_csv(["00:30,7,CR 1,0,north,down", "00:32,7,CR 1,0.2,north,down", detour]),
+  }
+
+  with_tool(inputs, () => {
     result = run_with("--show clearings --skip-other-routes")
     expect (result.exit_code, result.stdout) == (0, clearings_header)
   })
@@ -709,7 +732,7 @@ test "no pass is assumed across a plow's own skipped report" with scenarios {
 
 test "a plow that leaves and comes back within a minute keeps both passes, in any row order"
     with scenarios {
-  log: List<Str> = [
+  log: List<Text> = [
     "00:29,7,CR 1,0,north,down",
     "00:30,7,CR 1,0.05,north,down",
     "00:30,7,Yard,,,",
@@ -721,8 +744,13 @@ test "a plow that leaves and comes back within a minute keeps both passes, in an
   stdout = clearings_header
     + "CR 1,northbound,0,0.05,2027-01-08 00:30:00,7,30\n"
     + "CR 1,northbound,0.1,0.2,2027-01-08 00:32:00,7,28\n"
-  with_tool(() => {
-    write_short_storm(rows)
+  inputs = Inputs {
+    roads: roads_csv(["CR 1,north,0,0.2,Hill,1,25"]),
+    snow: snow_csv([60]),
+    plows: plows_csv(rows),
+  }
+
+  with_tool(inputs, () => {
     expect run_with("--show clearings --skip-other-routes")
       == CommandResult { stdout, stderr: "{skipped_note}Yard\n" }
   })
@@ -731,8 +759,13 @@ test "a plow that leaves and comes back within a minute keeps both passes, in an
 test "the note is one line, with every route in full" with scenarios {
   names: List<Text> = ["x".repeat(2000)] + List.filled_by(500, number => "Rue d'Été {number}")
   rows: List<Text> = (["Main\nSt"] + names).map(name => "00:30,7,\"{name}\",,,")
-  with_tool(() => {
-    write_short_storm(rows.map(row => row[..]))
+  inputs = Inputs {
+    roads: roads_csv(["CR 1,north,0,0.2,Hill,1,25"]),
+    snow: snow_csv([60]),
+    plows: plows_csv(rows),
+  }
+
+  with_tool(inputs, () => {
     expect run_with("--show clearings --skip-other-routes") == CommandResult {
       stdout: clearings_header,
       stderr: "{skipped_note}Main\\x0aSt, {names.join(", ")}\n",
@@ -741,21 +774,25 @@ test "the note is one line, with every route in full" with scenarios {
 }
 
 test "spots are found among skipped reports" with scenarios {
-  stdout = ranked_rows([
+  rows: List<Text> = [
     "1,CR 1,northbound,0.9,1,2027-01-08 01:45:46,2027-01-08 02:00:00,80,70,0.02,1,0.02,"
       + "No known pass at mile 0.9-1 during the storm. "
       + "Plow 7 cleared nearby mile 0.8-0.9 at Fri 00:59.",
-  ]).stdout
-  with_tool(() => {
-    write_steady_storm(["CR 1,north,0,1,Hill,1,70"], 2, [
+  ]
+  inputs = Inputs {
+    roads: roads_csv(["CR 1,north,0,1,Hill,1,70"]),
+    snow: snow_csv([40, 40]),
+    plows: plows_csv([
       "00:20,7,Yard,,,",
       "00:50,7,CR 1,0,north,down",
       "00:59,7,CR 1,0.9,north,down",
       "01:10,7,Yard,,,",
-    ])
-    write_file("snow", "{snow.lines()[0]}\n2027-01-08 00:00,Hill,40\n2027-01-08 01:00,Hill,40\n")
+    ]),
+  }
+
+  with_tool(inputs, () => {
     expect run_with("--show spots --spot-miles 0.5 --skip-other-routes")
-      == CommandResult { stdout, stderr: "{skipped_note}Yard\n" }
+      == ranked_rows(rows, "{skipped_note}Yard\n")
   })
 }
 
@@ -767,9 +804,13 @@ test "a bad time, or a mistake on a listed route, is refused and not skipped" wi
       `milepost must be from 0 to 10000, with at most three decimals, not ""`,
     ),
   )
-  with_tool(() => {
-    write_short_storm([])
-    write_file("plows", "{plows.lines()[0]}\n2027-01-08 00:10,7,Yard,,,\n{row}\n")
+  inputs = Inputs {
+    roads: roads_csv(["CR 1,north,0,0.2,Hill,1,25"]),
+    snow: snow_csv([60]),
+    plows: plows_csv(["00:10,7,Yard,,,"]) + "{row}\n",
+  }
+
+  with_tool(inputs, () => {
     expect run_with("--show depths --skip-other-routes") == refused(1, "plows: line 3: {reason}")
   })
 }
@@ -790,29 +831,24 @@ test "unused columns may share a name, in all three files" with scenarios {
     A,southbound,0.2,0.3,10,20
 
     """
-  with_tool(() => {
-    write_route_a("0.3", [10, 10], ["01:29,4,A,0,north,down", "01:30,4,A,0.2,north,down"])
-    for (file, names, cells) in [
-      ("roads", "ID,id", "1,2"),
-      ("snow", "flag,flag", ",x"),
-      ("plows", "Status,Status", "ok,ok"),
-    ] {
-      write_file(file, with_columns(read_file(file) else panic("it was written"), names, cells))
-    }
+  plows = plows_csv(["01:29,4,A,0,north,down", "01:30,4,A,0.2,north,down"])
+  inputs = Inputs {
+    roads: with_columns(roads_csv(["A,north,0,0.3,Hill,1,15"]), "ID,id", "1,2"),
+    snow: with_columns(snow_csv([10, 10]), "flag,flag", ",x"),
+    plows: with_columns(plows, "Status,Status", "ok,ok"),
+  }
 
-    expect run_with("--show depths") == CommandResult { stdout }
-  })
+  with_tool(inputs, () => { expect run_with("--show depths") == CommandResult { stdout } })
 }
 
 test "a needed column that's given twice is refused by name" with scenarios {
-  with_tool(() => {
-    write_file("plows", with_columns(plows, "blade", "up"))
+  with_tool(Inputs { ..sample(), plows: with_columns(sample().plows, "blade", "up") }, () => {
     expect run_with("--show depths") == refused(1, "plows: line 1: two columns are named blade")
   })
 }
 
 test "each kind of failure has its own exit code" with scenarios {
-  with_tool(() => {
+  with_tool(sample(), () => {
     expect run_command("roads plows snow") == refused(1, "plows: there's no column named hour")
     expect run_command("roads snow x") == refused(2, "x: no such file or folder")
     expect run_with("--max-gap-minutes 0").exit_code == 2
@@ -820,11 +856,9 @@ test "each kind of failure has its own exit code" with scenarios {
   })
 }
 
-// Writes a drawn storm's files, with each route's sections and each district's hours backward.
-fn write_storm(storm: Storm) {
-  var road_rows = "{roads.lines()[0]}\n"
-  var snow_rows = "{snow.lines()[0]}\n"
-  var plow_rows = "{plows.lines()[0]}\n"
+// A drawn storm's files, with each route's sections and each district's hours backward.
+fn inputs_of(storm: Storm) -> Inputs {
+  var road_rows = roads_csv([]), snow_rows = snow_csv([]), plow_rows = plows_csv([])
   for route in storm.routes {
     for _, section in reverse route.sections {
       road_rows.add(
@@ -853,9 +887,7 @@ fn write_storm(storm: Storm) {
     plow_rows.add("{mile(report.milepost)},{heading_of(storm, report.lane)},{report.blade.name}\n")
   }
 
-  write_file("roads", road_rows)
-  write_file("snow", snow_rows)
-  write_file("plows", plow_rows)
+  Inputs { roads: road_rows, snow: snow_rows, plows: plow_rows }
 }
 
 // Other tests compare these same calls with the model.
@@ -886,16 +918,11 @@ test "a drawn storm's files give the storm's chart, tables and counts" (seed: Se
     stderr.add("{skipped_note}{names.join(", ")}\n")
   }
 
-  if strays > 0 {
-    stderr.add(
-      "snowroads: note: plow reports outside the snowfall's hours: {strays} of {counted.size}\n"
-    )
-  }
+  if strays > 0 { stderr.add("{hours_note}{strays} of {counted.size}\n") }
 
   expect views[0].1.contains(" · {counted.size} plow report")
 
-  with_tool(() => {
-    write_storm(storm)
+  with_tool(inputs_of(storm), () => {
     for (view, output) in views {
       options = "--show {view} --max-gap-minutes 5 --max-gap-miles 0.2"
       expect run_with("{options} --skip-other-routes") == CommandResult { stdout: output, stderr }
@@ -928,6 +955,7 @@ table OddCell | text: Str {
 }
 
 test "with any one cell replaced, the input is charted or refused" {
+  Inputs { roads, snow, plows } = sample()
   for odd in OddCell.all {
     for file, text in [roads, snow, plows] {
       for line_index, line in text.lines() {
