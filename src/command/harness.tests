@@ -1,4 +1,4 @@
-// Runs the real main on a simulated machine, for the tests in this folder.
+// Runs the real main on a simulated machine, for main.tests and the tests in this folder.
 import server/scenarios { CommandResult, run_command }
 import ../main
 

@@ -1,0 +1,31 @@
+// How the command orders the reports of a file that has its newest first.
+import server/scenarios { CommandResult }
+import ./harness { Inputs, as_lines, clearings_header, run_with, sample, with_tool }
+
+// Expects the clearings that a plow makes with these reports, which are given oldest first.
+fn expect_newest_first(reports: [Str], clearings: [Text]) {
+  rows: List<Text> = reports.reversed().map(report => "A,7,2027-01-08 {report}")
+  plows = "route,plow,time,milepost,direction,blade\n{as_lines(rows)}"
+  with_tool(Inputs { ..sample(), plows }, () => {
+    expect run_with("--show clearings")
+      == CommandResult { stdout: clearings_header + as_lines(clearings) }
+  })
+}
+
+test "newest first, a raised blade isn't skipped for sharing its minute" with scenarios {
+  log = ["00:29,0,n,down", "00:30,0.05,n,up", "00:30,0.1,n,down", "00:31,0.2,n,down"]
+  expect_newest_first(log, ["A,northbound,0.1,0.2,2027-01-08 00:31:00,7,2"])
+}
+
+test "newest first, a turn within one minute loses neither pass" with scenarios {
+  log = ["00:29,0,n,down", "00:30,0.1,n,down", "00:30,0.1,s,down", "00:33,0,s,down"]
+  expect_newest_first(log, [
+    "A,northbound,0,0.1,2027-01-08 00:30:00,7,40",
+    "A,southbound,0,0.1,2027-01-08 00:33:00,7,39",
+  ])
+}
+
+test "newest first, a fraction of a second says when the blade rose" with scenarios {
+  log = ["00:29,0,n,down", "00:30:00.2,0.1,n,down", "00:30:00.7,0.1,n,up", "00:31,0.2,n,down"]
+  expect_newest_first(log, ["A,northbound,0,0.1,2027-01-08 00:30:01,7,40"])
+}
