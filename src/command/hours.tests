@@ -1,7 +1,8 @@
 // What the command does with reports from outside the storm's hours.
 import server/scenarios { CommandResult }
 import ./harness {
-  Inputs, clearings_header, hours_note, plows_csv, roads_csv, run_with, sample, snow_csv, with_tool,
+  Inputs, clearings_header, hours_note, plows_csv, ranked_rows, roads_csv, run_with, sample,
+  snow_csv, with_tool,
 }
 
 test "reports from another day get a note" with scenarios {
@@ -81,5 +82,63 @@ test "a pass from another day doesn't say which lane a plow began the storm in" 
   with_tool(inputs, () => {
     expect run_with("--show clearings").stdout
       == "{clearings_header}A,northbound,0.1,0.2,2027-01-08 00:30:00,4,5\n"
+  })
+}
+
+test "a silence that began before the storm is a gap like any other" with scenarios {
+  log = """
+    time,plow,route,milepost,direction,blade
+    2027-01-07 23:50,4,A,0,north,down
+    2027-01-08 00:40,4,A,0.2,north,down
+    """
+  inputs = Inputs {
+    roads: roads_csv(["A,north,0,0.2,Hill,1,15"]),
+    snow: snow_csv([12, 12]),
+    plows: log,
+  }
+
+  with_tool(inputs, () => {
+    expect run_with("--show patches") == ranked_rows(
+      [
+        "1,A,northbound,0,0.2,2027-01-08 01:17:31,2027-01-08 02:00:00,24,15,0.14,1,0.14,"
+          + "No known pass at mile 0-0.1 during the storm. "
+          + "Plow 4's reports are too far apart between mile 0 (7 Jan 2027 23:50) and mile 0.2 (Fri 00:40).",
+        "2,A,southbound,0,0.2,2027-01-08 01:17:31,2027-01-08 02:00:00,24,15,0.14,1,0.14,"
+          + "No known pass at mile 0-0.1 during the storm.",
+      ],
+      "{hours_note}1 of 2\n",
+    )
+  })
+}
+
+test "a clearing before the storm's first hour excuses no truck" with scenarios {
+  log = """
+    time,plow,route,milepost,direction,blade
+    2027-01-07 23:57,4,A,0,north,down
+    2027-01-07 23:59,4,A,0.2,north,down
+    2027-01-08 00:03,9,A,0,north,up
+    2027-01-08 00:05,9,A,0.2,north,up
+    2027-01-07 23:59,5,A,0.2,south,down
+    2027-01-08 00:01,5,A,0,south,down
+    2027-01-08 00:03,8,A,0.2,south,up
+    2027-01-08 00:05,8,A,0,south,up
+    """
+  inputs = Inputs {
+    roads: roads_csv(["A,north,0,0.2,Hill,1,15"]),
+    snow: snow_csv([12, 12]),
+    plows: log,
+  }
+
+  with_tool(inputs, () => {
+    expect run_with("--show patches") == ranked_rows(
+      [
+        "1,A,northbound,0,0.2,2027-01-08 01:17:31,2027-01-08 02:00:00,24,15,0.14,1,0.14,"
+          + "No known pass at mile 0-0.1 during the storm. "
+          + "Plow 9 had its blade up between mile 0 (Fri 00:03) and mile 0.2 (Fri 00:05).",
+        "2,A,southbound,0,0.2,2027-01-08 01:17:31,2027-01-08 02:00:00,24,15,0.14,1,0.14,"
+          + "No known pass at mile 0-0.1 from Fri 00:01 to the storm's end.",
+      ],
+      "{hours_note}3 of 8\n",
+    )
   })
 }

@@ -56,3 +56,34 @@ test "reports beyond a limit by a fraction of a second aren't joined" with scena
     expect run_with("--show clearings") == CommandResult { stdout }
   })
 }
+
+test "each option's limit is met exactly, and not passed" with scenarios {
+  stdout = clearings_header
+    + "A,northbound,0,0.1,2027-01-08 00:20:00,1,40\n"
+    + "A,northbound,0.2,0.3,2027-01-08 00:27:30,3,33\n"
+    + "A,northbound,0.3,0.4,2027-01-08 00:30:00,3,30\n"
+    + "A,southbound,0,0.1,2027-01-08 00:40:00,5,20\n"
+  inputs = Inputs {
+    roads: roads_csv(["A,north,0,0.4,Hill,1,15"]),
+    snow: snow_csv([60]),
+    plows: plows_csv([
+      "00:00,1,A,0,north,down",
+      "00:20,1,A,0.1,north,down",
+      "00:00,2,A,0.1,north,down",
+      "00:20:01,2,A,0.2,north,down",
+      "00:25,3,A,0.2,north,down",
+      "00:30,3,A,0.4,north,down",
+      "00:25,4,A,0.4,south,down",
+      "00:30,4,A,0.199,south,down",
+      "00:39:48,5,A,0.1,south,down",
+      "00:40,5,A,0,south,down",
+      "00:49:49,6,A,0.1,south,down",
+      "00:50,6,A,0,south,down",
+    ]),
+  }
+
+  with_tool(inputs, () => {
+    expect run_with("--show clearings --max-gap-minutes 20 --max-gap-miles 0.2 --max-mph 30")
+      == CommandResult { stdout }
+  })
+}

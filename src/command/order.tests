@@ -1,6 +1,8 @@
-// How the command orders the reports of a file that has its newest first.
+// How the command puts a plow's reports in order.
 import server/scenarios { CommandResult }
-import ./harness { Inputs, as_lines, clearings_header, run_with, sample, with_tool }
+import ./harness {
+  Inputs, as_lines, clearings_header, hours_note, roads_csv, run_with, sample, snow_csv, with_tool,
+}
 
 // Expects the clearings that a plow makes with these reports, which are given oldest first.
 fn expect_newest_first(reports: [Str], clearings: [Text]) {
@@ -28,4 +30,32 @@ test "newest first, a turn within one minute loses neither pass" with scenarios 
 test "newest first, a fraction of a second says when the blade rose" with scenarios {
   log = ["00:29,0,n,down", "00:30:00.2,0.1,n,down", "00:30:00.7,0.1,n,up", "00:31,0.2,n,down"]
   expect_newest_first(log, ["A,northbound,0,0.1,2027-01-08 00:30:01,7,40"])
+}
+
+test "at a tie in time, the lane that a plow was in comes first, unless that was long ago"
+    with scenarios {
+  log = """
+    time,plow,route,milepost,direction,blade
+    2027-01-08 00:09,4,A,0,north,down
+    2027-01-08 00:10,4,A,0.1,south,down
+    2027-01-08 00:10,4,A,0.1,north,down
+    2027-01-08 00:15,4,A,0,south,down
+    2026-12-20 09:00,5,A,0,north,down
+    2027-01-08 00:29,5,A,0.1,south,down
+    2027-01-08 00:29,5,A,0.1,north,down
+    2027-01-08 00:30,5,A,0.2,north,down
+    """
+  stdout = clearings_header
+    + "A,northbound,0,0.1,2027-01-08 00:10:00,4,10\n"
+    + "A,northbound,0.1,0.2,2027-01-08 00:30:00,5,6\n"
+    + "A,southbound,0,0.1,2027-01-08 00:15:00,4,9\n"
+  inputs = Inputs {
+    roads: roads_csv(["A,north,0,0.2,Hill,1,15"]),
+    snow: snow_csv([12]),
+    plows: log,
+  }
+
+  with_tool(inputs, () => {
+    expect run_with("--show clearings") == CommandResult { stdout, stderr: "{hours_note}1 of 8\n" }
+  })
 }
