@@ -1,4 +1,4 @@
-import ./fixtures { report, section, southbound, storm_of, usual_limits }
+import ./fixtures { report, report_at, section, southbound, storm_of, usual_limits }
 import ./history { reconstruct }
 import ./patches { ranking_of }
 
@@ -87,12 +87,8 @@ test "a raised blade isn't blamed if it was elsewhere, or before the snow" {
 
 // Whether a truck is blamed that drives from mile 0 to `milepost`, after these reports.
 fn is_blamed(log: [Report], start: Int, end: Int, milepost: Int = 100) -> Bool {
-  explanations(
-    log + [
-      Report { ..report(0, 0, :up, plow: "9"), time: start },
-      Report { ..report(0, milepost, :up, plow: "9"), time: end },
-    ]
-  ).any(why => why.contains("Plow 9"))
+  truck = [report_at(start, 0, :up, plow: "9"), report_at(end, milepost, :up, plow: "9")]
+  explanations(log + truck).any(why => why.contains("Plow 9"))
 }
 
 test "a truck is judged as it leaves a stretch, or at a second report from inside it" {

@@ -1,9 +1,9 @@
-// Helpers that the tests share. Their times are in minutes, and their mileposts in thousandths.
+// Helpers that the tests share. Their mileposts are in thousandths of a mile.
 import ./reports { Blade, GapLimits, Report }
 import ./snowfall { HourlyMm, Snowfall }
 import ./stamp { Stamp }
 import ./storm { District, Priority, Route, Section, Storm }
-import ./units { Lane, Milepost, Span }
+import ./units { Lane, Milepost, Nanos, Second, Span }
 
 pub const northbound = Lane { route: 0, direction: :rising }
 pub const southbound = Lane { route: 0, direction: :falling }
@@ -16,7 +16,24 @@ pub fn report(
   lane: Lane = northbound,
   plow: Str = "7",
 ) -> Report {
-  Report { plow, time: minute * 60, lane, milepost, blade }
+  report_at(minute * 60, milepost, blade, lane, plow)
+}
+
+// The same, for a report that isn't on a whole minute.
+pub fn report_at(
+  second: Second,
+  milepost: Milepost,
+  blade: Blade = :down,
+  lane: Lane = northbound,
+  plow: Str = "7",
+  nanos: Nanos = 0,
+) -> Report {
+  Report { plow, time: second, nanos, lane, milepost, blade }
+}
+
+// The two reports of a northbound pass that takes a minute, and ends at `second`.
+pub fn pass_ending(second: Second, from: Milepost, to: Milepost, plow: Str = "7") -> List<Report> {
+  [report_at(second - 60, from, plow: plow), report_at(second, to, plow: plow)]
 }
 
 pub fn section(

@@ -1,16 +1,8 @@
-import ./fixtures { report, section, southbound, storm_of, usual_limits }
+import ./fixtures { pass_ending, report, section, southbound, storm_of, usual_limits }
 import ./history { reconstruct }
 import ./reports { Report }
 import ./storm { Section }
 import ./units { Milepost }
-
-// A pass of one minute that ends at `second`.
-fn pass(second: Int, from: Milepost, to: Milepost, plow: Str = "7") -> List<Report> {
-  [
-    Report { ..report(0, from, plow: plow), time: second - 60 },
-    Report { ..report(0, to, plow: plow), time: second },
-  ]
-}
 
 // For the northbound stretch that begins at `low` and waits for a whole hour, this is where the
 // nearby stretch begins, and when and by whom it was cleared.
@@ -28,12 +20,12 @@ fn nearby(
 }
 
 test "a clearing is inside a wait only if it's more than 15 minutes from both ends" {
-  expect [900, 901, 2699, 2700].map(second => nearby(100, pass(second, 0, 100)) is not none)
+  expect [900, 901, 2699, 2700].map(second => nearby(100, pass_ending(second, 0, 100)) is not none)
     == [false, true, true, false]
 }
 
 test "the shared road has to be shorter than the limit, counting both ways" {
-  log = pass(1800, 0, 100) + pass(2000, 400, 500, "8")
+  log = pass_ending(1800, 0, 100) + pass_ending(2000, 400, 500, "8")
   low = each(100, 200, 300)
   expect nearby(low, log, 300, [section(0, 500)]) is none
   expect nearby(low, log, 301, [section(0, 500)]) == (0, 1800, "7")
@@ -46,19 +38,21 @@ test "a short lane that nobody plowed has no spot, even if the other direction w
 
 test "a gap between sections ends the shared road, and a clearing across it doesn't count" {
   sections = [section(0, 200), section(201, 3000)]
-  expect nearby(100, pass(1800, 0, 100), sections: sections) == (0, 1800, "7")
-  expect nearby(100, pass(1800, 201, 300), sections: sections) is none
+  expect nearby(100, pass_ending(1800, 0, 100), sections: sections) == (0, 1800, "7")
+  expect nearby(100, pass_ending(1800, 201, 300), sections: sections) is none
 }
 
 test "the shared road crosses a change of priority and allowed depth" {
   sections = [section(0, 200), section(200, 400, 2, 500)]
-  expect nearby(100, pass(1800, 0, 100), 300, sections) is none
-  expect nearby(100, pass(1800, 300, 400), 301, sections) == (300, 1800, "7")
+  expect nearby(100, pass_ending(1800, 0, 100), 300, sections) is none
+  expect nearby(100, pass_ending(1800, 300, 400), 301, sections) == (300, 1800, "7")
 }
 
 test "the earliest clearing inside is chosen, then the lower stretch's, then its first" {
-  expect nearby(100, pass(600, 0, 100) + pass(2000, 0, 100) + pass(1500, 200, 300, "8"))
-    == (200, 1500, "8")
-  expect nearby(100, pass(1500, 0, 100, "8") + pass(1500, 200, 300)) == (0, 1500, "8")
-  expect nearby(100, pass(1500, 0, 100, "8") + pass(1500, 0, 100)) == (0, 1500, "7")
+  expect nearby(
+    100,
+    pass_ending(600, 0, 100) + pass_ending(2000, 0, 100) + pass_ending(1500, 200, 300, "8"),
+  ) == (200, 1500, "8")
+  expect nearby(100, pass_ending(1500, 0, 100, "8") + pass_ending(1500, 200, 300)) == (0, 1500, "8")
+  expect nearby(100, pass_ending(1500, 0, 100, "8") + pass_ending(1500, 0, 100)) == (0, 1500, "7")
 }

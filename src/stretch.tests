@@ -1,15 +1,11 @@
-import ./fixtures { northbound, report, southbound, usual_limits }
+import ./fixtures { northbound, pass_ending, southbound, usual_limits }
 import ./passes { find_passes }
 import ./reports { Report }
 
 // The first tenth of a mile, which a northbound plow leaves at each of these times.
 fn plowed_at_seconds(times: [Int], lane: Lane = northbound) -> Stretch {
   var log = List<Report>()
-  for index, time in times {
-    log.push(Report { ..report(0, 0, plow: "{index}"), time: time - 60 })
-    log.push(Report { ..report(0, 100, plow: "{index}"), time })
-  }
-
+  for index, time in times { log.append(pass_ending(time, 0, 100, "{index}")) }
   stretches_of(lane, [Span { low: 0, high: 100 }], find_passes(log, usual_limits))[0]
 }
 
