@@ -1,5 +1,6 @@
 // One short piece of one lane: when it was cleared, and how deep the snow on it was.
-import ./passes { Pass, far_end }
+import ./passes { Pass, arrives, far_end, is_between }
+import ./reports { Report, instant }
 import ./snowfall { Snowfall, lands_one_at_a_time, never_shrinks }
 import ./units { Lane, Period, Second, Span }
 
@@ -323,4 +324,38 @@ pub fn Stretch.deeper_than(self, snowfall: Snowfall, mm: Int) -> List<Period> {
   }
 
   periods
+}
+
+// Each of the next three has an exact claim as its premise, and a weaker one as its conclusion.
+
+pub proof fn covers_is_between(before: Report, after: Report, milepost: Int, time: Int) {
+  require arrives(before, after, milepost, time), instant(before) < instant(after)
+  claim is_between(before, after, time)
+}
+
+pub proof fn covers_was_near(pass: Pass, milepost: Int, time: Int) {
+  require pass.reaches(milepost, time)
+  claim pass.was_near(milepost, time)
+
+  spec log = pass.reports
+  prove every i in 1..log.size {
+    if arrives(log[i - 1], log[i], milepost, time) { is_between(log[i - 1], log[i], time) }
+  } by {
+    covers_is_between(log[i - 1], log[i], milepost, time)
+  }
+}
+
+pub proof fn covers_accounts_for(stretch: Stretch, passes: [Pass], clearing: Clearing) {
+  require stretch.is_cleared_by(passes), stretch.clearings.has(clearing)
+  claim any pass in passes {
+    accounts_for(pass, stretch.lane, stretch.span, clearing.time)
+  }
+
+  prove every pass in passes {
+    if is_made_by(clearing, pass, stretch.lane, stretch.span) {
+      accounts_for(pass, stretch.lane, stretch.span, clearing.time)
+    }
+  } by {
+    covers_was_near(pass, far_end(stretch.span, stretch.lane), clearing.time)
+  }
 }
