@@ -231,7 +231,6 @@ pub spec fn Pass.traveled(self, lane: Lane, span: Span) -> Bool {
 // Returns when the plow left `span`, or none unless it plowed all of it.
 pub fn Pass.clears(self, lane: Lane, span: Span) -> Second? {
   claim (result is not none) == @traveled(lane, span)
-  claim if result is some(time) { @was_near(far_end(span, lane), time) }
   claim every time: Second {
     (result == time) == (@traveled(lane, span) and @reaches(far_end(span, lane), time))
   }
@@ -287,20 +286,6 @@ pub spec fn far_end(span: Span, lane: Lane) -> Int {
   if lane.direction == :rising { span.high } else { span.low }
 }
 
-// Whether `time` is after one report, and no later than the next when that's rounded up.
-pub spec fn is_between(before: Report, after: Report, time: Int) -> Bool {
-  instant(before) < time * 1_000_000_000 < instant(after) + 1_000_000_000
-}
-
-// Whether `time` is between the reports on either side of `milepost`.
-pub spec fn Pass.was_near(self, milepost: Int, time: Int) -> Bool {
-  any i in 1..@reports.size {
-    is_between(@reports[i - 1], @reports[i], time)
-      and min(@reports[i - 1].milepost, @reports[i].milepost) <= milepost
-      and milepost <= max(@reports[i - 1].milepost, @reports[i].milepost)
-  }
-}
-
 // Whether a plow that drove steadily between two reports got to `milepost` by `time`, and wasn't
 // there a second earlier.
 pub spec fn arrives(before: Report, after: Report, milepost: Int, time: Int) -> Bool {
@@ -320,7 +305,6 @@ pub spec fn Pass.reaches(self, milepost: Int, time: Int) -> Bool {
 pub fn arrival(before: Report, after: Report, milepost: Milepost) -> Second {
   require before.exact_time() <= after.exact_time()
   require 0 < before.distance_to(milepost) <= before.distance_to(after.milepost)
-  claim if instant(before) < instant(after) { is_between(before, after, result) }
   claim arrives(before, after, milepost, result)
 
   (start, end) = (before.exact_time(), after.exact_time())

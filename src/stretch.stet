@@ -1,6 +1,5 @@
 // One short piece of one lane: when it was cleared, and how deep the snow on it was.
-import ./passes { Pass, arrives, far_end, is_between }
-import ./reports { Report, instant }
+import ./passes { Pass, far_end }
 import ./snowfall { Snowfall, lands_one_at_a_time, never_shrinks }
 import ./units { Lane, Period, Second, Span }
 
@@ -17,11 +16,6 @@ pub type Stretch {
   claim every i in 0..@clearings.size {
     every j in i..@clearings.size { @clearings[i].time <= @clearings[j].time }
   }
-
-// Whether `pass` drove all of `span` in this lane, and was leaving it around `time`.
-pub spec fn accounts_for(pass: Pass, lane: Lane, span: Span, time: Int) -> Bool {
-  pass.traveled(lane, span) and pass.was_near(far_end(span, lane), time)
-}
 
 // Whether `clearing` names the plow of `pass`, and the second at which it had driven all of `span`.
 pub spec fn is_made_by(clearing: Clearing, pass: Pass, lane: Lane, span: Span) -> Bool {
@@ -45,12 +39,6 @@ pub fn stretches_of(lane: Lane, spans: [Span], passes: [Pass]) -> List<Stretch> 
   claim every stretch in result { stretch.is_cleared_by(passes) }
   claim every stretch in result {
     stretch.clearings.size == passes.count(pass => pass.traveled(lane, stretch.span))
-  }
-
-  claim every stretch in result {
-    every clearing in stretch.clearings {
-      any pass in passes { accounts_for(pass, lane, stretch.span, clearing.time) }
-    }
   }
 
   var cleared = List.filled(spans.size, List<Clearing>())
@@ -91,11 +79,9 @@ pub fn stretches_of(lane: Lane, spans: [Span], passes: [Pass]) -> List<Stretch> 
 // Whether `clearings` has one for each of `passes` that drove `span`, in any order, and no others.
 spec fn are_made_by(clearings: [Clearing], passes: [Pass], lane: Lane, span: Span) -> Bool {
   opaque
-  clearings.size == passes.count(pass => pass.traveled(lane, span))
-    and clearings.all(each => passes.any(pass => accounts_for(pass, lane, span, each.time)))
-    and every clearing: Clearing {
-      clearings.count_of(clearing) == passes.count(pass => is_made_by(clearing, pass, lane, span))
-    }
+  clearings.size == passes.count(pass => pass.traveled(lane, span)) and every clearing: Clearing {
+    clearings.count_of(clearing) == passes.count(pass => is_made_by(clearing, pass, lane, span))
+  }
 }
 
 proof fn adds_nothing(clearings: [Clearing], passes: [Pass], at: Int, lane: Lane, span: Span) {
@@ -112,7 +98,7 @@ proof fn adds_one(
   lane: Lane,
   span: Span,
 ) {
-  require 0 <= at < passes.size, accounts_for(passes[at], lane, span, added.time)
+  require 0 <= at < passes.size
   require every other: Clearing {
     is_made_by(other, passes[at], lane, span) == (other == added)
   }
@@ -324,38 +310,4 @@ pub fn Stretch.deeper_than(self, snowfall: Snowfall, mm: Int) -> List<Period> {
   }
 
   periods
-}
-
-// Each of the next three has an exact claim as its premise, and a weaker one as its conclusion.
-
-pub proof fn covers_is_between(before: Report, after: Report, milepost: Int, time: Int) {
-  require arrives(before, after, milepost, time), instant(before) < instant(after)
-  claim is_between(before, after, time)
-}
-
-pub proof fn covers_was_near(pass: Pass, milepost: Int, time: Int) {
-  require pass.reaches(milepost, time)
-  claim pass.was_near(milepost, time)
-
-  spec log = pass.reports
-  prove every i in 1..log.size {
-    if arrives(log[i - 1], log[i], milepost, time) { is_between(log[i - 1], log[i], time) }
-  } by {
-    covers_is_between(log[i - 1], log[i], milepost, time)
-  }
-}
-
-pub proof fn covers_accounts_for(stretch: Stretch, passes: [Pass], clearing: Clearing) {
-  require stretch.is_cleared_by(passes), stretch.clearings.has(clearing)
-  claim any pass in passes {
-    accounts_for(pass, stretch.lane, stretch.span, clearing.time)
-  }
-
-  prove every pass in passes {
-    if is_made_by(clearing, pass, stretch.lane, stretch.span) {
-      accounts_for(pass, stretch.lane, stretch.span, clearing.time)
-    }
-  } by {
-    covers_was_near(pass, far_end(stretch.span, stretch.lane), clearing.time)
-  }
 }
