@@ -140,5 +140,5 @@ fn describe_miss(storm: Storm, miss: Miss) -> Text {
 }
 
 fn describe_report(storm: Storm, report: Report) -> Text {
-  "mile {miles_text(report.milepost)} ({storm.clock(report.time)})"
+  "mile {miles_text(report.milepost)} ({storm.clock(report.time.second)})"
 }

@@ -1,11 +1,11 @@
 // Draws small counties and their storms, for the tests that compare the program with a model.
 import random
-import ./fixtures { stamp_of }
+import ./fixtures { shifted, stamp_of }
 import ./reports { GapLimits, Report, skipped_report }
 import ./snowfall { HourlyMm, Snowfall }
 import ./spots { SpotLength }
 import ./storm { Compass, District, Route, Section, Storm }
-import ./units { Lane, Span }
+import ./units { ExactTime, Lane, Span }
 
 pub type Seed = Int where 0 <= it <= 1_000_000
 
@@ -58,8 +58,8 @@ fn add_detours(edit rng: random.Rng, edit storm: Storm) {
       name = ["Yard", "", "cr 0"][rng.below(3)]
       storm.other_routes.push_unique(name)
       other = storm.other_routes.find(name) else panic("it was just added")
-      time = report.time + pick(edit rng, [-20, -1, 0, 0, 0, 1, 20])
-      rows.push(skipped_report(report.plow, time, report.nanos, storm.routes.size + other))
+      time = shifted(report.time, pick(edit rng, [-20, -1, 0, 0, 0, 1, 20]))
+      rows.push(skipped_report(report.plow, time, storm.routes.size + other))
     }
 
     rows.swap(at, rng.between(at, min(at + 1, rows.size - 1)))
@@ -80,7 +80,7 @@ pub fn drawn_flurry(seed: Seed) -> Storm {
     }),
     reports: storm.reports.map(report => Report {
       ..report,
-      time: report.time - (storm.hours - 1) * 1800,
+      time: shifted(report.time, -(storm.hours - 1) * 1800),
     }),
   }
 }
@@ -123,14 +123,15 @@ fn wander(
   storm_end: Int,
   has_fractions: Bool,
 ) -> List<Report> {
-  var log = List<Report>(), time = rng.below(1200) - 600, milepost = 50 * rng.below(9)
-  var lane = Lane { route: rng.below(routes), direction: :rising }, is_up = false, nanos = 0
-  while time < storm_end + 300 {
-    time += pick(edit rng, [0, 1, 9, 45, 170, 300, 300, 301, 700])
+  var log = List<Report>(), time = ExactTime { second: rng.below(1200) - 600 }
+  var milepost = 50 * rng.below(9), is_up = false
+  var lane = Lane { route: rng.below(routes), direction: :rising }
+  while time.second < storm_end + 300 {
+    time.second += pick(edit rng, [0, 1, 9, 45, 170, 300, 300, 301, 700])
 
     // These put many steps just past a limit, or just within it.
     if has_fractions and rng.below(2) == 0 {
-      nanos = pick(edit rng, [0, 1, 700_000_000, 999_999_999])
+      time.nanos = pick(edit rng, [0, 1, 700_000_000, 999_999_999])
     }
 
     is_rising = lane.direction == :rising
@@ -143,7 +144,7 @@ fn wander(
 
     if rng.below(10) == 0 { lane.route = rng.below(routes) }
     is_up = rng.below(if is_up { 2 } else { 8 }) == 0
-    report = Report { plow, time, nanos, lane, milepost, blade: if is_up { :up } else { :down } }
+    report = Report { plow, time, lane, milepost, blade: if is_up { :up } else { :down } }
     log.push(report)
 
     // Some rows are there again, and a few of those disagree about the blade.

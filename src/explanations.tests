@@ -20,7 +20,7 @@ fn Facts.clock(self, time: Int) -> Text {
 }
 
 fn Facts.place(self, report: Report) -> Text {
-  "mile {mile(report.milepost)} ({@clock(report.time)})"
+  "mile {mile(report.milepost)} ({@clock(report.time.second)})"
 }
 
 // When the snow of this spell began to pile up.

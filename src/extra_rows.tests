@@ -2,6 +2,7 @@
 import random
 import ./chart/page { draw_chart }
 import ./counties { Seed, drawn_storm, spot_lengths, tight_limits }
+import ./fixtures { shifted }
 import ./history { reconstruct }
 import ./patches { ranking_of }
 import ./reports { Report }
@@ -64,7 +65,7 @@ test "passes from other days change no stretch, clearing, depth or rank" (seed: 
   // The same plows drive the same roads, but stop and turn at other places.
   others = [-30, -1, 1].flat_map(day => storm.reports.map(report => Report {
     ..report,
-    time: report.time + day * 86_400,
+    time: shifted(report.time, day * 86_400),
     milepost: report.milepost + 40 + day,
   }))
 

@@ -3,7 +3,7 @@ import ./reports { Blade, GapLimits, Report }
 import ./snowfall { HourlyMm, Snowfall }
 import ./stamp { Stamp }
 import ./storm { District, Priority, Route, Section, Storm }
-import ./units { Lane, Milepost, Nanos, Second, Span }
+import ./units { ExactTime, Lane, Milepost, Nanos, Second, Span }
 
 pub const northbound = Lane { route: 0, direction: :rising }
 pub const southbound = Lane { route: 0, direction: :falling }
@@ -28,7 +28,11 @@ pub fn report_at(
   plow: Str = "7",
   nanos: Nanos = 0,
 ) -> Report {
-  Report { plow, time: second, nanos, lane, milepost, blade }
+  Report { plow, time: ExactTime { second, nanos }, lane, milepost, blade }
+}
+
+pub fn shifted(time: ExactTime, seconds: Int) -> ExactTime {
+  ExactTime { ..time, second: time.second + seconds }
 }
 
 // The two reports of a northbound pass that takes a minute, and ends at `second`.

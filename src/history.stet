@@ -32,7 +32,7 @@ pub fn Miss.leaves(self, span: Span) -> Second {
 
 // The road that a miss drove, from its first second through its last.
 fn Miss.block(self) -> Block {
-  Block { span: @span(), period: Period { start: @first.time, end: @last.time + 1 } }
+  Block { span: @span(), period: Period { start: @first.time.second, end: @last.time.second + 1 } }
 }
 
 // Misses that are close in the log are mostly close in road and time, so a search can skip a batch.

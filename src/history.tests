@@ -39,8 +39,8 @@ test "the misses in a block are those that a look at every miss finds" (minute: 
   }
 
   expect history.misses_in(block) == history.misses.filter(
-    miss => miss.first.time < start + 3000
-      and miss.last.time >= start
+    miss => miss.first.time.second < start + 3000
+      and miss.last.time.second >= start
       and miss.first.milepost < low + 5000
       and miss.last.milepost > low
   )

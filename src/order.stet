@@ -1,18 +1,18 @@
 // Finds what each plow sent, and in what order, however the rows are ordered or repeated.
-import ./reports { GapLimits, Report }
-import ./units { Lane, Second }
+import ./reports { GapLimits, Report, instant }
+import ./units { ExactTime, Lane }
 
 // Whether one plow sent both reports, and they show that `first` came first: it has the earlier
 // time, or the same time and a place further back in the same lane.
 pub spec fn comes_before(first: Report, second: Report) -> Bool {
   first.plow == second.plow
-    and if first.time == second.time and first.nanos == second.nanos {
+    and if first.time == second.time {
       first.lane == second.lane and match first.lane.direction {
         :rising => first.milepost < second.milepost
         :falling => first.milepost > second.milepost
       }
     } else {
-      first.time < second.time or (first.time == second.time and first.nanos < second.nanos)
+      instant(first) < instant(second)
     }
 }
 
@@ -52,20 +52,13 @@ fn in_travel_order(reports: [Report], limits: GapLimits) -> List<Report> {
   reports.sorted_by(report => (sent(report), turns.place_of(report), progress(report)))
 }
 
-spec fn time_and_place(report: Report) -> (Str, Int, Int, Int, Bool, Int) {
+spec fn time_and_place(report: Report) -> (Str, ExactTime, Int, Bool, Int) {
   lane = report.lane
-  (
-    report.plow[..],
-    report.time,
-    report.nanos,
-    lane.route,
-    lane.direction == :rising,
-    report.milepost,
-  )
+  (report.plow[..], report.time, lane.route, lane.direction == :rising, report.milepost)
 }
 
 // Who sent a report, and when.
-fn sent(report: Report) -> (Str, Second, Int) { (report.plow[..], report.time, report.nanos) }
+fn sent(report: Report) -> (Str, ExactTime) { (report.plow[..], report.time) }
 
 // This grows as a plow drives along its lane.
 fn progress(report: Report) -> Int {
@@ -74,10 +67,10 @@ fn progress(report: Report) -> Int {
 
 // For each time at which a plow reported from several lanes, those lanes in the order it drove
 // them.
-type Turns { lanes: Map<(Text, Second, Int), List<Lane>> }
+type Turns { lanes: Map<(Text, ExactTime), List<Lane>> }
 
 fn Turns.place_of(self, report: Report) -> Int {
-  lanes = @lanes.get((report.plow, report.time, report.nanos)) else return 0
+  lanes = @lanes.get((report.plow, report.time)) else return 0
   lanes.find(report.lane) else panic("a turn has all of its reports' lanes")
 }
 
@@ -94,7 +87,7 @@ fn find_turns(reports: [Report], limits: GapLimits) -> Turns {
         lanes.sort_by(lane => lane != last.lane)
       }
 
-      turns.lanes[(first.plow, first.time, first.nanos)] = lanes
+      turns.lanes[(first.plow, first.time)] = lanes
     }
 
     latest = Report { ..first, lane: lanes[lanes.size - 1] }
@@ -106,5 +99,5 @@ fn find_turns(reports: [Report], limits: GapLimits) -> Turns {
 // Whether `last` says which lane a plow was in when it sent `next`. One from before the storm
 // doesn't once it's too old to be joined, or another day's passes could change the storm's.
 fn tells_lane(last: Report, next: Report, limits: GapLimits) -> Bool {
-  last.plow == next.plow and (last.time >= 0 or not limits.is_too_late(last, next))
+  last.plow == next.plow and (last.time.second >= 0 or not limits.is_too_late(last, next))
 }

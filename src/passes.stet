@@ -303,11 +303,11 @@ pub spec fn Pass.reaches(self, milepost: Int, time: Int) -> Bool {
 
 // When a plow at a steady speed reached `milepost`. It's rounded up, so it's never early.
 pub fn arrival(before: Report, after: Report, milepost: Milepost) -> Second {
-  require before.exact_time() <= after.exact_time()
+  require before.time <= after.time
   require 0 < before.distance_to(milepost) <= before.distance_to(after.milepost)
   claim arrives(before, after, milepost, result)
 
-  (start, end) = (before.exact_time(), after.exact_time())
+  (start, end) = (before.time.in_nanos(), after.time.in_nanos())
   (part, leg) = (before.distance_to(milepost), before.distance_to(after.milepost))
   time = (start * leg + (end - start) * part).div_round(leg * nanos_per_second, :ceiling)
   Int(time else never)

@@ -7,7 +7,7 @@ import ./units { Direction, Lane }
 const billion = 1_000_000_000
 
 // A report's time in nanoseconds.
-pub fn exact_time(report: Report) -> Int { report.time * billion + report.nanos }
+pub fn exact_time(report: Report) -> Int { report.time.second * billion + report.time.nanos }
 
 // Two reports in a row from one plow.
 pub data Leg { from: Report, to: Report }
@@ -35,7 +35,7 @@ pub fn Leg.plows(self, lane: Lane) -> Bool {
 // The first second by which the plow had driven this far, or else had sent its second report.
 pub fn Leg.time_after(self, distance: Int) -> Int {
   (start, end) = (exact_time(@from), exact_time(@to))
-  var time: Int = @from.time
+  var time: Int = @from.time.second
   while (time * billion - start) * @miles() < (end - start) * min(distance, @miles()) { time += 1 }
   time
 }
@@ -154,7 +154,7 @@ fn as_driven(take left: List<Report>) -> List<Report> {
   while left.map(exact_time).min() is some(time) {
     earliest = left.filter(report => exact_time(report) == time)
     known = log.last_items(1).first_where(
-      last => last.time >= 0 or time - exact_time(last) <= tight_limits.seconds * billion
+      last => last.time.second >= 0 or time - exact_time(last) <= tight_limits.seconds * billion
     )
     lane = (earliest.first_where(report => known?.lane == report.lane) else earliest[0]).lane
     next = earliest

@@ -1,22 +1,14 @@
 // Plow reports, and what two of them in a row say about the road between.
-import ./units { Lane, Milepost, Nanos, Second, nanos_per_second, per_hour, per_mile }
+import ./units { ExactTime, Lane, Milepost, nanos_per_second, per_hour, per_mile }
 
 pub type Blade = up | down
 
-// `nanos` is the fraction of a second after `time`.
-pub data Report {
-  plow: Text,
-  time: Second,
-  nanos: Nanos = 0,
-  lane: Lane,
-  milepost: Milepost,
-  blade: Blade,
-}
+pub data Report { plow: Text, time: ExactTime, lane: Lane, milepost: Milepost, blade: Blade }
 
 // A report from a route that isn't charted. It only says that the plow was there, so all of a
 // route's are put at one place, and no two of them show any travel.
-pub fn skipped_report(plow: Str, time: Second, nanos: Nanos, route: Size) -> Report {
-  Report { plow, time, nanos, lane: Lane { route, direction: :rising }, milepost: 0, blade: :up }
+pub fn skipped_report(plow: Str, time: ExactTime, route: Size) -> Report {
+  Report { plow, time, lane: Lane { route, direction: :rising }, milepost: 0, blade: :up }
 }
 
 pub type Mph = Int where 1 <= it <= 1000
@@ -25,7 +17,7 @@ pub type Mph = Int where 1 <= it <= 1000
 pub data GapLimits { seconds: Int, distance: Milepost, mph: Mph }
 
 pub fn GapLimits.is_too_late(self, first: Report, second: Report) -> Bool {
-  second.exact_time() - first.exact_time() > i128(@seconds) * nanos_per_second
+  second.time.in_nanos() - first.time.in_nanos() > i128(@seconds) * nanos_per_second
 }
 
 pub type Link =
@@ -36,7 +28,9 @@ pub type Link =
   | plowed
 
 // A report's time in nanoseconds, for claims.
-pub spec fn instant(report: Report) -> Int { report.time * 1_000_000_000 + report.nanos }
+pub spec fn instant(report: Report) -> Int {
+  report.time.second * 1_000_000_000 + report.time.nanos
+}
 
 // The rule in the spec's words, for claims. It shares no code with `link`.
 pub spec fn shows_plowing(first: Report, second: Report, limits: GapLimits) -> Bool {
@@ -59,7 +53,7 @@ pub fn link(first: Report, second: Report, limits: GapLimits) -> Link {
   claim if result == :blade_moved { first.blade != second.blade }
 
   distance = first.distance_to(second.milepost)
-  nanos = second.exact_time() - first.exact_time()
+  nanos = second.time.in_nanos() - first.time.in_nanos()
   if first.plow != second.plow or first.lane != second.lane or distance <= 0 { return :no_travel }
 
   is_too_fast = i128(distance) * per_hour * nanos_per_second > nanos * limits.mph * per_mile
@@ -70,9 +64,6 @@ pub fn link(first: Report, second: Report, limits: GapLimits) -> Link {
   if first.blade != second.blade { return :blade_moved }
   if first.blade == :up { :blade_up } else { :plowed }
 }
-
-// In nanoseconds since the storm began. An Int would hold only 292 years of them.
-pub fn Report.exact_time(self) -> i128 { i128(@time) * nanos_per_second + @nanos }
 
 // How far ahead of the plow a milepost is. It's negative for one behind it.
 pub fn Report.distance_to(self, milepost: Milepost) -> Int {

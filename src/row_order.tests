@@ -8,6 +8,7 @@ import ./passes { find_passes }
 import ./replay { Leg, date_and_time, mile }
 import ./reports { Report }
 import ./storm { Route }
+import ./units { ExactTime }
 
 // How finely a plow's log tells the time.
 table Precision | tick_micros: Int | gaps_micros: [Int] {
@@ -38,14 +39,13 @@ fn drawn_trip(edit rng: random.Rng, precision: Precision) -> List<Logged> {
     shown = micros - micros % precision.tick_micros
     report = Report {
       plow: "7",
-      time: shown / 1_000_000,
-      nanos: shown % 1_000_000 * 1000,
+      time: ExactTime { second: shown / 1_000_000, nanos: shown % 1_000_000 * 1000 },
       lane,
       milepost,
       blade: if rng.below(4) == 0 { :up } else { :down },
     }
 
-    time = "{date_and_time(report.time)}.{(shown % 1_000_000).zero_pad(6)}"
+    time = "{date_and_time(report.time.second)}.{(shown % 1_000_000).zero_pad(6)}"
     compass = if lane.direction == :rising { "north" } else { "south" }
     row = "{time},7,{lane.route},{mile(milepost)},{compass},{report.blade.name}\n"
     trip.push(Logged { report, row })
@@ -61,7 +61,7 @@ fn plowing_in(log: [Report]) -> List<(Int, Int, Int, Int)> {
   for i in 1..log.size {
     (from, to) = (log[i - 1], log[i])
     if Leg { from, to }.plows(from.lane) {
-      legs.push((from.milepost, from.time, to.milepost, to.time))
+      legs.push((from.milepost, from.time.second, to.milepost, to.time.second))
     }
   }
 

@@ -1,10 +1,10 @@
 // Dates and times as the files write them.
 import zone
-import ./units { Nanos, Second, per_hour }
+import ./units { ExactTime, Nanos, Second, per_hour }
 
 // `wall` is what the clock showed, in whole seconds since 1970, and `nanos` is the fraction after
 // that. `offset` is the clock's seconds ahead of UTC.
-pub type Stamp { wall: Int, pub readonly nanos: Nanos, offset: Int? }
+pub type Stamp { wall: Int, nanos: Nanos, offset: Int? }
 
 // Reads an ISO 8601 date and time.
 pub fn Stamp.parse(text: Str) -> Stamp? {
@@ -26,13 +26,16 @@ pub fn Stamp.hour_of_day(self) -> Int { @wall.floor_div(per_hour).floor_mod(24) 
 
 pub fn Stamp.plus(self, seconds: Second) -> Stamp { Stamp { ..self, wall: @wall + seconds } }
 
-// Returns none if only one of the two has an offset, since they may be on different clocks.
-pub fn Stamp.seconds_since(self, start: Stamp) -> Second? {
-  match (@offset, start.offset) {
+// Counts from the whole second of `start`. Returns none if only one of the two has an offset, since
+// they may be on different clocks.
+pub fn Stamp.since(self, start: Stamp) -> ExactTime? {
+  second = match (@offset, start.offset) {
     (none, none) => @wall - start.wall
     (some(own), some(other)) => (@wall - own) - (start.wall - other)
-    else => none
+    else => return none
   }
+
+  ExactTime { second, nanos: @nanos }
 }
 
 // What this stamp's clock shows `seconds` later, by a strftime pattern.

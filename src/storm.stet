@@ -47,7 +47,7 @@ pub fn Storm.end(self) -> Second { @hours * per_hour }
 
 // Whether any of the time from one report to another is within the storm's hours.
 pub fn Storm.overlaps(self, first: Report, last: Report) -> Bool {
-  last.exact_time() >= 0 and first.exact_time() <= i128(@end()) * nanos_per_second
+  last.time.in_nanos() >= 0 and first.time.in_nanos() <= i128(@end()) * nanos_per_second
 }
 
 // Such as "Fri 03:20", or "8 Jan 03:20" in a storm so long that a weekday could repeat. A report

@@ -17,8 +17,16 @@ pub fn miles_text(milepost: Milepost) -> Text {
 // Seconds since the storm's first hour began. The range holds any two four-digit years.
 pub type Second = Int where -400_000_000_000 <= it <= 400_000_000_000
 
-// The fraction of a second after a time.
+// A fraction of a second.
 pub type Nanos = Int where 0 <= it < nanos_per_second
+
+// A time to the nanosecond, as a plow reports it.
+pub data ExactTime { second: Second, nanos: Nanos = 0 }
+
+ExactTime is Ordered
+
+// Since the storm began. An Int would hold only 292 years of them.
+pub fn ExactTime.in_nanos(self) -> i128 { i128(@second) * nanos_per_second + @nanos }
 
 // The road between two mileposts.
 pub data Span { low: Milepost, high: Milepost } where low < high

@@ -2,6 +2,7 @@ import ../fixtures { report, section, southbound, stamp_of, storm_of, usual_limi
 import ../history { reconstruct }
 import ../patches { ranking_of }
 import ../reports { Blade, skipped_report }
+import ../units { ExactTime }
 import ./svg_reader { lines_of, tags_of }
 
 fn chart_of(storm: Storm, spot_length: SpotLength? = none) -> Text {
@@ -142,7 +143,8 @@ test "the title gives the UTC offset that the times are shown at" {
 
 test "a skipped report isn't drawn or counted, and the reports around it aren't joined" {
   (minute, first, second) = (each(32, 50), each(Blade.all), each(Blade.all))
-  reports = [report(30, 0, first), skipped_report("7", 31 * 60, 0, 1), report(minute, 200, second)]
+  skipped = skipped_report("7", ExactTime { second: 31 * 60 }, 1)
+  reports = [report(30, 0, first), skipped, report(minute, 200, second)]
   storm = Storm { ..storm_of([60], [section(0, 200)], reports), other_routes: ["Yard"] }
   unplowed = chart_of(storm_of([60], [section(0, 200)], []))
   expect chart_of(storm) == unplowed.replace(" · 0 plow reports", " · 2 plow reports")

@@ -71,7 +71,9 @@ fn shading(storm: Storm, history: LaneHistory, frame: Frame) -> List<Html> {
   layers
 }
 
-fn position(report: Report) -> Corner { Corner { time: report.time, milepost: report.milepost } }
+fn position(report: Report) -> Corner {
+  Corner { time: report.time.second, milepost: report.milepost }
+}
 
 // Reports that are too far apart get a dot each. A line between them would look like a pass.
 // A moved blade is pale beads with dark rims, which show on every shade.

@@ -214,9 +214,9 @@ fn Panel.shades_and_tracks(self) -> List<Tag> {
 
 fn Panel.line_of(self, leg: Leg) -> Line {
   Line {
-    x1: @x(leg.from.time),
+    x1: @x(leg.from.time.second),
     y1: @y(leg.from.milepost),
-    x2: @x(leg.to.time),
+    x2: @x(leg.to.time.second),
     y2: @y(leg.to.milepost),
   }
 }

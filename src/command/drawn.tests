@@ -32,7 +32,8 @@ fn inputs_of(storm: Storm) -> Inputs {
   }
 
   for index, report in storm.reports {
-    plow_rows.add("{date_and_time(report.time)}.{report.nanos.zero_pad(9)},{report.plow},")
+    time = report.time
+    plow_rows.add("{date_and_time(time.second)}.{time.nanos.zero_pad(9)},{report.plow},")
     if storm.other_routes.get(report.lane.route - storm.routes.size) is some(name) {
       plow_rows.add("{name},{[",,", "0.1,north,down", "-1.2345,NE,float"][index % 3]}\n")
       continue

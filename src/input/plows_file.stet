@@ -22,14 +22,12 @@ pub fn read_plows(text: Str, start: Stamp, routes: [Route], skip_other_routes: B
     invariant reports.all(report => report.lane.route < routes.size + others.size)
     invariant routes.all(route => not others.has(route.name))
 
-    stamp = row.stamp("time")
-    time = row.seconds_between(start, stamp)
+    time = row.time_between(start, row.stamp("time"))
     plow = row.name("plow")
     name = row.cell("route")
     if routes.find_where(each => each.name == name) is some(route) {
       reports.push(Report {
         time,
-        nanos: stamp.nanos,
         plow,
         lane: read_lane(row, routes, route),
         milepost: row.milepost("milepost"),
@@ -37,7 +35,7 @@ pub fn read_plows(text: Str, start: Stamp, routes: [Route], skip_other_routes: B
       })
     } else if skip_other_routes {
       route = routes.size + others.position_or_insert(name, ())
-      reports.push(skipped_report(plow, time, stamp.nanos, route))
+      reports.push(skipped_report(plow, time, route))
     } else {
       fail unknown_route(row, name)
     }

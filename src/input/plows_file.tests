@@ -1,4 +1,5 @@
 import ../fixtures { report, section, southbound, stamp_of }
+import ../units { ExactTime }
 
 fn plows_of(rows: Str, skip_other_routes: Bool = false) -> Plows {
   routes = [Route { name: "A", heading: :north, sections: [section(0, 1000)] }]
@@ -45,10 +46,10 @@ test "a skipped report keeps its plow, time and route, whatever else it says" {
     """
   expect plows_of(rows, true) == Plows {
     reports: [
-      skipped_report("7", 300, 0, 1),
-      skipped_report("8", 60, 500_000_000, 2),
+      skipped_report("7", ExactTime { second: 300 }, 1),
+      skipped_report("8", ExactTime { second: 60, nanos: 500_000_000 }, 2),
       report(2, 1000),
-      skipped_report("7", 180, 0, 1),
+      skipped_report("7", ExactTime { second: 180 }, 1),
     ],
     other_routes: ["a", ""],
   }

@@ -2,7 +2,7 @@
 import csv
 import ../stamp { Stamp }
 import ../storm { Compass }
-import ../units { Milepost, Miles, Second }
+import ../units { ExactTime, Milepost, Miles }
 
 pub data Invalid { line: Int?, reason: Text }
 
@@ -73,8 +73,8 @@ pub fn Row.stamp(self, column: Str) -> Stamp {
 }
 
 // How long after `start` one of this row's stamps is.
-pub fn Row.seconds_between(self, start: Stamp, stamp: Stamp) -> Second {
-  stamp.seconds_since(start)
+pub fn Row.time_between(self, start: Stamp, stamp: Stamp) -> ExactTime {
+  stamp.since(start)
     else fail @invalid("either every snowfall and plow time has a UTC offset, or none may")
 }
 

@@ -14,7 +14,7 @@ pub fn read_snowfall(text: Str) -> Storm {
     stamp = row.stamp("hour")
     origin = first_row else stamp
     first_row = origin
-    time = row.seconds_between(origin, stamp)
+    time = row.time_between(origin, stamp).second
     if not stamp.is_on_the_hour() or time % per_hour != 0 {
       fail row.invalid("hour must be on the hour")
     }
