@@ -128,7 +128,7 @@ pub fn reconstruct(storm: Storm, limits: GapLimits) -> List<LaneHistory> {
 
   log = log_of(storm.reports, limits)
   found = find_passes(log, limits)
-  all_passes = found.filter(pass => storm.overlaps(pass.start(), pass.finish()))
+  all_passes = found.filter(pass => storm.overlaps(pass.start().time, pass.finish().time))
   all_misses = find_misses(storm, log, limits)
   tallies = tally_by_lane(storm, log)
   proof order_and_repeats_dont_matter(found, log, storm.reports, limits, storm.end())
@@ -245,7 +245,7 @@ fn tally_by_lane(storm: Storm, log: [Report]) -> Map<Lane, Tally> {
   for report in log {
     edit tally = tallies.get_or_insert(report.lane, Tally {})
     tally.reports += 1
-    if not storm.overlaps(report, report) { tally.strays += 1 }
+    if not storm.includes(report.time) { tally.strays += 1 }
   }
 
   tallies
@@ -263,9 +263,10 @@ pub fn tally_of(lanes: [LaneHistory]) -> Tally {
 fn find_misses(storm: Storm, log: [Report], limits: GapLimits) -> List<Miss> {
   var misses = List<Miss>()
   for i in 1..log.size {
-    kind = link(log[i - 1], log[i], limits)
-    if kind is :blade_up | :blade_moved | :too_far_apart and storm.overlaps(log[i - 1], log[i]) {
-      misses.push(Miss { first: log[i - 1], last: log[i], link: kind })
+    (first, last) = (log[i - 1], log[i])
+    kind = link(first, last, limits)
+    if kind is :blade_up | :blade_moved | :too_far_apart and storm.overlaps(first.time, last.time) {
+      misses.push(Miss { first, last, link: kind })
     }
   }
 

@@ -99,5 +99,6 @@ fn find_turns(reports: [Report], limits: GapLimits) -> Turns {
 // Whether `last` says which lane a plow was in when it sent `next`. One from before the storm
 // doesn't once it's too old to be joined, or another day's passes could change the storm's.
 fn tells_lane(last: Report, next: Report, limits: GapLimits) -> Bool {
-  last.plow == next.plow and (last.time.second >= 0 or not limits.is_too_late(last, next))
+  is_stale = last.time.is_before_storm() and limits.is_too_late(last, next)
+  last.plow == next.plow and not is_stale
 }

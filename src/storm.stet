@@ -3,7 +3,7 @@ import ./reports { Report }
 import ./snowfall { Snowfall }
 import ./stamp { Stamp }
 import ./stretch { Stretch }
-import ./units { Lane, Second, Span, nanos_per_second, per_hour }
+import ./units { ExactTime, Lane, Second, Span, per_hour }
 
 pub type Compass = north | east | south | west
 
@@ -45,9 +45,16 @@ pub data Storm {
 
 pub fn Storm.end(self) -> Second { @hours * per_hour }
 
-// Whether any of the time from one report to another is within the storm's hours.
-pub fn Storm.overlaps(self, first: Report, last: Report) -> Bool {
-  last.time.in_nanos() >= 0 and first.time.in_nanos() <= i128(@end()) * nanos_per_second
+fn Storm.ended_before(self, time: ExactTime) -> Bool { ExactTime { second: @end() } < time }
+
+// The storm's hours include the instants when they begin and end.
+pub fn Storm.includes(self, time: ExactTime) -> Bool {
+  not time.is_before_storm() and not @ended_before(time)
+}
+
+// Whether any of the time from `first` to `last` is within the storm's hours.
+pub fn Storm.overlaps(self, first: ExactTime, last: ExactTime) -> Bool {
+  not last.is_before_storm() and not @ended_before(first)
 }
 
 // Such as "Fri 03:20", or "8 Jan 03:20" in a storm so long that a weekday could repeat. A report

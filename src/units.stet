@@ -28,6 +28,8 @@ ExactTime is Ordered
 // Since the storm began. An Int would hold only 292 years of them.
 pub fn ExactTime.in_nanos(self) -> i128 { i128(@second) * nanos_per_second + @nanos }
 
+pub fn ExactTime.is_before_storm(self) -> Bool { @second < 0 }
+
 // The road between two mileposts.
 pub data Span { low: Milepost, high: Milepost } where low < high
 
