@@ -1,6 +1,10 @@
 // Helpers that the tests share. Their mileposts are in thousandths of a mile.
+import ./chart/page { draw_chart }
+import ./history { reconstruct }
+import ./patches { ranking_of }
 import ./reports { Blade, GapLimits, Report }
 import ./snowfall { HourlyMm, Snowfall }
+import ./spots { SpotLength }
 import ./stamp { Stamp }
 import ./storm { District, Priority, Route, Section, Storm }
 import ./units { ExactTime, Lane, Milepost, Nanos, Second, Span }
@@ -60,4 +64,13 @@ pub fn storm_of(hourly: [HourlyMm], sections: [Section], reports: [Report]) -> S
     routes: [Route { name: "CR 1", heading: :north, sections }],
     reports,
   }
+}
+
+pub fn chart_of(
+  storm: Storm,
+  spot_length: SpotLength? = none,
+  limits: GapLimits = usual_limits,
+) -> Text {
+  lanes = reconstruct(storm, limits)
+  draw_chart(storm, limits, lanes, ranking_of(storm, lanes, spot_length))
 }

@@ -4,10 +4,7 @@ import io
 import system
 import ./chart/page { draw_chart }
 import ./history { Tally, reconstruct, tally_of }
-import ./input/plows_file { read_plows }
-import ./input/roads_file { read_roads }
-import ./input/rows { Invalid }
-import ./input/snowfall_file { read_snowfall }
+import ./input/storm_files { Input, InvalidInput, read_storm }
 import ./patches { ranking_of }
 import ./reports { GapLimits, Mph }
 import ./spots { SpotLength }
@@ -40,21 +37,25 @@ Options is cli.Cli {
 
 type Failure = bad_data(Text) | bad_file(Text) | lost_output(Text)
 
-fn load<T: Owned>(file: cli.File, parse: fn(Str) -> T fails Invalid) -> T {
-  text = io.read_text(file.path()) catch e { fail Failure.bad_file("{e.unquoted()}") }
-  parse(text) catch e { fail Failure.bad_data("{file.text()}: {e.message()}") }
+fn Options.file(self, input: Input) -> read cli.File {
+  match input {
+    :roads => @roads
+    :snowfall => @snowfall
+    :plows => @plows
+  }
+}
+
+fn read_input(file: cli.File) -> Text {
+  io.read_text(file.path()) catch e { fail Failure.bad_file("{e.unquoted()}") }
 }
 
 fn load_storm(options: Options) -> Storm {
-  var storm = load(options.snowfall, text => read_snowfall(text))
-  storm.routes = load(options.roads, text => read_roads(text, storm.districts))
-  plows = load(
-    options.plows,
-    text => read_plows(text, storm.start, storm.routes, options.skip_other_routes),
-  )
-  storm.reports = take plows.reports
-  storm.other_routes = take plows.other_routes
-  storm
+  read_storm(
+    options.skip_other_routes,
+    input => read_input(options.file(input)),
+  ) catch InvalidInput(e) {
+    fail Failure.bad_data("{options.file(e.input).text()}: {e.invalid.message()}")
+  }
 }
 
 fn refuse_to_overwrite_input(options: Options) {

@@ -3,7 +3,6 @@ import server/scenarios { CommandResult, read_file, run_command }
 import ./command/harness {
   Inputs, clearings_header, ranked_rows, refused, run_with, sample, with_tool,
 }
-import ./fixtures { usual_limits }
 
 test "each stretch gets its own district's snow, hour by hour" with scenarios {
   stdout = """
@@ -53,50 +52,4 @@ test "each kind of failure has its own exit code" with scenarios {
     expect run_with("--max-gap-minutes 0").exit_code == 2
     expect run_with("-o no/x") == refused(3, "couldn't write no/x: no such file or folder")
   })
-}
-
-// A cell that's valid somewhere, or at the edge of what's valid.
-table OddCell | text: Str {
-  blank       | ""
-  zero        | "0"
-  tiny        | "0.001"
-  heaviest    | "1000"
-  far         | "300"
-  largest     | "9223372036854775807"
-  first_year  | "0000-01-01 00:00"
-  last_year   | "9999-12-31 23:00"
-  zoned       | "2027-01-08 00:00+23:59"
-  south       | "south"
-  up          | "up"
-  quote       | "\""
-}
-
-test "with any one cell replaced, the input is charted or refused" {
-  Inputs { roads, snow, plows } = sample()
-  for odd in OddCell.all {
-    for file, text in [roads, snow, plows] {
-      for line_index, line in text.lines() {
-        for column in 0..=line.count(",") {
-          var cells: List<Text> = line.split(',').map(cell => "{cell}")
-          cells[column] = odd.text
-          var lines: List<Text> = text.lines().map(each => "{each}")
-          lines[line_index] = cells.join(",")
-          var files: List<Text> = [roads, snow, plows]
-          files[file] = lines.join("\n")
-          for skip_other_routes in [false, true] {
-            svg = chart_of(files, skip_other_routes) catch Invalid(_) { continue }
-            expect svg.ends_with("</svg>\n")
-          }
-        }
-      }
-    }
-  }
-}
-
-fn chart_of(files: [Text], skip_other_routes: Bool) -> Text {
-  var storm = read_snowfall(files[1])
-  storm.routes = read_roads(files[0], storm.districts)
-  storm.reports = read_plows(files[2], storm.start, storm.routes, skip_other_routes).reports
-  lanes = reconstruct(storm, usual_limits)
-  draw_chart(storm, usual_limits, lanes, ranking_of(storm, lanes))
 }

@@ -1,14 +1,7 @@
-import ../fixtures { report, section, southbound, stamp_of, storm_of, usual_limits }
-import ../history { reconstruct }
-import ../patches { ranking_of }
+import ../fixtures { chart_of, report, section, southbound, stamp_of, storm_of }
 import ../reports { Blade, skipped_report }
 import ../units { ExactTime }
 import ./svg_reader { lines_of, tags_of }
-
-fn chart_of(storm: Storm, spot_length: SpotLength? = none) -> Text {
-  lanes = reconstruct(storm, usual_limits)
-  draw_chart(storm, usual_limits, lanes, ranking_of(storm, lanes, spot_length))
-}
 
 test "a name can't add markup to the chart" {
   var storm = storm_of([60], [section(0, 100)], [])

@@ -1,5 +1,7 @@
 // Reads whole charts of drawn storms as a dispatcher would, and compares them with the model.
+import ../causes { explain }
 import ../counties { Seed, drawn_spot_length, drawn_storm, spot_lengths, tight_limits }
+import ../fixtures { chart_of }
 import ../history { reconstruct }
 import ../patches { ranking_of }
 import ../replay {
@@ -10,13 +12,10 @@ import ../snowfall { Snowfall }
 import ../spots { SpotLength }
 import ../storm { District, Storm }
 import ../units { Direction, Lane, Miles, Span }
-import ../causes { explain }
-import ./page { draw_chart }
 import ./svg_reader { Line, Tag, bands_of, filled_at, lines_of }
 
 fn read_chart(storm: Storm, spot_length: SpotLength? = none) -> List<List<Tag>> {
-  lanes = reconstruct(storm, tight_limits)
-  svg = draw_chart(storm, tight_limits, lanes, ranking_of(storm, lanes, spot_length))
+  svg = chart_of(storm, spot_length, tight_limits)
   expect svg.contains("path \{ fill-rule: evenodd }")
   bands_of(svg)
 }

@@ -1,12 +1,14 @@
 // Reads the hourly snowfall, which also says when the storm began and ended.
 import ../snowfall { HourlyMm, Snowfall }
 import ../stamp { Stamp }
-import ../storm { District, Storm }
+import ../storm { District }
 import ../units { Second, per_hour }
 import ./rows { Invalid, each_row }
 
-// Returns a storm that has no routes or reports yet.
-pub fn read_snowfall(text: Str) -> Storm {
+// These become the storm's fields.
+pub data Weather { start: Stamp, hours: Size, districts: List<District> }
+
+pub fn read_snowfall(text: Str) -> Weather {
   // Rows come in any order, so until the earliest is known, times count from the first row's.
   var first_row: Stamp? = none, earliest = 0, latest = 0
   var readings = Map<Text, Map<Int, HourlyMm>>()
@@ -50,5 +52,5 @@ pub fn read_snowfall(text: Str) -> Storm {
     districts.push(District { name, snowfall: Snowfall(hourly) })
   }
 
-  Storm { start, hours, districts, routes: [], reports: [] }
+  Weather { start, hours, districts }
 }

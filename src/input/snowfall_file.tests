@@ -4,12 +4,12 @@ fn refusal(rows: Str) -> Text {
 }
 
 test "rows and columns may be in any order, as a spreadsheet exports them" {
-  storm = read_snowfall(
+  weather = read_snowfall(
     "\u{feff}District, Snow_mm ,note,hour\r\nHill, 7 ,,2027-01-08 00:00\r\n,,,\r\n"
       + "Hill,3,windy,2027-01-07 23:00\r\n"
   )
-  expect storm.start.text_after(0) == "2027-01-07 23:00:00"
-  expect storm.districts.map(district => (district.name, district.snowfall.hourly))
+  expect weather.start.text_after(0) == "2027-01-07 23:00:00"
+  expect weather.districts.map(district => (district.name, district.snowfall.hourly))
     == [("Hill", [3, 7])]
 }
 
