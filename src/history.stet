@@ -1,16 +1,14 @@
 // Reconstructs when every stretch of every lane was cleared.
+import ./cuts { cut_route, tile }
 import ./order { log_of }
 import ./passes {
   Pass, arrival, find_passes, has_all_plowing, never_overlap, order_and_repeats_dont_matter,
   reach_storm,
 }
 import ./reports { GapLimits, Link, Report, link }
-import ./storm { Route, Section, Storm }
+import ./storm { Route, Storm }
 import ./stretch { Stretch, stretches_of }
-import ./units { Block, Lane, Milepost, Period, Second, Span, per_mile }
-
-// A plow takes about 12 seconds over this, so one time of clearing is right for all of it.
-const longest_stretch = per_mile / 10
+import ./units { Block, Lane, Period, Second, Span }
 
 // Two reports that show a plow moving along a lane, but don't count as plowing. `link` says why.
 pub data Miss { first: Report, last: Report, link: Link }
@@ -97,18 +95,6 @@ pub spec fn LaneHistory.follows_passes(self) -> Bool {
         and not (stretch.span.low < pass.finish().milepost < stretch.span.high)
     }
   }
-}
-
-// Whether `spans` cover each section once, in order, and none runs past a section's end.
-pub spec fn tile(spans: [Span], sections: [Section]) -> Bool {
-  opaque
-  spans.all(span => sections.any(section => section.span.holds(span)))
-    and sections.all(section => cover(spans, section.span))
-    and every i in 1..spans.size { spans[i - 1].high <= spans[i].low }
-}
-
-pub spec fn cover(spans: [Span], road: Span) -> Bool {
-  every milepost in road.low..road.high { spans.any(span => span.low <= milepost < span.high) }
 }
 
 pub spec fn LaneHistory.spans(self) -> [Span] { @stretches.map(stretch => stretch.span) }
@@ -214,28 +200,6 @@ fn lane_history(
   LaneHistory { lane, tally, passes, misses, miss_bounds: batch_bounds(misses), stretches }
 }
 
-fn cut_route(route: Route, pass_ends: [Milepost]) -> List<Span> {
-  require pass_ends.is_sorted()
-  claim tile(result, route.sections)
-  claim every span in result {
-    every end in pass_ends { not (span.low < end < span.high) }
-  }
-
-  var spans = List<Span>()
-  for at, section in route.sections {
-    invariant route.sections[..at].all(done => cover(spans, done.span))
-    invariant every i in 1..spans.size { spans[i - 1].high <= spans[i].low }
-    invariant (spans.size > 0) == (at > 0)
-    invariant if at > 0 {
-      spans[spans.size - 1].high == route.sections[at - 1].span.high
-    }
-
-    spans.append(cut(section.span, pass_ends))
-  }
-
-  spans
-}
-
 pub fn history_of(lanes: [LaneHistory], lane: Lane) -> read LaneHistory {
   lanes.first_where(history => history.lane == lane) else panic("every lane has a history")
 }
@@ -271,27 +235,4 @@ fn find_misses(storm: Storm, log: [Report], limits: GapLimits) -> List<Miss> {
   }
 
   misses
-}
-
-// Cuts the road at each tenth of a mile, and wherever a pass began or ended. So a pass covers
-// all of a stretch or none of it, and is never rounded to more or less than it was.
-fn cut(road: Span, pass_ends: [Milepost]) -> List<Span> {
-  require pass_ends.is_sorted()
-  claim result.size > 0 and result[0].low == road.low and result[result.size - 1].high == road.high
-  claim every i in 1..result.size { result[i - 1].high == result[i].low }
-  claim cover(result, road) and every span in result { road.holds(span) }
-  claim every span in result {
-    every end in pass_ends { not (span.low < end < span.high) }
-  }
-
-  var spans = List<Span>(), low = road.low
-  while low < road.high {
-    var high: Milepost = min((low + 1).round_up(longest_stretch), road.high)
-    next = pass_ends.partition_point(end => end <= low)
-    if pass_ends.get(next) is some(end) { high = min(high, end) }
-    spans.push(Span { low, high })
-    low = high
-  }
-
-  spans
 }
