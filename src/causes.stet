@@ -1,5 +1,6 @@
 // Says why a patch or a spot stayed buried, using only what the reports show.
-import ./history { LaneHistory, Miss, history_of }
+import ./history { LaneHistory, history_of }
+import ./misses { Miss }
 import ./overruns { Overrun }
 import ./patches { Patch, middle_by_area }
 import ./reports { Report }
@@ -77,7 +78,7 @@ fn misses_behind(storm: Storm, patch: Patch, history: LaneHistory) -> List<Miss>
   }
 
   by_stretch = patch.overruns.chunks_by(overrun => overrun.stretch)
-  history.misses_in(bounds).filter(miss => {
+  history.misses.overlapping(bounds).filter(miss => {
     span = miss.span()
     first = by_stretch.partition_point(overruns => overruns[0].block.span.high <= span.low)
     end = by_stretch.partition_point(overruns => overruns[0].block.span.low < span.high)

@@ -1,73 +1,25 @@
 // Reconstructs when every stretch of every lane was cleared.
 import ./cuts { cut_route, tile }
+import ./misses { Miss, Misses, find_misses }
 import ./order { log_of }
 import ./passes {
-  Pass, arrival, find_passes, has_all_plowing, never_overlap, order_and_repeats_dont_matter,
-  reach_storm,
+  Pass, find_passes, has_all_plowing, never_overlap, order_and_repeats_dont_matter, reach_storm,
 }
-import ./reports { GapLimits, Link, Report, link }
+import ./reports { GapLimits, Report }
 import ./storm { Route, Storm }
 import ./stretch { Stretch, stretches_of }
-import ./units { Block, Lane, Period, Second, Span }
-
-// Two reports that show a plow moving along a lane, but don't count as plowing. `link` says why.
-pub data Miss { first: Report, last: Report, link: Link }
-
-pub fn Miss.span(self) -> Span {
-  Span { low: min(@first.milepost, @last.milepost), high: max(@first.milepost, @last.milepost) }
-}
-
-// When the truck left a span that it drove on, or sent its second report if that's from inside it.
-// It's taken to keep a steady speed, which across a gap is only a guess.
-pub fn Miss.leaves(self, span: Span) -> Second {
-  exit = match @first.lane.direction {
-    :rising => min(span.high, @last.milepost)
-    :falling => max(span.low, @last.milepost)
-  }
-
-  arrival(@first, @last, exit)
-}
-
-// The road that a miss drove, from its first second through its last.
-fn Miss.block(self) -> Block {
-  Block { span: @span(), period: Period { start: @first.time.second, end: @last.time.second + 1 } }
-}
-
-// Misses that are close in the log are mostly close in road and time, so a search can skip a batch.
-const batch_size = 32
-
-fn batch_bounds(misses: [Miss]) -> List<Block> {
-  misses.chunks(batch_size).map(batch => {
-    var bounds = batch[0].block()
-    for miss in batch { bounds = bounds.hull(miss.block()) }
-    bounds
-  })
-}
+import ./units { Lane, Span }
 
 // How many reports count, and how many of those are outside the storm's hours.
 pub data Tally { reports: Int = 0, strays: Int = 0 }
 
-// The stretches are in order of milepost. `miss_bounds` encloses each batch of misses.
+// The stretches are in order of milepost.
 pub data LaneHistory {
   lane: Lane,
   tally: Tally,
   passes: List<Pass>,
-  misses: List<Miss>,
-  miss_bounds: List<Block>,
+  misses: Misses,
   stretches: List<Stretch>,
-}
-
-// The misses that were on some of the block's road during some of its time, in the log's order.
-pub fn LaneHistory.misses_in(self, block: Block) -> List<Miss> {
-  var found = List<Miss>()
-  for index, bounds in @miss_bounds {
-    if not bounds.overlaps(block) { continue }
-    for miss in @misses[index * batch_size..].first_items(batch_size) {
-      if miss.block().overlaps(block) { found.push(miss) }
-    }
-  }
-
-  found
 }
 
 // Whether the lane has all the passes that the reports show in it, even partly in the storm's
@@ -187,7 +139,7 @@ fn lane_history(
   claim tile(result.spans(), route.sections)
 
   passes = all_passes.filter(pass => pass.start().lane == lane)
-  misses = all_misses.filter(miss => miss.first.lane == lane)
+  misses = Misses(all_misses.filter(miss => miss.first.lane == lane))
   ends = passes.flat_map(pass => [pass.start().milepost, pass.finish().milepost]).sorted()
   prove every pass in passes {
     ends.has(pass.start().milepost) and ends.has(pass.finish().milepost)
@@ -197,7 +149,7 @@ fn lane_history(
   stretches = stretches_of(lane, spans, passes)
   prove stretches.map(stretch => stretch.span) == spans
   tally = tallies.get(lane) else Tally {}
-  LaneHistory { lane, tally, passes, misses, miss_bounds: batch_bounds(misses), stretches }
+  LaneHistory { lane, tally, passes, misses, stretches }
 }
 
 pub fn history_of(lanes: [LaneHistory], lane: Lane) -> read LaneHistory {
@@ -221,18 +173,4 @@ pub fn tally_of(lanes: [LaneHistory]) -> Tally {
     reports: lanes.sum(history => history.tally.reports),
     strays: lanes.sum(history => history.tally.strays),
   }
-}
-
-// One that's all outside the storm's hours would be off the chart, and can feed no patch.
-fn find_misses(storm: Storm, log: [Report], limits: GapLimits) -> List<Miss> {
-  var misses = List<Miss>()
-  for i in 1..log.size {
-    (first, last) = (log[i - 1], log[i])
-    kind = link(first, last, limits)
-    if kind is :blade_up | :blade_moved | :too_far_apart and storm.overlaps(first.time, last.time) {
-      misses.push(Miss { first, last, link: kind })
-    }
-  }
-
-  misses
 }

@@ -80,7 +80,7 @@ fn position(report: Report) -> Corner {
 fn tracks(history: LaneHistory, frame: Frame) -> Html {
   plowed = history.passes.map(pass => frame.path(pass.reports.map(position))).join("")
   var raised = "", moved = "", dots = List<Html>()
-  for miss in history.misses {
+  for miss in history.misses.all {
     ends = [position(miss.first), position(miss.last)]
     if miss.link == :blade_up {
       raised.add(frame.path(ends))
