@@ -5,7 +5,7 @@ import ./patches { ranking_of }
 // Explains each northbound patch, worst first.
 fn explanations(log: [Report]) -> List<Text> {
   storm = storm_of([60, 60], [section(0, 100)], log)
-  lanes = reconstruct(storm, usual_limits)
+  lanes = reconstruct(storm, usual_limits).lanes
   ranking_of(storm, lanes[..1]).patches.map(patch => explain(storm, lanes, patch).join(" "))
 }
 
@@ -127,7 +127,7 @@ test "a spot's last sentence is about the wait that its first one names" {
   // The spot has all of the road, but the clearing at 00:20 only stops the wait at mile 0.1-0.2.
   log = [report(19, 0), report(20, 100), report(59, 100, plow: "8"), report(60, 200, plow: "8")]
   storm = storm_of([60, 60], [section(0, 500)], log)
-  lanes = reconstruct(storm, usual_limits)
+  lanes = reconstruct(storm, usual_limits).lanes
   expect ranking_of(storm, lanes[..1], 500).spots.map(spot => explain(storm, lanes, spot)) == [
     [
       "No known pass at mile 0.2-0.3 during the storm.",

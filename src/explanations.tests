@@ -183,7 +183,7 @@ fn Facts.expect_true_and_complete(self, take said: List<Text>) {
 test "every sentence is true of the reports, and no cause is left out" (seed: Seed) {
   set_time_limit(120s)
   storm = drawn_storm(seed)
-  lanes = reconstruct(storm, tight_limits)
+  lanes = reconstruct(storm, tight_limits).lanes
   for spot_length in spot_lengths(seed) {
     model = replay(storm, spot_length)
     ranking = ranking_of(storm, lanes, spot_length)
@@ -244,7 +244,7 @@ test "no explanation denies a pass that the reports show, at any time" (seed: Se
   set_time_limit(120s)
   storm = drawn_flurry(seed)
   strips = replay(storm).strips
-  lanes = reconstruct(storm, tight_limits)
+  lanes = reconstruct(storm, tight_limits).lanes
   for patch in of_every_kind(storm, lanes, seed) {
     sentence = explain(storm, lanes, patch)[0]
     (_, some(words)) = sentence.trim_prefix("No known pass at mile ").trim_suffix(".").cut(' ')
@@ -258,7 +258,7 @@ test "each stretch that's named reached the depth that a reader would give it" (
   set_time_limit(120s)
   storm = drawn_storm(seed)
   strips = replay(storm).strips
-  lanes = reconstruct(storm, tight_limits)
+  lanes = reconstruct(storm, tight_limits).lanes
   for patch in of_every_kind(storm, lanes, seed) {
     said = explain(storm, lanes, patch)
 
@@ -283,7 +283,7 @@ test "the plow that a spot names did clear road that's nearby, while the spot wa
   set_time_limit(120s)
   storm = drawn_storm(seed)
   strips = replay(storm).strips
-  lanes = reconstruct(storm, tight_limits)
+  lanes = reconstruct(storm, tight_limits).lanes
   for spot in ranking_of(storm, lanes, drawn_spot_length(seed)).spots {
     said = explain(storm, lanes, spot)
     ["Plow", plow, "cleared", "nearby", "mile", miles, "at", day, time] = said[said.size
@@ -328,7 +328,7 @@ test "no truck is blamed if it crossed only bare or just-cleared road" (seed: Se
   set_time_limit(120s)
   storm = drawn_storm(seed)
   model = replay(storm)
-  lanes = reconstruct(storm, tight_limits)
+  lanes = reconstruct(storm, tight_limits).lanes
   for patch in of_every_kind(storm, lanes, seed) {
     strips = model.strips.filter(
       strip => strip.lane == patch.lane

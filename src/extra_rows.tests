@@ -13,7 +13,8 @@ import ./tables
 data Outputs { clearings: Text, depths: Text, rankings: List<Text> = [], charts: List<Text> = [] }
 
 fn outputs(storm: Storm, seed: Seed) -> Outputs {
-  lanes = reconstruct(storm, tight_limits)
+  reconstruction = reconstruct(storm, tight_limits)
+  lanes = reconstruction.lanes
   var made = Outputs {
     clearings: tables.clearings(storm, lanes),
     depths: tables.depths(storm, lanes),
@@ -23,7 +24,7 @@ fn outputs(storm: Storm, seed: Seed) -> Outputs {
     ranking = ranking_of(storm, lanes, spot_length)
     made.rankings.push(tables.ranking(storm, lanes, ranking.patches))
     made.rankings.push(tables.ranking(storm, lanes, ranking.spots))
-    made.charts.push(draw_chart(storm, tight_limits, lanes, ranking))
+    made.charts.push(draw_chart(storm, tight_limits, reconstruction, ranking))
   }
 
   made

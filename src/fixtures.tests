@@ -71,6 +71,6 @@ pub fn chart_of(
   spot_length: SpotLength? = none,
   limits: GapLimits = usual_limits,
 ) -> Text {
-  lanes = reconstruct(storm, limits)
-  draw_chart(storm, limits, lanes, ranking_of(storm, lanes, spot_length))
+  reconstruction = reconstruct(storm, limits)
+  draw_chart(storm, limits, reconstruction, ranking_of(storm, reconstruction.lanes, spot_length))
 }

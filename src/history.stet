@@ -8,19 +8,14 @@ import ./passes {
 import ./reports { GapLimits, Report }
 import ./storm { Route, Storm }
 import ./stretch { Stretch, stretches_of }
+import ./tally { Tally, tally_of }
 import ./units { Lane, Span }
 
-// How many reports count, and how many of those are outside the storm's hours.
-pub data Tally { reports: Int = 0, strays: Int = 0 }
+// What the reports show. `lanes` has each route's two lanes in turn.
+pub data Reconstruction { lanes: List<LaneHistory>, tally: Tally }
 
 // The stretches are in order of milepost.
-pub data LaneHistory {
-  lane: Lane,
-  tally: Tally,
-  passes: List<Pass>,
-  misses: Misses,
-  stretches: List<Stretch>,
-}
+pub data LaneHistory { lane: Lane, passes: List<Pass>, misses: Misses, stretches: List<Stretch> }
 
 // Whether the lane has all the passes that the reports show in it, even partly in the storm's
 // hours, whole, once each, and no others.
@@ -51,16 +46,15 @@ pub spec fn LaneHistory.follows_passes(self) -> Bool {
 
 pub spec fn LaneHistory.spans(self) -> [Span] { @stretches.map(stretch => stretch.span) }
 
-// Returns each route's two lanes in turn.
-pub fn reconstruct(storm: Storm, limits: GapLimits) -> List<LaneHistory> {
-  claim result.size == 2 * storm.routes.size
-  claim every i in 0..result.size {
-    result[i].lane.route == i / 2 and (result[i].lane.direction == :rising) == (i % 2 == 0)
+pub fn reconstruct(storm: Storm, limits: GapLimits) -> Reconstruction {
+  claim result.lanes.size == 2 * storm.routes.size
+  claim every i, history in result.lanes {
+    history.lane.route == i / 2 and (history.lane.direction == :rising) == (i % 2 == 0)
   }
 
-  claim every history in result { history.has_own_passes(storm.reports, limits, storm.end()) }
-  claim every history in result { history.follows_passes() }
-  claim every history in result {
+  claim every history in result.lanes { history.has_own_passes(storm.reports, limits, storm.end()) }
+  claim every history in result.lanes { history.follows_passes() }
+  claim every history in result.lanes {
     tile(history.spans(), storm.routes[history.lane.route].sections)
   }
 
@@ -68,27 +62,22 @@ pub fn reconstruct(storm: Storm, limits: GapLimits) -> List<LaneHistory> {
   found = find_passes(log, limits)
   all_passes = found.filter(pass => storm.overlaps(pass.start().time, pass.finish().time))
   all_misses = find_misses(storm, log, limits)
-  tallies = tally_by_lane(storm, log)
+  tally = tally_of(storm, log)
   proof order_and_repeats_dont_matter(found, log, storm.reports, limits, storm.end())
   proof keeps_plowing_in_storm(all_passes, found, storm.reports, limits, storm.end())
 
   var lanes = List<LaneHistory>()
   for index, route in storm.routes {
-    rising = lane_history(
-      route,
-      Lane { route: index, direction: :rising },
-      all_passes,
-      all_misses,
-      tallies,
-    )
-    falling = lane_history(route, rising.lane.reversed(), all_passes, all_misses, tallies)
+    lane = Lane { route: index, direction: :rising }
+    rising = lane_history(route, lane, all_passes, all_misses)
+    falling = lane_history(route, lane.reversed(), all_passes, all_misses)
     proof keeps_own_passes(rising, all_passes, storm.reports, limits, storm.end())
     proof keeps_own_passes(falling, all_passes, storm.reports, limits, storm.end())
     lanes.push(rising)
     lanes.push(falling)
   }
 
-  lanes
+  Reconstruction { lanes, tally }
 }
 
 // A pass with two reports that reach the storm's hours reaches them too, so it isn't left out.
@@ -126,13 +115,7 @@ proof fn keeps_own_passes(
   claim history.has_own_passes(reports, limits, storm_end)
 }
 
-fn lane_history(
-  route: Route,
-  lane: Lane,
-  all_passes: [Pass],
-  all_misses: [Miss],
-  tallies: Map<Lane, Tally>,
-) -> LaneHistory {
+fn lane_history(route: Route, lane: Lane, all_passes: [Pass], all_misses: [Miss]) -> LaneHistory {
   claim result.lane == lane
   claim result.passes == all_passes.filter(pass => pass.start().lane == lane)
   claim result.follows_passes()
@@ -148,29 +131,9 @@ fn lane_history(
   spans = cut_route(route, ends)
   stretches = stretches_of(lane, spans, passes)
   prove stretches.map(stretch => stretch.span) == spans
-  tally = tallies.get(lane) else Tally {}
-  LaneHistory { lane, tally, passes, misses, stretches }
+  LaneHistory { lane, passes, misses, stretches }
 }
 
 pub fn history_of(lanes: [LaneHistory], lane: Lane) -> read LaneHistory {
   lanes.first_where(history => history.lane == lane) else panic("every lane has a history")
-}
-
-fn tally_by_lane(storm: Storm, log: [Report]) -> Map<Lane, Tally> {
-  var tallies = Map<Lane, Tally>()
-  for report in log {
-    edit tally = tallies.get_or_insert(report.lane, Tally {})
-    tally.reports += 1
-    if not storm.includes(report.time) { tally.strays += 1 }
-  }
-
-  tallies
-}
-
-// Skipped reports are in no lane's history, so they aren't counted.
-pub fn tally_of(lanes: [LaneHistory]) -> Tally {
-  Tally {
-    reports: lanes.sum(history => history.tally.reports),
-    strays: lanes.sum(history => history.tally.strays),
-  }
 }

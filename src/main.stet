@@ -3,13 +3,14 @@ import cli
 import io
 import system
 import ./chart/page { draw_chart }
-import ./history { Tally, reconstruct, tally_of }
+import ./history { reconstruct }
 import ./input/storm_files { Input, InvalidInput, read_storm }
 import ./patches { ranking_of }
 import ./reports { GapLimits, Mph }
 import ./spots { SpotLength }
 import ./storm { Storm }
 import ./tables
+import ./tally { Tally }
 import ./units { Miles }
 
 type View = chart | patches | spots | depths | clearings
@@ -102,12 +103,13 @@ fn run(options: Options) {
     mph: options.max_mph,
   }
 
-  lanes = reconstruct(storm, limits)
-  warn_of_stray_reports(tally_of(lanes))
+  reconstruction = reconstruct(storm, limits)
+  warn_of_stray_reports(reconstruction.tally)
 
+  lanes = reconstruction.lanes
   spot_length: SpotLength? = options.spot_miles?.units
   output = match options.show {
-    :chart => draw_chart(storm, limits, lanes, ranking_of(storm, lanes, spot_length))
+    :chart => draw_chart(storm, limits, reconstruction, ranking_of(storm, lanes, spot_length))
     :patches => tables.ranking(storm, lanes, ranking_of(storm, lanes, spot_length).patches)
     :spots => tables.ranking(storm, lanes, ranking_of(storm, lanes, spot_length).spots)
     :depths => tables.depths(storm, lanes)

@@ -6,7 +6,7 @@ test "the misses in a block are those that a look at every miss finds" (minute: 
   log = ["1", "2", "3"].flat_map(
     plow => List.filled_by(201, step => report(step - step / 7, step * 100, :up, plow: plow))
   )
-  misses = reconstruct(storm_of([0, 0, 0], [section(0, 100)], log), usual_limits)[0].misses
+  misses = reconstruct(storm_of([0, 0, 0], [section(0, 100)], log), usual_limits).lanes[0].misses
   expect misses.all.size == 600
 
   (start, low) = (Int(minute) * 60, Int(tenth) * 100)

@@ -17,7 +17,7 @@ test "every stretch has the model's depth at every second" (seed: Seed) {
   set_time_limit(120s)
   storm = drawn_storm(seed)
   strips = replay(storm).strips
-  stretches = reconstruct(storm, tight_limits).flat_map(history => history.stretches)
+  stretches = reconstruct(storm, tight_limits).lanes.flat_map(history => history.stretches)
   expect stretches.map(each => (each.lane, Int(each.span.low), Int(each.span.high)))
     == strips.map(strip => (strip.lane, strip.low, strip.high))
 
@@ -45,7 +45,7 @@ test "the tables of depths and clearings are the model's" (seed: Seed) {
     }
   }
 
-  lanes = reconstruct(storm, tight_limits)
+  lanes = reconstruct(storm, tight_limits).lanes
   expect rows_of(tables.depths(storm, lanes)) == depths
   expect rows_of(tables.clearings(storm, lanes)) == clearings
 }
@@ -53,7 +53,7 @@ test "the tables of depths and clearings are the model's" (seed: Seed) {
 test "each patch and spot has the model's rank, miles, times, depth, size and score" (seed: Seed) {
   set_time_limit(120s)
   storm = drawn_storm(seed)
-  lanes = reconstruct(storm, tight_limits)
+  lanes = reconstruct(storm, tight_limits).lanes
   for spot_length in spot_lengths(seed) {
     model = replay(storm, spot_length)
     ranking = ranking_of(storm, lanes, spot_length)
@@ -78,7 +78,7 @@ test "each patch and spot has the model's rank, miles, times, depth, size and sc
 test "each second that's too deep is in just one patch or spot, and no other is" (seed: Seed) {
   set_time_limit(120s)
   storm = drawn_storm(seed)
-  ranking = ranking_of(storm, reconstruct(storm, tight_limits), drawn_spot_length(seed))
+  ranking = ranking_of(storm, reconstruct(storm, tight_limits).lanes, drawn_spot_length(seed))
   for strip in replay(storm).strips {
     var counts = List.filled(storm.end(), 0)
     for patch in ranking.patches + ranking.spots {
@@ -100,7 +100,7 @@ test "each second that's too deep is in just one patch or spot, and no other is"
 test "many drawn storms have spots, so that the tests of them aren't idle" {
   with_spots = List.filled_by(100, seed => {
     storm = drawn_storm(seed)
-    ranking_of(storm, reconstruct(storm, tight_limits), drawn_spot_length(seed)).spots.size
+    ranking_of(storm, reconstruct(storm, tight_limits).lanes, drawn_spot_length(seed)).spots.size
   })
 
   expect with_spots.count(spots => spots > 0) >= 25
@@ -110,8 +110,9 @@ test "in many drawn storms, dropping the skipped reports would clear more road" 
   differs = List.filled_by(100, seed => {
     storm = drawn_storm(seed)
     listed = storm.reports.filter(report => report.lane.route < storm.routes.size)
-    tables.clearings(storm, reconstruct(storm, tight_limits))
-      != tables.clearings(storm, reconstruct(Storm { ..storm, reports: listed }, tight_limits))
+    without_skipped = Storm { ..storm, reports: listed }
+    tables.clearings(storm, reconstruct(storm, tight_limits).lanes)
+      != tables.clearings(storm, reconstruct(without_skipped, tight_limits).lanes)
   })
 
   expect differs.count(each => each) >= 15

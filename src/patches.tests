@@ -6,7 +6,7 @@ import ./storm { Section }
 // With 60 mm an hour, a millimeter lands 31 seconds into each minute.
 fn northbound_ranking(sections: [Section], log: [Report], spot_length: SpotLength?) -> Ranking {
   storm = storm_of([60, 60], sections, log)
-  ranking_of(storm, reconstruct(storm, usual_limits)[..1], spot_length)
+  ranking_of(storm, reconstruct(storm, usual_limits).lanes[..1], spot_length)
 }
 
 fn northbound_patches(sections: [Section], log: [Report]) -> List<Patch> {

@@ -12,7 +12,7 @@ fn nearby(
   spot_length: SpotLength = 500,
   sections: [Section] = [section(0, 300)],
 ) -> (Int, Int, Text)? {
-  stretches = reconstruct(storm_of([60], sections, log), usual_limits)[0].stretches
+  stretches = reconstruct(storm_of([60], sections, log), usual_limits).lanes[0].stretches
   at = stretches.find_where(stretch => stretch.span.low == low) else panic("it's a stretch")
   found = try nearby_clearing(stretches, at, Period { start: 0, end: 3600 }, spot_length)
   clearing = stretches[found.stretch].clearings[found.clearing]

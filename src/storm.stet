@@ -45,6 +45,9 @@ pub data Storm {
 
 pub fn Storm.end(self) -> Second { @hours * per_hour }
 
+// Whether the report is from one of the other routes.
+pub fn Storm.is_skipped(self, report: Report) -> Bool { report.lane.route >= @routes.size }
+
 fn Storm.ended_before(self, time: ExactTime) -> Bool { ExactTime { second: @end() } < time }
 
 // The storm's hours include the instants when they begin and end.

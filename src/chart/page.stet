@@ -1,11 +1,12 @@
 // Lays the chart out from top to bottom, as an SVG file.
 import markup
 import unicode
-import ../history { LaneHistory, history_of, tally_of }
+import ../history { LaneHistory, Reconstruction, history_of }
 import ../patches { Ranking }
 import ../reports { GapLimits }
 import ../spots { SpotLength }
 import ../storm { Storm }
+import ../tally { Tally }
 import ../units { Direction, Lane, miles_text }
 import ./axes { mile_axis, section_labels, time_axis }
 import ./frame { Band, Frame, margin, page_width, panel_lefts }
@@ -21,10 +22,16 @@ const spot_style: Html = embed "spot_style.html"
 // Any more are listed last, so that they don't push the routes out of sight.
 const patches_on_top = 5
 
-pub fn draw_chart(storm: Storm, limits: GapLimits, lanes: [LaneHistory], ranking: Ranking) -> Text {
+pub fn draw_chart(
+  storm: Storm,
+  limits: GapLimits,
+  reconstruction: Reconstruction,
+  ranking: Ranking,
+) -> Text {
+  lanes = reconstruction.lanes
   ranked = ranking.patches
   has_spot_length = ranking.spot_length is not none
-  var bands: List<Band> = [title(storm, lanes, ranking)]
+  var bands: List<Band> = [title(storm, reconstruction.tally, ranking)]
   if not ranked.is_empty() {
     bands.push(ranking_band(storm, lanes, ranked.first_items(patches_on_top), 1, ranked[0].score()))
   }
@@ -59,7 +66,7 @@ fn stack(bands: [Band], styles: Html) -> Text {
   svg.xml()
 }
 
-fn title(storm: Storm, lanes: [LaneHistory], ranking: Ranking) -> Band {
+fn title(storm: Storm, tally: Tally, ranking: Ranking) -> Band {
   pattern = "%a %-d %b %Y, %H:%M"
   var hours =
     "{storm.start.format_after(0, pattern)} to {storm.start.format_after(storm.end(), pattern)}"
@@ -73,7 +80,7 @@ fn title(storm: Storm, lanes: [LaneHistory], ranking: Ranking) -> Band {
     "{patches} and {ranking.spots.size.with_noun("short spot")} deeper than allowed"
   }
 
-  summary = "{hours} · {tally_of(lanes).reports.with_noun("plow report")} · {verdict}"
+  summary = "{hours} · {tally.reports.with_noun("plow report")} · {verdict}"
   content: Html = """
     <text class='title' x='{margin}' y='54'>Snow left on the roads</text>
     <text class='quiet' x='{margin}' y='78'>{summary}</text>

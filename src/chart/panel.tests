@@ -5,7 +5,7 @@ import ../snowfall { HourlyMm }
 import ./svg_reader { tags_of }
 
 fn northbound_panel(storm: Storm) -> Text {
-  lanes = reconstruct(storm, usual_limits)
+  lanes = reconstruct(storm, usual_limits).lanes
   frame = Frame { road: storm.routes[0].span(), storm_end: storm.end() }
   panel(storm, lanes[0], ranking_of(storm, lanes), frame, 0, 0).xml()
 }

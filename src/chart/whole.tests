@@ -415,7 +415,7 @@ fn figures_of(storm: Storm, model: Replay, patch: Buried) -> List<Text> {
 test "each patch and spot is listed with the model's figures and its own explanation" (seed: Seed) {
   set_time_limit(120s)
   storm = drawn_storm(seed)
-  lanes = reconstruct(storm, tight_limits)
+  lanes = reconstruct(storm, tight_limits).lanes
   for spot_length in spot_lengths(seed) {
     (model, bands) = (replay(storm, spot_length), read_chart(storm, spot_length))
     ranking = ranking_of(storm, lanes, spot_length)

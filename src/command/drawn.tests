@@ -50,16 +50,17 @@ fn inputs_of(storm: Storm) -> Inputs {
 test "a drawn storm's files give the storm's chart, tables and counts" (seed: Seed) with scenarios {
   set_time_limit(120s)
   storm = drawn_storm(seed)
-  lanes = reconstruct(storm, tight_limits)
+  reconstruction = reconstruct(storm, tight_limits)
+  lanes = reconstruction.lanes
   ranking = ranking_of(storm, lanes)
   with_spots = ranking_of(storm, lanes, drawn_spot_length(seed))
   option = "--spot-miles {mile(drawn_spot_length(seed))}"
   views: List<(Text, Text)> = [
-    ("chart", draw_chart(storm, tight_limits, lanes, ranking)),
+    ("chart", draw_chart(storm, tight_limits, reconstruction, ranking)),
     ("patches", tables.ranking(storm, lanes, ranking.patches)),
     ("depths", tables.depths(storm, lanes)),
     ("clearings", tables.clearings(storm, lanes)),
-    ("chart {option}", draw_chart(storm, tight_limits, lanes, with_spots)),
+    ("chart {option}", draw_chart(storm, tight_limits, reconstruction, with_spots)),
     ("patches {option}", tables.ranking(storm, lanes, with_spots.patches)),
     ("spots {option}", tables.ranking(storm, lanes, with_spots.spots)),
     ("depths {option}", tables.depths(storm, lanes)),
