@@ -7,9 +7,23 @@ import ./stretch { Stretch }
 import ./units { Block, Period, Span }
 
 // One stretch, from when it got too deep until it was cleared or the storm ended. `stretch` is a
-// position in its lane's history. It goes to a spot if it has a `nearby` clearing, or else to a
-// patch.
+// position in its lane's history.
 pub data Overrun { stretch: Size, section: Section, block: Block, peak_mm: Int, nearby: Nearby? }
+
+// What an overrun goes to.
+pub type Kind = patch | spot
+
+pub fn Overrun.kind(self) -> Kind {
+  if @nearby is none { :patch } else { :spot }
+}
+
+// The same rule, for claims. It shares no code with `kind`.
+pub spec fn Overrun.belongs_in(self, kind: Kind) -> Bool {
+  match kind {
+    :patch => @nearby is none
+    :spot => @nearby is not none
+  }
+}
 
 // Whether the stretch was too deep all through this overrun, and at its deepest had `peak_mm`.
 pub spec fn Overrun.is_true_of(

@@ -1,7 +1,7 @@
 // Finds the patches and spots of road and time that were deeper than allowed, and ranks them.
 import graph { UnionFind }
 import ./history { LaneHistory }
-import ./overruns { Overrun, is_too_deep, overruns_in }
+import ./overruns { Kind, Overrun, is_too_deep, overruns_in }
 import ./spots { SpotLength }
 import ./storm { Priority, Storm }
 import ./units { Block, Lane, Span }
@@ -43,19 +43,16 @@ pub data Ranking { patches: List<Patch>, spots: List<Patch>, spot_length: SpotLe
 
 pub fn ranking_of(storm: Storm, lanes: [LaneHistory], spot_length: SpotLength? = none) -> Ranking {
   claim every history in lanes { miss_nothing(result.patches, result.spots, storm, history) }
-  claim are_true(result.patches, storm, lanes) and are_true(result.spots, storm, lanes)
-  claim are_of_kind(result.patches, false, lanes, storm.end(), spot_length)
-  claim are_of_kind(result.spots, true, lanes, storm.end(), spot_length)
-  claim is_ranked(result.patches) and is_ranked(result.spots)
+  claim are_sound(result.patches, :patch, storm, lanes, spot_length) and is_ranked(result.patches)
+  claim are_sound(result.spots, :spot, storm, lanes, spot_length) and is_ranked(result.spots)
   claim result.spot_length == spot_length
   claim if spot_length is none { result.spots.is_empty() }
 
   var patches = List<Patch>(), spots = List<Patch>()
   for at, history in lanes {
     invariant every done in lanes[..at] { miss_nothing(patches, spots, storm, done) }
-    invariant are_true(patches, storm, lanes) and are_true(spots, storm, lanes)
-    invariant are_of_kind(patches, false, lanes, storm.end(), spot_length)
-    invariant are_of_kind(spots, true, lanes, storm.end(), spot_length)
+    invariant are_sound(patches, :patch, storm, lanes, spot_length)
+    invariant are_sound(spots, :spot, storm, lanes, spot_length)
 
     (lane_patches, lane_spots) = patches_and_spots_in(storm, history, spot_length)
     patches.append(lane_patches)
@@ -63,48 +60,30 @@ pub fn ranking_of(storm: Storm, lanes: [LaneHistory], spot_length: SpotLength? =
   }
 
   // Ranking only reorders each list, so what's true of its members stays true.
-  spec end = storm.hours * 3600
-  spec unranked_patches = patches
-  spec unranked_spots = spots
+  spec unranked = (patches, spots)
   ranking = Ranking { patches: rank(patches), spots: rank(spots), spot_length }
   proof permutation_all(
     ranking.patches,
-    unranked_patches,
-    patch => lanes.any(history => patch.is_true_in(storm, history)),
+    unranked.0,
+    patch => lanes.any(history => patch.is_sound(:patch, storm, history, spot_length)),
   )
   proof permutation_all(
     ranking.spots,
-    unranked_spots,
-    patch => lanes.any(history => patch.is_true_in(storm, history)),
-  )
-  proof permutation_all(
-    ranking.patches,
-    unranked_patches,
-    patch => lanes.any(history => patch.is_of_kind(false, history, end, spot_length)),
-  )
-  proof permutation_all(
-    ranking.spots,
-    unranked_spots,
-    patch => lanes.any(history => patch.is_of_kind(true, history, end, spot_length)),
+    unranked.1,
+    spot => lanes.any(history => spot.is_sound(:spot, storm, history, spot_length)),
   )
   ranking
 }
 
-pub spec fn are_true(patches: [Patch], storm: Storm, lanes: [LaneHistory]) -> Bool {
-  every patch in patches {
-    any history in lanes { patch.is_true_in(storm, history) }
-  }
-}
-
-pub spec fn are_of_kind(
+pub spec fn are_sound(
   patches: [Patch],
-  is_spot: Bool,
+  kind: Kind,
+  storm: Storm,
   lanes: [LaneHistory],
-  storm_end: Int,
   spot_length: SpotLength?,
 ) -> Bool {
   every patch in patches {
-    any history in lanes { patch.is_of_kind(is_spot, history, storm_end, spot_length) }
+    any history in lanes { patch.is_sound(kind, storm, history, spot_length) }
   }
 }
 
@@ -165,23 +144,19 @@ pub spec fn hold(patches: [Patch], lane: Lane, span: Span, time: Int) -> Bool {
   }
 }
 
-pub spec fn Patch.is_true_in(self, storm: Storm, history: LaneHistory) -> Bool {
-  opaque
-  @lane == history.lane and every overrun in @overruns { overrun.is_true_in(storm, history) }
-}
-
-// Whether it's all in waits that are a spot's, if `is_spot`, or else all in waits that aren't.
-pub spec fn Patch.is_of_kind(
+// Whether all of it was too deep in this lane, in waits that the rule gives to this kind.
+pub spec fn Patch.is_sound(
   self,
-  is_spot: Bool,
+  kind: Kind,
+  storm: Storm,
   history: LaneHistory,
-  storm_end: Int,
   spot_length: SpotLength?,
 ) -> Bool {
   opaque
   @lane == history.lane and every overrun in @overruns {
-    overrun.is_marked_rightly(history.stretches, storm_end, spot_length)
-      and (overrun.nearby is not none) == is_spot
+    overrun.is_true_in(storm, history)
+      and overrun.is_marked_rightly(history.stretches, storm.end(), spot_length)
+      and overrun.belongs_in(kind)
   }
 }
 
@@ -192,31 +167,32 @@ fn patches_and_spots_in(
   spot_length: SpotLength?,
 ) -> (List<Patch>, List<Patch>) {
   claim miss_nothing(result.0, result.1, storm, history)
-  claim every patch in result.0 { patch.is_true_in(storm, history) }
-  claim every spot in result.1 { spot.is_true_in(storm, history) }
-  claim every patch in result.0 { patch.is_of_kind(false, history, storm.end(), spot_length) }
-  claim every spot in result.1 { spot.is_of_kind(true, history, storm.end(), spot_length) }
+  claim every patch in result.0 { patch.is_sound(:patch, storm, history, spot_length) }
+  claim every spot in result.1 { spot.is_sound(:spot, storm, history, spot_length) }
   claim if spot_length is none { result.1.is_empty() }
 
   overruns = overruns_in(storm, history, spot_length)
-  (join(history.lane, overruns, is_spot: false), join(history.lane, overruns, is_spot: true))
+
+  // Without a length, no overrun is marked as a spot's.
+  prove every overrun in overruns { spot_length is not none or not overrun.belongs_in(:spot) }
+  (join(history.lane, overruns, :patch), join(history.lane, overruns, :spot))
 }
 
 // Joins just the overruns of one kind.
-fn join(lane: Lane, overruns: [Overrun], is_spot: Bool) -> List<Patch> {
+fn join(lane: Lane, overruns: [Overrun], kind: Kind) -> List<Patch> {
   claim every overrun in overruns {
-    if (overrun.nearby is not none) == is_spot {
+    if overrun.belongs_in(kind) {
       any patch in result { patch.lane == lane and patch.overruns.has(overrun) }
     }
   }
 
   claim every patch in result {
-    patch.lane == lane and not patch.overruns.is_empty() and every overrun in patch.overruns {
-      overruns.has(overrun) and (overrun.nearby is not none) == is_spot
-    }
+    patch.lane == lane
+      and not patch.overruns.is_empty()
+      and every overrun in patch.overruns { overruns.has(overrun) and overrun.belongs_in(kind) }
   }
 
-  of_kind = overruns.filter(overrun => (overrun.nearby is not none) == is_spot)
+  of_kind = overruns.filter(overrun => overrun.kind() == kind)
   connected_groups(of_kind).map(group => patch_of(lane, group))
 }
 

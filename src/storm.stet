@@ -3,7 +3,7 @@ import ./reports { Report }
 import ./snowfall { Snowfall }
 import ./stamp { Stamp }
 import ./stretch { Stretch }
-import ./units { ExactTime, Lane, Second, Span, per_hour }
+import ./units { ExactTime, Hours, Lane, Second, Span, per_hour }
 
 pub type Compass = north | east | south | west
 
@@ -36,7 +36,7 @@ pub data District { name: Text, snowfall: Snowfall }
 // Those reports stay in the log, or the ones around them would be joined into a pass.
 pub data Storm {
   start: Stamp,
-  hours: Size,
+  hours: Hours,
   districts: List<District>,
   routes: List<Route>,
   other_routes: List<Text> = [],

@@ -17,6 +17,9 @@ pub fn miles_text(milepost: Milepost) -> Text {
 // Seconds since the storm's first hour began. The range holds any two four-digit years.
 pub type Second = Int where -400_000_000_000 <= it <= 400_000_000_000
 
+// A storm's length. The range holds any two four-digit years, and its end always fits a `Second`.
+pub type Hours = Int where 0 <= it <= 100_000_000
+
 // A fraction of a second.
 pub type Nanos = Int where 0 <= it < nanos_per_second
 

@@ -2,11 +2,11 @@
 import ../snowfall { HourlyMm, Snowfall }
 import ../stamp { Stamp }
 import ../storm { District }
-import ../units { Second, per_hour }
+import ../units { Hours, Second, per_hour }
 import ./rows { Invalid, each_row }
 
 // These become the storm's fields.
-pub data Weather { start: Stamp, hours: Size, districts: List<District> }
+pub data Weather { start: Stamp, hours: Hours, districts: List<District> }
 
 pub fn read_snowfall(text: Str) -> Weather {
   // Rows come in any order, so until the earliest is known, times count from the first row's.
