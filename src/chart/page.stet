@@ -11,16 +11,13 @@ import ../units { Direction, Lane, miles_text }
 import ./axes { mile_axis, section_labels, time_axis }
 import ./frame { Band, Frame, margin, page_width, panel_lefts }
 import ./panel { Shade, panel, spot_outline }
-import ./ranking { ranking_band, spots_band }
+import ./ranking { list_band }
 import ./snow_bars { snowfall_band }
 
 const style: Html = embed "style.html"
 
 // This is kept apart so that a chart with no `spot_length` has no trace of spots.
 const spot_style: Html = embed "spot_style.html"
-
-// Any more are listed last, so that they don't push the routes out of sight.
-const patches_on_top = 5
 
 pub fn draw_chart(
   storm: Storm,
@@ -29,21 +26,13 @@ pub fn draw_chart(
   ranking: Ranking,
 ) -> Text {
   lanes = reconstruction.lanes
-  ranked = ranking.patches
   has_spot_length = ranking.spot_length is not none
   var bands: List<Band> = [title(storm, reconstruction.tally, ranking)]
-  if not ranked.is_empty() {
-    bands.push(ranking_band(storm, lanes, ranked.first_items(patches_on_top), 1, ranked[0].score()))
-  }
-
+  if list_band(storm, lanes, ranking, :worst_patches) is some(band) { bands.push(band) }
   bands.extend([snowfall_band(storm), legend(has_spot_length)])
   for route in 0..storm.routes.size { bands.push(route_band(storm, route, lanes, ranking)) }
-  if ranked.size > patches_on_top {
-    others = ranked[patches_on_top..]
-    bands.push(ranking_band(storm, lanes, others, patches_on_top + 1, ranked[0].score()))
-  }
-
-  if not ranking.spots.is_empty() { bands.push(spots_band(storm, lanes, ranking.spots)) }
+  if list_band(storm, lanes, ranking, :other_patches) is some(band) { bands.push(band) }
+  if list_band(storm, lanes, ranking, :spots) is some(band) { bands.push(band) }
   bands.push(footnote(limits, ranking.spot_length))
   stack(bands, if has_spot_length { "{style}{spot_style}" } else { style })
 }

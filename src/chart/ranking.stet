@@ -4,7 +4,7 @@ import unicode
 import unicode/wrapping
 import ../causes { explain }
 import ../history { LaneHistory }
-import ../patches { Patch }
+import ../patches { Patch, Ranking }
 import ../storm { Storm }
 import ../units { mile_hours_text, miles_text }
 import ./frame { Band, margin, page_width }
@@ -25,48 +25,33 @@ pub fn badge(rank: Str, x: Int, y: Int) -> Html {
 
 pub fn badge_width(rank: Str) -> Int { 14 + 6 * rank.size }
 
-// Lists `patches`, of which the first has `first_rank`. A full bar stands for `top_score`.
-pub fn ranking_band(
-  storm: Storm,
-  lanes: [LaneHistory],
-  patches: [Patch],
-  first_rank: Int,
-  top_score: Int,
-) -> Band {
-  heading = if first_rank == 1 { "The worst patches" } else { "The other patches" }
-  list_band(storm, lanes, heading, "", patches, first_rank, top_score)
+// Any more are listed last, so that they don't push the routes out of sight.
+const patches_on_top = 5
+
+// The chart's three lists.
+pub table Listing | heading: Str        | rank_prefix: Str {
+  worst_patches   | "The worst patches" | ""
+  other_patches   | "The other patches" | ""
+  spots           | "Short spots"       | "S"
 }
 
-// The spots' bars have a scale of their own, so they also have a color of their own.
-pub fn spots_band(storm: Storm, lanes: [LaneHistory], spots: [Patch]) -> Band {
-  require not spots.is_empty()
+// Returns none if the list would be empty.
+pub fn list_band(storm: Storm, lanes: [LaneHistory], ranking: Ranking, listing: Listing) -> Band? {
+  (ranked, first, end) = match listing {
+    :worst_patches => (ranking.patches[..], 0, min(patches_on_top, ranking.patches.size))
+    :other_patches => (ranking.patches[..], patches_on_top, ranking.patches.size)
+    :spots => (ranking.spots[..], 0, ranking.spots.size)
+  }
 
-  band = list_band(storm, lanes, "Short spots", "S", spots, 1, spots[0].score())
-  Band { ..band, content: "<g class='spots'>{band.content}</g>" }
-}
+  if first >= end { return none }
 
-fn list_band(
-  storm: Storm,
-  lanes: [LaneHistory],
-  heading: Str,
-  rank_prefix: Str,
-  patches: [Patch],
-  first_rank: Int,
-  top_score: Int,
-) -> Band {
-  header: Html = """
-    <text class='heading' x='{margin}' y='26'>{heading}</text>
-    <text class='tick' x='{text_left}' y='48'>Where, and why</text>
-    <text class='tick' x='560' y='48'>When</text>
-    <text class='tick end' x='880' y='48'>Worst / allowed</text>
-    <text class='tick end' x='1020' y='48'>Size in mile-hours</text>
-    <text class='tick end' x='1110' y='48'>÷ priority</text>
-    <text class='tick end' x='1202' y='48'>= score</text>
-    """
-  var parts: List<Html> = [header], top = 56
-  for index, patch in patches {
+  // A full bar stands for this, so the two lists of patches share a scale.
+  top_score = ranked[0].score()
+  var parts: List<Html> = [header(listing)], top = 56
+  for index in first..end {
+    patch = ranked[index]
     parts.push("<path class='rule' d='M{margin} {top}H{page_width - margin}'/>")
-    parts.push(badge("{rank_prefix}{first_rank + index}", margin + 16, top + 16))
+    parts.push(badge("{listing.rank_prefix}{index + 1}", margin + 16, top + 16))
     parts.push(figures(storm, patch, top_score, top + 20))
     top += 29
 
@@ -78,7 +63,21 @@ fn list_band(
     }
   }
 
-  Band { height: top + 12, content: "{parts}" }
+  // The spots' bars have a scale of their own, so they also have a color of their own.
+  content: Html = if listing == :spots { "<g class='spots'>{parts}</g>" } else { "{parts}" }
+  Band { height: top + 12, content }
+}
+
+fn header(listing: Listing) -> Html {
+  """
+    <text class='heading' x='{margin}' y='26'>{listing.heading}</text>
+    <text class='tick' x='{text_left}' y='48'>Where, and why</text>
+    <text class='tick' x='560' y='48'>When</text>
+    <text class='tick end' x='880' y='48'>Worst / allowed</text>
+    <text class='tick end' x='1020' y='48'>Size in mile-hours</text>
+    <text class='tick end' x='1110' y='48'>÷ priority</text>
+    <text class='tick end' x='1202' y='48'>= score</text>
+    """
 }
 
 fn figures(storm: Storm, patch: Patch, top_score: Int, y: Int) -> Html {
