@@ -53,7 +53,7 @@ pub fn mile_axis(frame: Frame, top: Int) -> Html {
   step = tick_step(frame.road.length(), frame.height() / 22, [1, 2, 5])
   var labels = List<Html>()
   for milepost in frame.road.low.round_up(step)..=frame.road.high by step {
-    y = top + frame.y(milepost) / 10 + 4
+    y = top + frame.pixel_y(milepost) + 4
     labels.push(
       "<text class='tick end' x='{panel_lefts[0] - 7}' y='{y}'>{miles_text(milepost)}</text>"
     )
@@ -66,8 +66,8 @@ pub fn mile_axis(frame: Frame, top: Int) -> Html {
 pub fn section_labels(storm: Storm, route: Route, frame: Frame, top: Int) -> Html {
   var labels = List<Html>()
   for section in route.sections {
-    upper = top + frame.y(section.span.high) / 10
-    height = top + frame.y(section.span.low) / 10 - upper
+    upper = top + frame.pixel_y(section.span.high)
+    height = top + frame.pixel_y(section.span.low) - upper
     district = storm.districts[section.district].name
     rule = "priority {section.priority}, {section.allowed_mm} mm allowed"
     labels.push("""

@@ -16,6 +16,11 @@ pub const notes_left = 1212
 // A strip across the page, drawn as if its top were at 0.
 pub data Band { height: Int, content: Html }
 
+// A position in whole pixels, where text and badges go. Lines and shades are placed more finely.
+pub data Pixel { x: Int, y: Int }
+
+pub const tenths_per_pixel = 10
+
 // The road and time that one panel shows.
 pub data Frame { road: Span, storm_end: Second }
 
@@ -23,20 +28,42 @@ pub data Frame { road: Span, storm_end: Second }
 pub fn Frame.height(self) -> Int { (@road.length() / 80).clamp(120, 320) }
 
 // Positions in a panel are in tenths of a pixel, from its top left.
-pub fn Frame.x(self, time: Second) -> Int { time * panel_width * 10 / @storm_end }
+pub fn Frame.x(self, time: Second) -> Int { time * panel_width * tenths_per_pixel / @storm_end }
 
 pub fn Frame.y(self, milepost: Milepost) -> Int {
-  (@road.high - milepost) * @height() * 10 / @road.length()
+  (@road.high - milepost) * @height() * tenths_per_pixel / @road.length()
+}
+
+// The same, in whole pixels.
+pub fn Frame.pixel_x(self, time: Second) -> Int { @x(time) / tenths_per_pixel }
+
+pub fn Frame.pixel_y(self, milepost: Milepost) -> Int { @y(milepost) / tenths_per_pixel }
+
+pub fn Frame.middle_pixel_y(self, span: Span) -> Int {
+  (@y(span.low) + @y(span.high)) / 2 / tenths_per_pixel
+}
+
+// A position is a point between two of the tenths that are drawn. These are the seconds in the
+// tenth just left of it, and the one just right.
+pub fn Frame.times_beside(self, pixel: Pixel) -> [Second; 2] {
+  x = pixel.x * tenths_per_pixel
+  [@time_at(x - 1), @time_at(x)]
+}
+
+// Likewise, the mileposts just above it and just below.
+pub fn Frame.mileposts_beside(self, pixel: Pixel) -> [Milepost; 2] {
+  y = pixel.y * tenths_per_pixel
+  [@milepost_at(y - 1), @milepost_at(y)]
 }
 
 // The second that's drawn from `x` to the next position.
-pub fn Frame.time_at(self, x: Int) -> Second {
-  ((x + 1) * @storm_end).ceil_div(panel_width * 10) - 1
+fn Frame.time_at(self, x: Int) -> Second {
+  ((x + 1) * @storm_end).ceil_div(panel_width * tenths_per_pixel) - 1
 }
 
 // The low end of the thousandth of a mile that's drawn from `y` to the next position.
-pub fn Frame.milepost_at(self, y: Int) -> Milepost {
-  @road.high - ((y + 1) * @road.length()).ceil_div(@height() * 10)
+fn Frame.milepost_at(self, y: Int) -> Milepost {
+  @road.high - ((y + 1) * @road.length()).ceil_div(@height() * tenths_per_pixel)
 }
 
 // Returns SVG path data for a line through these points. It leaves out steps too small to draw.

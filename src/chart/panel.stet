@@ -1,14 +1,14 @@
 // Draws one direction of one route: its depths, its plows' tracks, its patches and its spots.
 import markup
 import ../history { LaneHistory }
-import ../patches { Patch, Ranking, middle_by_area }
+import ../patches { Patch, Ranking }
 import ../reports { Report }
 import ../storm { Storm }
 import ../units { Block }
 import ./axes { grid_times }
-import ./frame { Frame, panel_width }
+import ./badge { place_badges }
+import ./frame { Frame, panel_width, tenths_per_pixel }
 import ./outline { Corner, outline }
-import ./ranking { badge, badge_width }
 
 // The scale is the same for every storm, so that two charts can be compared.
 pub table Shade | from_mm: Int | color: Str {
@@ -33,17 +33,19 @@ pub fn panel(
   top: Int,
 ) -> Html {
   height = frame.height()
+  (inner_width, inner_height) = (panel_width * tenths_per_pixel, height * tenths_per_pixel)
   outlines =
     patch_outlines(history, ranking.patches, frame) + spot_outlines(history, ranking.spots, frame)
-  grid = grid_times(storm).map(time => "M{frame.x(time)} 0v{height * 10}").join("")
+  grid = grid_times(storm).map(time => "M{frame.x(time)} 0v{inner_height}").join("")
+  badges = place_badges(storm, history, ranking.patches, frame).map(badge => badge.html())
 
   // The inner svg clips the tracks that run past the storm's hours or the route's ends.
   """
     <svg x='{left}' y='{top}' width='{panel_width}' height='{height}'><g transform='scale(.1)'>
-    <rect class='uncharted' width='{panel_width * 10}' height='{height * 10}'/>
+    <rect class='uncharted' width='{inner_width}' height='{inner_height}'/>
     {shading(storm, history, frame)}<path class='grid' d='{grid}'/>
     {outlines}{tracks(history, frame)}</g>
-    {badges(storm, history, ranking.patches, frame)}</svg>
+    {badges}</svg>
     <rect class='border' x='{left}' y='{top}' width='{panel_width}' height='{height}'/>
 
     """
@@ -126,57 +128,4 @@ fn spot_outlines(history: LaneHistory, spots: [Patch], frame: Frame) -> List<Htm
 // Pale dashes in a dark casing show on every shade, and a patch's line shows between them.
 pub fn spot_outline(path: Str) -> Html {
   "<path class='casing' d='{path}'/><path class='spot' d='{path}'/>\n"
-}
-
-// Numbers the patches, worst first. A badge that has no place, or would cover an earlier one, is
-// left out.
-fn badges(storm: Storm, history: LaneHistory, ranked: [Patch], frame: Frame) -> List<Html> {
-  var marks = List<Html>(), taken = List<(Int, Int)>()
-  for index, patch in ranked {
-    if patch.lane != history.lane { continue }
-    rank = "{index + 1}"
-    width = badge_width(rank)
-    (x, y) = badge_centers(patch, frame, width)
-        .first_where(center => is_free_for(patch, center, storm, history, frame))
-      else continue
-    if taken.any(other => (other.0 - x).abs() < width and (other.1 - y).abs() < 20) { continue }
-    taken.push((x, y))
-    marks.push(badge(rank, x, y))
-  }
-
-  marks
-}
-
-// The places to try, in whole pixels. The middle of the patch is last if the badge would hide it.
-fn badge_centers(patch: Patch, frame: Frame, width: Int) -> List<(Int, Int)> {
-  block = middle_by_area(patch.overruns).block
-  (start, end) = (frame.x(block.period.start) / 10, frame.x(block.period.end) / 10)
-  reach = width / 2 + 3
-  (before, middle, after) = (start - reach, (start + end) / 2, end + reach)
-  xs = if end - start >= 2 * reach { [middle, before, after] } else { [before, after, middle] }
-  y = (frame.y(block.span.low) + frame.y(block.span.high)) / 20
-  xs.map(x => (x.clamp(reach, panel_width - reach), y.clamp(12, frame.height() - 12)))
-}
-
-// Whether all that's drawn around this point is the patch, or road that isn't too deep and so is in
-// no other patch or spot.
-fn is_free_for(
-  patch: Patch,
-  center: (Int, Int),
-  storm: Storm,
-  history: LaneHistory,
-  frame: Frame,
-) -> Bool {
-  times = [-1, 0].map(step => frame.time_at(center.0 * 10 + step))
-  mileposts = [-1, 0].map(step => frame.milepost_at(center.1 * 10 + step))
-  mileposts.all(milepost => {
-    at = history.stretches.partition_point(stretch => stretch.span.high <= milepost)
-    stretch = history.stretches[at]
-    stretch.span.low <= milepost
-      and times.all(
-        time => stretch.depth_at(storm.snowfall_on(stretch), time)
-            <= storm.section_of(stretch).allowed_mm
-          or patch.overruns.any(overrun => overrun.stretch == at and overrun.block.period.has(time))
-      )
-  })
 }

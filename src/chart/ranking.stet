@@ -7,23 +7,13 @@ import ../history { LaneHistory }
 import ../patches { Patch, Ranking }
 import ../storm { Storm }
 import ../units { mile_hours_text, miles_text }
-import ./frame { Band, margin, page_width }
+import ./badge { Badge }
+import ./frame { Band, Pixel, margin, page_width }
 
 const text_left = 80
 const line_height = 17
 const characters_per_line = 205.0
 const bar_left = 1222
-
-// A patch's rank, centered on a point. The table and the panels use the same mark.
-pub fn badge(rank: Str, x: Int, y: Int) -> Html {
-  width = badge_width(rank)
-  """
-    <rect class='badge' x='{x - width / 2}' y='{y - 10}' width='{width}' height='20' rx='10'/>
-    <text class='rank middle' x='{x}' y='{y + 4}'>{rank}</text>
-    """
-}
-
-pub fn badge_width(rank: Str) -> Int { 14 + 6 * rank.size }
 
 // Any more are listed last, so that they don't push the routes out of sight.
 const patches_on_top = 5
@@ -51,7 +41,8 @@ pub fn list_band(storm: Storm, lanes: [LaneHistory], ranking: Ranking, listing: 
   for index in first..end {
     patch = ranked[index]
     parts.push("<path class='rule' d='M{margin} {top}H{page_width - margin}'/>")
-    parts.push(badge("{listing.rank_prefix}{index + 1}", margin + 16, top + 16))
+    rank = "{listing.rank_prefix}{index + 1}"
+    parts.push(Badge { rank, center: Pixel { x: margin + 16, y: top + 16 } }.html())
     parts.push(figures(storm, patch, top_score, top + 20))
     top += 29
 
