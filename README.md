@@ -1,20 +1,63 @@
 # Snow left on the roads
 
-`snowroads` combines hourly snowfall with plow reports, and draws an SVG chart of the snow on each
-direction of every route, by milepost and time. It outlines the patches that were deeper than the
-road allows, ranks them by size and priority, and says what the reports show about each: a long
-wait, a raised blade, a gap in the reports, or plowing in the other direction only. If the
-stretch that it names didn't have the patch's depth, it says which did.
+After a storm, a county's dispatchers have to explain why some roads stayed buried. `snowroads`
+reads the hourly snowfall and the plows' reports, and works out how deep the snow was on every road
+at every second. It draws that as an SVG chart, outlines where and when a road was deeper than it
+allows, ranks those places, and says what the reports show about each.
+
+## Charting a storm
+The folder example/ has the three files for one storm. Run these from the top of the project, and
+then open tmp/storm.svg in a browser.
+
+    stet build
+    tmp/main example/roads.csv example/snowfall.csv example/plows.csv --out tmp/storm.svg
+
+The chart has a panel for each direction of each route. Time runs to the right, mileposts rise
+upward, and darker blue is deeper snow. A thin slanting line is a plow driving with its blade down.
+A red outline is a *patch*, which is connected road and time that was deeper than allowed. Its
+number is its rank in the lists above and below the panels.
+
+This prints the same list as CSV, worst first.
+
+    tmp/main example/roads.csv example/snowfall.csv example/plows.csv --show patches
+
+Here are its header and the third of its twelve rows.
+
+    rank,route,direction,from_mile,to_mile,start,end,depth_mm,allowed_mm,mile_hours,priority,score,why
+    3,Quarry Lane,southbound,0,4,2027-01-08 02:10:01,2027-01-08 08:20:00,113,60,23.62,2,11.81,No known pass at mile 3.4-3.5 from Thu 23:27 to Fri 08:07. The other direction was plowed 3 times meanwhile.
+
+That patch was on southbound Quarry Lane, between miles 0 and 4 and between 02:10 and 08:20. At its
+worst it had 113 mm of snow, where 60 mm is allowed. Its size is 23.62 mile-hours, and one mile-hour
+is a mile of road that's too deep for an hour. Its score is that size divided by the road's
+priority, and the highest score ranks first. The last column explains it: at a typical place, no
+plow is known to have come for over eight hours, though the other direction was plowed three times.
+
+## How the depths are worked out
+The output and the rest of this page use these words.
+
+- A *report* says where one plow was at one time, which way it was going, and whether its blade was
+  up or down.
+- A *lane* is one direction of one route. Every route has two.
+- A *pass* is a run of one plow's reports that show it moving forward along a lane with its blade
+  down. Reports that are too far apart are never joined into one, and are called a *gap*.
+- A *stretch* is a short piece of a lane. Lanes are cut at each tenth of a mile, wherever the roads
+  file begins or ends a row, and wherever a pass began or ended.
+- A *clearing* is the second when a pass left a stretch bare. A stretch's depth is all the snow that
+  has fallen since its last clearing, or since the storm began.
+- A *wait* is a stretch's time from a clearing, or the storm's start, to its next clearing, or the
+  storm's end.
+
+## What an explanation says
+An explanation begins with the wait at a typical stretch of the patch. If that stretch didn't have
+the patch's depth, it says which did. It may go on to name a raised blade, a gap in the reports, or
+plowing in the other direction only.
 
 A raised blade or a gap is named only if the truck left one of the patch's stretches with snow on
 it, and more than 15 minutes after it was last cleared in the storm. The truck is taken to keep a
 steady speed between reports, so **across a gap that's a guess.** It only chooses what's named, and
 clears nothing.
 
-    stet build
-    tmp/main example/roads.csv example/snowfall.csv example/plows.csv --out tmp/storm.svg
-    tmp/main example/roads.csv example/snowfall.csv example/plows.csv --show patches
-
+## Options
 | Option | What it does |
 |-|-|
 | `--show chart` | Makes the SVG. This is the default. |
@@ -22,13 +65,13 @@ clears nothing.
 | `--show spots` | Makes a CSV of the ranked short spots, with the same columns. It needs `--spot-miles`. |
 | `--show depths` | Makes a CSV of each stretch's depth at the end of each hour. |
 | `--show clearings` | Makes a CSV of each clearing, with the snow that fell until the next. |
-| `--out FILE` | Saves the result instead of printing it. |
+| `--out FILE` | Saves the result instead of printing it. FILE may not be one of the inputs. |
 | `--spot-miles N` | Ranks missed spots shorter than N miles apart from the patches. N is more than 0 and at most 2, with up to three decimals. |
 | `--skip-other-routes` | Skips plow reports whose route is blank or isn't in the roads file, instead of refusing the file. |
-| `--max-gap-minutes 10`, `--max-gap-miles 5`, `--max-mph 80` | Reports beyond any of these are never joined. |
+| `--max-gap-minutes 10`, `--max-gap-miles 5`, `--max-mph 80` | Never joins reports that are beyond any of these. The values shown are the defaults. |
 
-It exits with 1 for a mistake in the data, 2 for a wrong option or an unreadable file, and 3 if it
-can't write the result.
+The command exits with 1 for a mistake in the data, 2 for a wrong option or an unreadable file, and
+3 if it can't write the result.
 
 ## Short spots
 Plows turn between reports, so a road's last few yards are never known to be cleared. That sliver
@@ -47,10 +90,15 @@ Each file is a CSV with a header. Rows and columns may be in any order. A needed
 there just once, and other columns are ignored, even if they share a name.
 
 **Roads** has a row for each section of a route. `heading` is the direction in which its mileposts
-rise, and priority 1 is the most important. Mileposts are from 0 to 10,000, with up to three decimals.
+rise, and priority 1 is the most important. Mileposts are from 0 to 10,000, with up to three
+decimals.
 
     route,heading,from_mile,to_mile,district,priority,allowed_mm
     Highway 12,east,0,9,Lakeshore,1,40
+
+Check the headings and mileposts against the plows' reports. If a heading is the wrong way round,
+its plows seem to be backing up. If the reports' mileposts are beyond a route's ends, they clear
+none of it. Either way **the road looks unplowed, and no note says why.**
 
 **Snowfall** has a row for every district and every hour of the storm. `hour` is when the hour
 began, and `snow_mm` is a whole number from 0 to 1,000. **The program is meant for a few days of
@@ -64,17 +112,42 @@ snowfall, not a month,** which can take minutes and gigabytes.
     time,plow,route,milepost,direction,blade
     2027-01-07 19:30,4,Highway 12,0,east,down
 
-Give seconds if plows report more than once a minute, since two reports with exactly the same time
-are never joined. Fractions of a second count, to nine places. A plow's reports with the same time
-are put in order by their lanes and mileposts. Where those can't tell, as when it reports its blade
-down and up from one place, the earlier row is taken to be the earlier report. A report that says
-the same as the one just before it doesn't count, so exports may overlap.
+A report that says the same as the one just before it doesn't count, so exports may overlap.
 
 If the files use different clocks, or the clocks changed during the storm, give every time a UTC
 offset, as in `2027-01-07 19:30-06:00`.
 
 The log may have other days in it. A pass whose reports are all before the storm's hours, or all
-after them, is checked and counted, but cuts and clears no stretch.
+after them, is checked and counted, but cuts and clears no stretch. A note on standard error says
+how many reports are outside the hours.
+
+### Reports with the same time
+Give seconds if plows report more than once a minute, since two reports with exactly the same time
+are never joined. Fractions of a second count, to nine places.
+
+If a plow reports from two lanes at one time, the program has to guess which came first. It takes
+the lane that the plow was already in. **A wrong guess can drop a pass, or join one across a
+detour.** Here routes A and B both head north. Plow 4 leaves A for B, and is back within the same
+minute.
+
+    2027-01-08 01:00,4,A,0,north,down
+    2027-01-08 01:05,4,B,0,north,down
+    2027-01-08 01:05,4,A,3,north,down
+    2027-01-08 01:06,4,A,3.5,north,down
+
+The third row is taken to come before the second, so mile 0-3 of A is cleared and mile 3-3.5 is left
+buried. If the second row's time is `01:04:59`, only mile 3-3.5 is cleared. A skipped report from
+the yard in place of B does the same.
+
+Within one lane, reports with the same time are put in the order of travel. Where that can't tell,
+as when a plow reports its blade down and up from one place, the earlier row is taken to be the
+earlier report. So **a file with its newest rows first can clear the wrong mile.** These rows clear
+mile 0-1, but in the reverse order they clear mile 1-2.
+
+    2027-01-08 01:00,4,A,0,north,down
+    2027-01-08 01:02,4,A,1,north,down
+    2027-01-08 01:02,4,A,1,north,up
+    2027-01-08 01:04,4,A,2,north,down
 
 ### Reports from other roads
 A fleet's export may have reports from the yard, or from roads that you don't chart. A report whose
@@ -92,8 +165,9 @@ A blank route ends a pass too. So if your export leaves the route blank when a t
 fix, **road that was plowed is shown as buried** around each of those reports.
 
 ## What's proved
-The proofs begin with the storm as it was read, and end at the numbers. Apart from the points on
-skipped reports, they don't cover the files, or the text and pictures that are made from those numbers.
+The compiler proves these rules for every storm. The proofs begin with the storm as it was read, and
+end at the numbers. Apart from the points on skipped reports, they don't cover the files, or the
+text and pictures that are made from those numbers.
 
 **Skipped reports**
 - Without `--skip-other-routes`, no route is skipped. A route in the roads file is never listed as
@@ -115,9 +189,7 @@ skipped reports, they don't cover the files, or the text and pictures that are m
 - Two reports count as "Blade up" only if both say up, and as "Blade moved" only if they differ.
   Finding and drawing all such pairs is only tested.
 
-These have a gap, and REVIEWS.md has examples of it. If a plow reports from two routes or directions
-at one time, or its blade both up and down from one time and place, the program has to guess which
-came first. Nothing proves the guess right. A wrong one can drop a pass, or join one across a detour.
+Nothing proves that the guesses under "Reports with the same time" are right.
 
 **Clearings**
 
@@ -134,25 +206,24 @@ These count only the passes that are at least partly in the storm's hours.
 - The snow after a clearing is the depth in the second before the next one, plus any one millimeter
   that lands as that plow comes. If no plow came again, it's the depth when the storm ended.
 - A stretch counts as needing a plow exactly when it has at least 1 mm, and it's more than 15
-  minutes since any clearing in the storm. Finding when a truck left it, and so whom to name, is only
-  tested.
+  minutes since any clearing in the storm. Finding when a truck left it, and so whom to name, is
+  only tested.
 - The times found for each shade are exactly the seconds when the stretch was at least that deep.
 
 **Patches and spots**
 
-A *wait* is a stretch's time between clearings, and a *piece* is the part of a wait that was deeper
-than allowed. Patches and spots are made of pieces.
+A *piece* is the part of a wait that was deeper than allowed. Patches and spots are made of pieces.
 - Between them, the patches and spots hold every stretch and second that was deeper than allowed,
   and no others.
 - A piece is in a spot exactly when less than `--spot-miles` of road shared its wait, and the road
-  beside that was cleared meanwhile, more than 15 minutes from either end of the wait. Otherwise it's
-  in a patch. Without the option there are no spots.
+  beside that was cleared meanwhile, more than 15 minutes from either end of the wait. Otherwise
+  it's in a patch. Without the option there are no spots.
 - The nearby clearing found for a spot's piece is the earliest of those, and is less than
   `--spot-miles` away. Which piece an explanation names is only tested.
 - The size of a patch or a spot is the sum of its pieces, and its miles and times just enclose them.
-  Its depth is that of the piece that was furthest over its limit, then over it for longest, and then
-  at the lowest milepost. Which pieces belong together, and that none is counted twice, are only
-  tested.
+  Its depth is that of the piece that was furthest over its limit, then over it for longest, and
+  then at the lowest milepost. Which pieces belong together, and that none is counted twice, are
+  only tested.
 - A score is the size divided by the priority. Ranking loses nothing and puts higher scores first,
   with ties by priority and then size. In each list, nothing is below something smaller on a road
   that matters no more.
@@ -160,10 +231,12 @@ than allowed. Patches and spots are made of pieces.
 ## What's only tested
 Most of this is compared with a second-by-second model (src/replay.tests), on drawn counties of up
 to three routes, sections to a route, districts, priorities, plows and hours. Longer routes and
-storms have only a few fixed cases.
+storms have only a few fixed cases. `stet prove` checks the proofs, and `stet test --scripts` runs
+the tests, which cover the following.
 
 - Reading the files and the options, and passing them to the proved code.
-- That `--skip-other-routes` changes nothing if there's nothing to skip.
+- That `--skip-other-routes` changes nothing if there's nothing to skip, and that without
+  `--spot-miles` no table or chart has any trace of spots.
 - Cutting stretches at each tenth of a mile and nowhere needlessly, and the order of a plow's lanes
   when it reports from several at one time.
 - That adding other days' reports changes no stretch, clearing, depth or rank.
@@ -178,7 +251,7 @@ storms have only a few fixed cases.
 - The explanations. Each sentence has to be true of the reports, each depth has to be one that its
   stretch reached, no cause may be left out, and a truck that's blamed has to have met snow that
   wasn't just cleared.
-- Speed. test/large.sh runs a county of 800 miles and 105,000 reports, and again with as many
+- The speed. test/large.sh runs a county of 800 miles and 105,000 reports, and again with as many
   skipped routes. test/messy.sh times logs with repeated rows, stops, raised blades and jumps.
   test/spots.sh charts the spots of 50 routes over 48 hours. test/month.sh charts one day from four
   weeks' log, of 1.6 million reports.

@@ -104,3 +104,11 @@ test "if several files are wrong, the snowfall is named first, and then the road
     expect run_command("x snow roads") == refused(2, "x: no such file or folder")
   })
 }
+
+test "a wrong heading, or mileposts beyond the route, clear nothing and get no note"
+    with scenarios {
+  road = each("A,south,0,0.2,Hill,1,25", "A,north,100,100.2,Hill,1,25")
+  with_tool(Inputs { ..sample(), roads: roads_csv([road]) }, () => {
+    expect run_with("--show clearings") == CommandResult { stdout: clearings_header }
+  })
+}

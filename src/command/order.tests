@@ -1,7 +1,8 @@
 // How the command puts a plow's reports in order.
 import server/scenarios { CommandResult }
 import ./harness {
-  Inputs, as_lines, clearings_header, hours_note, roads_csv, run_with, sample, snow_csv, with_tool,
+  Inputs, as_lines, clearings_header, hours_note, plows_csv, roads_csv, run_with, sample, snow_csv,
+  with_tool,
 }
 
 // Expects the clearings that a plow makes with these reports, which are given oldest first.
@@ -58,4 +59,45 @@ test "at a tie in time, the lane that a plow was in comes first, unless that was
   with_tool(inputs, () => {
     expect run_with("--show clearings") == CommandResult { stdout, stderr: "{hours_note}1 of 8\n" }
   })
+}
+
+// Expects the road that these reports clear to begin and end at these mileposts of route A.
+fn expect_cleared(reports: [Text], from: Str, to: Str) {
+  inputs = Inputs {
+    roads: roads_csv(["A,north,0,5,Hill,1,15", "B,north,0,5,Hill,1,15"]),
+    snow: snow_csv([10, 10]),
+    plows: plows_csv(reports),
+  }
+
+  with_tool(inputs, () => {
+    rows = run_with("--show clearings --skip-other-routes").stdout.lines()[1..].map(row => "{row}")
+    expect rows[0].starts_with("A,northbound,{from},")
+    expect rows[rows.size - 1].split(',').get(3) == to
+  })
+}
+
+test "as README.md warns, a tie in time can join a pass across a detour" with scenarios {
+  route = each("B", "Yard")
+  (time, from, to) = each(("01:05", "0", "3"), ("01:04:59", "3", "3.5"))
+  log: List<Text> = [
+    "01:00,4,A,0,north,down",
+    "{time},4,{route},0,north,down",
+    "01:05,4,A,3,north,down",
+    "01:06,4,A,3.5,north,down",
+  ]
+  expect_cleared(log, from, to)
+}
+
+test "as README.md warns, the order of the rows says when a blade rose" with scenarios {
+  log: List<Text> = [
+    "01:00,4,A,0,north,down",
+    "01:02,4,A,1,north,down",
+    "01:02,4,A,1,north,up",
+    "01:04,4,A,2,north,down",
+  ]
+  if each(false, true) {
+    expect_cleared(log.reversed(), "1", "2")
+  } else {
+    expect_cleared(log, "0", "1")
+  }
 }
