@@ -91,12 +91,15 @@ pub fn overruns_in(storm: Storm, history: LaneHistory, spot_length: SpotLength?)
 
   var overruns = List<Overrun>()
   for index, stretch in history.stretches {
-    // The claims hold for the stretches so far.
+    // Each overrun so far was too deep.
     invariant every overrun in overruns { overrun.is_true_in(storm, history) }
+
+    // Each is marked as the rule for spots says.
     invariant every overrun in overruns {
       overrun.is_marked_rightly(history.stretches, storm.end(), spot_length)
     }
 
+    // None is missing from the stretches so far.
     invariant every done in history.stretches[..index] {
       every time in 0..storm.end() {
         if is_too_deep(storm, done, time) {

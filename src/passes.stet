@@ -131,10 +131,6 @@ pub fn find_passes(log: [Report], limits: GapLimits) -> List<Pass> {
     if last + 1 < log.size and link(log[last], log[last + 1], limits) == :plowed { continue }
     if first < last {
       pass = Pass { reports: copy log[first..last + 1], limits }
-      prove every k in last..log.size {
-        if log[k].plow == log[last].plow { instant(log[last]) <= instant(log[k]) }
-      }
-
       proof is_whole_between_breaks(pass, log, first, last, limits)
       passes.push(pass)
     }
@@ -162,6 +158,7 @@ proof fn is_whole_between_breaks(
   prove every i in 0..log.size {
     not (shows_plowing(log[i], log[first], limits) and are_in_a_row(log[i], log[first], log))
   } by {
+    // Only the report just before it could.
     are_neighbors(log, i, first, limits)
   }
 
@@ -169,6 +166,7 @@ proof fn is_whole_between_breaks(
   prove every i in 0..log.size {
     not (shows_plowing(log[last], log[i], limits) and are_in_a_row(log[last], log[i], log))
   } by {
+    // Only the report just after it could.
     are_neighbors(log, last, i, limits)
   }
 }
@@ -202,7 +200,6 @@ pub proof fn order_and_repeats_dont_matter(
 
   prove every pass in passes { pass.is_whole(rows, limits) } by {
     unfold pass.is_whole(log, limits)
-    unfold pass.is_whole(rows, limits)
   }
 }
 

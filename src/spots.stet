@@ -148,7 +148,10 @@ pub fn nearby_clearing(
       }
     }
   } by {
+    // The road only grows toward its low end,
     rises(stretches, low, first)
+
+    // and toward its high end.
     rises(stretches, last, high)
   }
 

@@ -18,6 +18,7 @@ pub fn read_plows(text: Str, start: Stamp, routes: [Route], skip_other_routes: B
 
   var reports = List<Report>(), others = Map<Text, ()>()
   each_row(text, ["time", "plow", "route", "milepost", "direction", "blade"], row => {
+    // The claim holds for the rows so far.
     invariant skip_other_routes or others.is_empty()
     invariant reports.all(report => report.lane.route < routes.size + others.size)
     invariant routes.all(route => not others.has(route.name))
